@@ -1,0 +1,124 @@
+// The rise and fall that's wanted: a few points, and the smooth curve through them.
+import ./stretch { Chord, Pose, Stretch, steps_per_degree, steps_per_turn }
+
+// Points are kept this many degrees apart, so that every stretch is sampled ten times or more.
+pub const least_gap = 5
+
+pub type Millimeters = Decimal(1)
+pub const tallest: Millimeters = 30.0
+
+pub type Angle = Int where 0 <= it < 360
+pub type Height = Millimeters where 0.0 <= it <= tallest
+
+pub data Point { angle: Angle, height: Height }
+
+// The first point is at 0°. It's also the point at 360°, so there's no second height to disagree.
+pub type Motion { pub readonly points: List<Point> }
+  claim are_spaced(@points)
+
+fn are_spaced(points: [Point]) -> Bool {
+  claim result
+    == (points.size > 0
+      and points[0].angle == 0
+      and (every i in 0..points.size { points[i].angle + least_gap <= angle_after(points, i) }))
+
+  if points.is_empty() or points[0].angle != 0 { return false }
+  for i, point in points {
+    if point.angle + least_gap > angle_after(points, i) { return false }
+  }
+
+  true
+}
+
+fn angle_after(points: [Point], index: Size) -> Int {
+  if index + 1 < points.size { points[index + 1].angle } else { 360 }
+}
+
+pub fn Motion.of(take points: List<Point>) -> Motion? {
+  if are_spaced(points) { Motion { points } } else { none }
+}
+
+pub fn Motion.next(self, index: Size) -> Size {
+  if index + 1 < @points.size { index + 1 } else { 0 }
+}
+
+pub fn Motion.previous(self, index: Size) -> Size {
+  if index > 0 { index - 1 } else { @points.size - 1 }
+}
+
+// Where the stretch that starts at this point ends, which is 360° for the last.
+pub fn Motion.end_angle(self, index: Size) -> Int { angle_after(@points, index) }
+
+// Whether the stretch that starts at this point is a pause.
+pub fn Motion.is_pause(self, index: Size) -> Bool {
+  @points[index].height == @points[@next(index)].height
+}
+
+pub fn nanometers(height: Height) -> Int { height.units * 100_000 }
+
+fn Motion.start_step(self, index: Size) -> Int { @points[index].angle * steps_per_degree }
+fn Motion.end_step(self, index: Size) -> Int { @end_angle(index) * steps_per_degree }
+
+fn Motion.chord(self, index: Size) -> Chord {
+  Chord {
+    from: nanometers(@points[index].height),
+    to: nanometers(@points[@next(index)].height),
+    steps: @end_step(index) - @start_step(index),
+  }
+}
+
+fn Motion.pose_in(self, index: Size, step: Int) -> Pose {
+  stretch = Stretch(@chord(@previous(index)), @chord(index), @chord(@next(index)))
+  stretch.pose(step - @start_step(index))
+}
+
+// The stretch that the crank is in as it moves on from `step`.
+fn Motion.index_at(self, step: Int) -> Size {
+  require 0 <= step < steps_per_turn
+  claim result < @points.size and @start_step(result) <= step < @end_step(result)
+
+  var index: Size = 0
+  while @end_step(index) <= step { index += 1 }
+  index
+}
+
+// The rod's pose as the crank leaves `step`.
+pub fn Motion.leaving(self, step: Int) -> Pose {
+  require 0 <= step < steps_per_turn
+
+  @pose_in(@index_at(step), step)
+}
+
+// The rod's pose as the crank arrives at `step`. At a point, its acceleration can differ from the
+// one that it leaves with.
+pub fn Motion.arriving(self, step: Int) -> Pose {
+  require 0 < step <= steps_per_turn
+
+  @pose_in(@index_at(step - 1), step)
+}
+
+// The turn ends at exactly the height and the speed that it starts with.
+pub proof fn closes(motion: Motion) {
+  claim motion.arriving(steps_per_turn).height == motion.leaving(0).height
+  claim motion.arriving(steps_per_turn).speed == motion.leaving(0).speed
+}
+
+// The rod never jumps or jerks on the way round.
+pub proof fn is_unbroken(motion: Motion, step: Int) {
+  require 0 < step < steps_per_turn
+  claim motion.arriving(step).height == motion.leaving(step).height
+  claim motion.arriving(step).speed == motion.leaving(step).speed
+}
+
+// The curve goes through each point, stays between it and the next, and is dead level in a pause.
+pub proof fn follows_its_points(motion: Motion, index: Size, step: Int) {
+  require index < motion.points.size
+  require motion.start_step(index) <= step < motion.end_step(index)
+
+  spec from = nanometers(motion.points[index].height)
+  spec to = nanometers(motion.points[motion.next(index)].height)
+  spec pose = motion.leaving(step)
+  claim if step == motion.start_step(index) { pose.height == from }
+  claim min(from, to) <= pose.height <= max(from, to)
+  claim if from == to { pose == Pose { height: from, speed: 0, acceleration: 0 } }
+}
