@@ -54,6 +54,62 @@ pub fn Motion.is_pause(self, index: Size) -> Bool {
   @points[index].height == @points[@next(index)].height
 }
 
+// The earliest and the latest angle that a point can move to. The first point stays at 0°.
+pub fn Motion.leeway(self, index: Size) -> (Int, Int) {
+  if index == 0 { return (0, 0) }
+  (@points[index - 1].angle + least_gap, @end_angle(index) - least_gap)
+}
+
+// Moves a point as near to `angle` as its neighbors allow.
+pub fn Motion.move(edit self, index: Size, angle: Int, height: Height) {
+  claim @points.size == old @points.size and @points[index].height == height
+  claim every i in 0..@points.size { i == index or @points[i] == (old @points)[i] }
+
+  (earliest, latest) = @leeway(index)
+  @points[index] = Point { angle: angle.clamp(earliest, latest), height }
+}
+
+// Returns the new point's index, or none if it would be too near another.
+pub fn Motion.add(edit self, point: Point) -> Size? {
+  claim if result is some(index) { @points[index] == point } else { identical(self, old self) }
+
+  before = @index_at(point.angle * steps_per_degree)
+  if not @points[before].angle + least_gap <= point.angle <= @end_angle(before) - least_gap {
+    return none
+  }
+
+  @points.insert(before + 1, point)
+  before + 1
+}
+
+pub fn Motion.remove(edit self, index: Size) {
+  require 0 < index < @points.size
+
+  _ = @points.remove(index)
+}
+
+// The points that are joined to this one by pauses, including itself and any across 0°.
+pub fn Motion.level_with(self, index: Size) -> List<Size> {
+  var first = index
+  while @is_pause(@previous(first)) and @previous(first) != index { first = @previous(first) }
+
+  var found: List<Size> = [first], last = first
+  while @is_pause(last) and @next(last) != first {
+    last = @next(last)
+    found.push(last)
+  }
+
+  found
+}
+
+// Raises or lowers the whole of the pause that a point is in.
+pub fn Motion.move_pause(edit self, index: Size, height: Height) {
+  for member in @level_with(index) { @move(member, @points[member].angle, height) }
+}
+
+pub fn Motion.lowest(self) -> Height { @points.map(point => point.height).min() else 0.0 }
+pub fn Motion.highest(self) -> Height { @points.map(point => point.height).max() else 0.0 }
+
 pub fn nanometers(height: Height) -> Int { height.units * 100_000 }
 
 fn Motion.start_step(self, index: Size) -> Int { @points[index].angle * steps_per_degree }
@@ -73,7 +129,7 @@ fn Motion.pose_in(self, index: Size, step: Int) -> Pose {
 }
 
 // The stretch that the crank is in as it moves on from `step`.
-fn Motion.index_at(self, step: Int) -> Size {
+pub fn Motion.index_at(self, step: Int) -> Size {
   require 0 <= step < steps_per_turn
   claim result < @points.size and @start_step(result) <= step < @end_step(result)
 

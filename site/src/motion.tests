@@ -35,3 +35,34 @@ test "points have to start at 0°, and be in order and 5° apart" {
   expect Motion.of([]) is none
   expect motion_of([(0, 0.0), (5, 1.0), (355, 2.0)]).points.size == 3
 }
+
+test "a point stops short of its neighbors, and the first one stays at 0°" {
+  var hill = motion_of([(0, 0.0), (100, 10.0), (200, 5.0)])
+  hill.move(1, 300, 12.0)
+  hill.move(2, 999, 5.0)
+  hill.move(0, 40, 3.0)
+  expect hill == motion_of([(0, 3.0), (195, 12.0), (355, 5.0)])
+  hill.move(1, -20, 12.0)
+  expect hill.points[1].angle == 5
+}
+
+test "a point is added in order, unless it's within 5° of another" {
+  var hill = motion_of([(0, 0.0), (100, 10.0)])
+  expect hill.add(Point { angle: each(0, 4, 96, 100, 104, 356), height: 1.0 }) is none
+  expect hill.add(Point { angle: 355, height: 2.0 }) == 2
+  expect hill.add(Point { angle: 95, height: 3.0 }) == 1
+  hill.remove(2)
+  expect hill == motion_of([(0, 0.0), (95, 3.0), (355, 2.0)])
+}
+
+test "a pause moves as one, even across 0°, and leaves others at its height alone" {
+  var pecks = motion_of([(0, 2.0), (40, 2.0), (90, 9.0), (140, 2.0), (190, 9.0), (240, 2.0)])
+  pecks.move_pause(each(0, 1, 5), 4.0)
+  expect pecks == motion_of([(0, 4.0), (40, 4.0), (90, 9.0), (140, 2.0), (190, 9.0), (240, 4.0)])
+}
+
+test "a motion that's all one pause moves as one" {
+  var still = motion_of([(0, 2.0), (40, 2.0), (90, 2.0)])
+  still.move_pause(each(0, 1, 2), 4.0)
+  expect still == motion_of([(0, 4.0), (40, 4.0), (90, 4.0)])
+}
