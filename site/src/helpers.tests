@@ -3,3 +3,15 @@ import ./motion { Height, Motion, Point }
 pub fn motion_of(pairs: [(Int, Height)]) -> Motion {
   Motion.of(pairs.map(((angle, height)) => Point { angle, height })) else panic("badly spaced")
 }
+
+// Two pecks of 10 mm, each 50° up and 50° down, and then a pause.
+pub fn two_pecks() -> Motion {
+  motion_of([(0, 0.0), (50, 10.0), (100, 0.0), (150, 10.0), (200, 0.0)])
+}
+
+// Any list of points makes a motion, by leaving out those that are too close together.
+pub fn motion_through(points: [Point]) -> Motion {
+  var made = motion_of([(0, points.first()?.height else 0.0)])
+  for point in points { _ = made.add(point) }
+  made
+}
