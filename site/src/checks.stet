@@ -1,0 +1,114 @@
+// What can be wrong with a cam at a sampled angle, and where it is.
+import ./cam { Cam, Rig, Step }
+import ./stretch { steps_per_turn }
+
+const sharpest_peak = 1.0
+const thinnest_wall = 4.0
+
+pub type Check = slope | hollow | peak | wall
+
+// A slope is read in degrees, and the rest in millimeters. Where the wood doesn't curve inward, the
+// hollow's radius is infinite, and so is the peak's where it doesn't curve outward.
+pub fn Check.reading(self, cam: Cam, step: Step) -> F64 {
+  match self {
+    :slope => {
+      // The rod only jams while it's pushed up, but a fall is a rise if the crank is turned back.
+      gradient = cam.gradient(step)
+      (if cam.rig.is_one_way { max(gradient, 0.0) } else { gradient.abs() }).atan().to_degrees()
+    }
+    :hollow => radius_of(-cam.curvatures(step).0) + cam.rig.roller_radius()
+
+    // Below zero, the outline runs backward and makes a loop.
+    :peak => radius_of(cam.curvatures(step).1) - cam.rig.roller_radius()
+    :wall => cam.contact(step).length() - cam.rig.axle_radius()
+  }
+}
+
+fn radius_of(curvature: F64) -> F64 {
+  if curvature <= 0.0 { F64.infinity() } else { 1.0 / curvature }
+}
+
+pub fn Check.limit(self, rig: Rig) -> F64 {
+  match self {
+    :slope => F64(rig.slope_limit)
+
+    // A hollow that only just fits the roller is a notch that it drops into and sticks in.
+    :hollow => 2.0 * rig.roller_radius()
+    :peak => sharpest_peak
+    :wall => thinnest_wall
+  }
+}
+
+// How far a reading is on the safe side of its limit.
+fn Check.margin(self, cam: Cam, step: Step) -> F64 {
+  spare = @reading(cam, step) - @limit(cam.rig)
+  if self == :slope { -spare } else { spare }
+}
+
+pub fn Check.passes_at(self, cam: Cam, step: Step) -> Bool { @margin(cam, step) >= 0.0 }
+
+pub fn Check.passes(self, cam: Cam) -> Bool {
+  claim result == (every step in 0..steps_per_turn { @passes_at(cam, step) })
+
+  for step in 0..steps_per_turn {
+    if not @passes_at(cam, step) { return false }
+  }
+
+  true
+}
+
+// A run of steps, including both its ends.
+pub data Zone { first: Step, last: Step }
+
+// The runs of steps at which the check fails. One that goes through 0° is given as two.
+pub fn Check.zones(self, cam: Cam) -> List<Zone> {
+  claim every step in 0..steps_per_turn { @passes_at(cam, step) != is_marked(result, step) }
+
+  var zones = List<Zone>()
+  for step in 0..steps_per_turn {
+    invariant every zone in zones { zone.first <= zone.last < step }
+    invariant every earlier in 0..step { @passes_at(cam, earlier) != is_marked(zones, earlier) }
+
+    if not @passes_at(cam, step) { mark(edit zones, step) }
+  }
+
+  zones
+}
+
+fn mark(edit zones: List<Zone>, step: Step) {
+  proved require every zone in zones { zone.first <= zone.last < step }
+  claim every zone in zones { zone.first <= zone.last <= step }
+  claim every other: Int {
+    is_marked(zones, other) == (other == step or is_marked(old zones, other))
+  }
+
+  if zones.last()?.last == step - 1 {
+    zones[zones.size - 1].last = step
+  } else {
+    zones.push(Zone { first: step, last: step })
+  }
+}
+
+spec fn is_marked(zones: [Zone], step: Int) -> Bool {
+  any zone in zones { zone.first <= step <= zone.last }
+}
+
+// How a cam does at one check. `worst` is the reading with the least to spare.
+pub data Finding { key check: Check, worst: F64, worst_step: Step, zones: List<Zone> }
+
+pub fn inspect(cam: Cam) -> List<Finding> {
+  Check.all.map(check => {
+    worst_step = check.worst_step(cam)
+    Finding { check, worst: check.reading(cam, worst_step), worst_step, zones: check.zones(cam) }
+  })
+}
+
+fn Check.worst_step(self, cam: Cam) -> Step {
+  var worst: Step = 0, least = F64.infinity()
+  for step in 0..steps_per_turn {
+    margin = @margin(cam, step)
+    if margin < least { (worst, least) = (step, margin) }
+  }
+
+  worst
+}
