@@ -1,0 +1,36 @@
+// An outline that's fit to cut. Whatever is printed or downloaded is drawn from a Template, and
+// only this file can make one.
+import ./cam { Cam }
+import ./checks { Check }
+import ./polygon { Corner, Micrometers, is_simple, never_meets_itself }
+import ./stretch { steps_per_turn }
+
+pub type Template { pub readonly corners: List<Corner> }
+  claim @corners.size == steps_per_turn and never_meets_itself(@corners)
+
+pub type Refusal = sharp_peak | thin_wall | crossing
+pub type Offer = offered(Template) | refused(Refusal)
+
+// A cam that would jam can still be cut, since its maker may know better than the limit does.
+pub fn offer(cam: Cam) -> Offer {
+  claim (result is :offered(_)) == can_be_cut(cam)
+  claim if result is :offered(template) { template.corners == corners_of(cam) }
+
+  // A loop that's smaller than a step wouldn't show among the corners, but it fails this check.
+  if not Check.peak.passes(cam) { return :refused(:sharp_peak) }
+  if not Check.wall.passes(cam) { return :refused(:thin_wall) }
+  corners = corners_of(cam)
+  if is_simple(corners) { :offered(Template { corners }) } else { :refused(:crossing) }
+}
+
+pub spec fn can_be_cut(cam: Cam) -> Bool {
+  Check.peak.passes(cam) and Check.wall.passes(cam) and never_meets_itself(corners_of(cam))
+}
+
+pub fn corners_of(cam: Cam) -> List<Corner> {
+  cam.outline().map(point => Corner { x: micrometers(point.x), y: micrometers(point.y) })
+}
+
+fn micrometers(millimeters: F64) -> Micrometers {
+  (millimeters * 1000.0).round().to_int(-1_000_000, 1_000_000) else panic("no cam is that large")
+}

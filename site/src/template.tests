@@ -1,0 +1,36 @@
+import ./cam { BaseRadius, Rig }
+import ./helpers { motion_of, motion_through, two_pecks }
+import ./motion { Point }
+
+test "the template has the base radius at 0°, and a peck's full height at 50°" {
+  :offered(template) = offer(Cam(two_pecks(), Rig {}, 20)) else panic("it was refused")
+  expect template.corners[0] == Corner { x: 0, y: -20_000 }
+  expect template.corners[100] == Corner { x: -22_981, y: -19_284 }
+}
+
+test "a cam that would only jam is still offered" {
+  cam = Cam(two_pecks(), Rig {}, 12)
+  expect not Check.slope.passes(cam) and offer(cam) is :offered(_)
+}
+
+test "an outline with a loop at its peak is refused" {
+  cam = Cam(two_pecks(), Rig { roller: 40 }, 10)
+  expect not is_simple(corners_of(cam))
+  expect offer(cam) == :refused(:sharp_peak)
+}
+
+test "a cam that the axle's hole would break is refused" {
+  expect offer(Cam(motion_of([(0, 0.0)]), Rig { axle: 12 }, 9)) == :refused(:thin_wall)
+}
+
+test "any design is either offered or refused, without a panic" (
+  points: List<Point>,
+  rig: Rig,
+  base: BaseRadius,
+) {
+  if offer(Cam(motion_through(points), rig, base)) is :offered(template) {
+    expect template.corners.all(
+      corner => F64(corner.x).hypot(F64(corner.y)) > F64(base) * 1000.0 - 1.0
+    )
+  }
+}
