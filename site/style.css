@@ -8,7 +8,7 @@
 }
 
 @media screen {
-  body { background: light-dark(#f5efe4, #171412) }
+  html, body { background: light-dark(#f5efe4, #171412) }
 }
 
 .workbench {
@@ -34,7 +34,7 @@
 .workbench h2 { font-size: 1.05rem }
 .workbench hgroup p { margin: 0; color: var(--muted-foreground) }
 
-.toy-side { display: grid; gap: 0.9rem }
+.toy-side, .work-side { display: grid; gap: 0.9rem }
 
 .panel {
   display: grid;
@@ -46,3 +46,5 @@
   border-radius: 0.75rem;
   background: var(--card);
 }
+
+.panel > header { display: flex; flex-wrap: wrap; align-items: baseline; gap: 0 0.75rem }

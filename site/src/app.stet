@@ -1,3 +1,4 @@
+import ./editor { Editor }
 import ./stage { Stage }
 
 view Page() {
@@ -9,5 +10,6 @@ view Page() {
       </hgroup>
     </header>
     <div class="toy-side"><Stage/></div>
+    <div class="work-side"><Editor/></div>
   </main>
 }

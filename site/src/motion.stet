@@ -110,6 +110,26 @@ pub fn Motion.move_pause(edit self, index: Size, height: Height) {
 pub fn Motion.lowest(self) -> Height { @points.map(point => point.height).min() else 0.0 }
 pub fn Motion.highest(self) -> Height { @points.map(point => point.height).max() else 0.0 }
 
+pub fn Motion.travel(self) -> F64 { in_millimeters(@highest() - @lowest()) }
+
+pub data Pause { from: Int, to: Int, height: Height }
+
+// The level parts of the curve, with those that adjoin given as one.
+pub fn Motion.pauses(self) -> List<Pause> {
+  var found = List<Pause>()
+  for index, point in @points {
+    if not @is_pause(index) { continue }
+    if found.last()?.to == point.angle {
+      found[found.size - 1].to = @end_angle(index)
+    } else {
+      found.push(Pause { from: point.angle, to: @end_angle(index), height: point.height })
+    }
+  }
+
+  found
+}
+
+pub fn in_millimeters(length: Millimeters) -> F64 { F64(length.units) / 10.0 }
 pub fn nanometers(height: Height) -> Int { height.units * 100_000 }
 
 fn Motion.start_step(self, index: Size) -> Int { @points[index].angle * steps_per_degree }
@@ -151,6 +171,11 @@ pub fn Motion.arriving(self, step: Int) -> Pose {
   require 0 < step <= steps_per_turn
 
   @pose_in(@index_at(step - 1), step)
+}
+
+// The height in millimeters, at any step up to and including the end of the turn.
+pub fn Motion.height_at(self, step: Int) -> F64 {
+  F64(if step == steps_per_turn { @arriving(step).height } else { @leaving(step).height }) / 1e6
 }
 
 // The turn ends at exactly the height and the speed that it starts with.

@@ -66,3 +66,13 @@ test "a motion that's all one pause moves as one" {
   still.move_pause(each(0, 1, 2), 4.0)
   expect still == motion_of([(0, 4.0), (40, 4.0), (90, 4.0)])
 }
+
+test "pauses that adjoin are listed as one" {
+  steps = motion_of([(0, 2.0), (40, 2.0), (60, 2.0), (90, 9.0), (140, 9.0), (300, 2.0)])
+  expect steps.pauses() == [
+    Pause { from: 0, to: 60, height: 2.0 },
+    Pause { from: 90, to: 140, height: 9.0 },
+    Pause { from: 300, to: 360, height: 2.0 },
+  ]
+  expect steps.travel() == 7.0
+}

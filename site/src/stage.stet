@@ -12,7 +12,7 @@ const height = 460.0
 const axle_depth = 324.0
 const lid = -152.0
 
-live travel = F64((workshop.design.motion.highest() - workshop.design.motion.lowest()).units) / 10.0
+live travel = workshop.design.motion.travel()
 live widest = F64(workshop.design.base) + @travel
 
 // The picture's units to a millimeter. The cam has to clear the floor, the roller the lid, and the

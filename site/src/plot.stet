@@ -1,0 +1,76 @@
+// The graph of the rod's height against the crank's angle.
+import vectors { vec2 }
+import ./crank
+import ./motion { Motion, in_millimeters, tallest }
+import ./paths
+import ./stretch { steps_per_turn }
+import ./workshop
+
+const top = in_millimeters(tallest)
+
+// The drawing is in degrees and millimeters, and is stretched to fit. Words and dots would be
+// stretched with it, so they're laid over it, at these percentages.
+pub fn across(degrees: F64) -> F64 { degrees / 360.0 * 100.0 }
+pub fn up(millimeters: F64) -> F64 { millimeters / top * 100.0 }
+
+fn curve_of(motion: Motion) -> Text {
+  paths.through(List.filled_by(steps_per_turn + 1, step => {
+    vec2(crank.degrees_at(step), motion.height_at(step))
+  }))
+}
+
+pub view Plot() {
+  live curve = curve_of(workshop.design.motion)
+
+  <svg viewBox="0 0 360 {top}" preserveAspectRatio="none" aria-hidden="true">
+    <g transform="translate(0 {top}) scale(1 -1)">
+      for degrees in 0..=360 by 30 { <path class="grid" d="M {degrees} 0 V {top}"/> }
+      for height in 0..=30 by 5 { <path class="grid" d="M 0 {height} H 360"/> }
+      <path class="area" d="{@curve} V 0 H 0 Z"/>
+      <path class="curve" d={@curve}/>
+      <Pauses/>
+    </g>
+  </svg>
+  <div aria-hidden="true">
+    <Ticks/>
+    <PauseLabels/>
+    <Playhead/>
+  </div>
+}
+
+view Ticks() {
+  for degrees in 0..=360 by 30 {
+    <span class="tick below" class.minor={degrees % 90 != 0} style.left="{across(F64(degrees))}%">
+      "{degrees}°"
+    </span>
+  }
+  for height in 0..=30 by 5 {
+    <span class="tick beside" style.bottom="{up(F64(height))}%">{height}</span>
+  }
+}
+
+view Pauses() {
+  for pause in workshop.design.motion.pauses() key pause.from {
+    <path class="pause" d="M {pause.from} {in_millimeters(pause.height)} H {pause.to}"/>
+  }
+}
+
+view PauseLabels() {
+  for pause in workshop.design.motion.pauses() key pause.from {
+    if pause.to - pause.from >= 45 {
+      <span
+        class="pause-label"
+        style.left="{across(F64(pause.from + pause.to) / 2.0)}%"
+        style.bottom="{up(in_millimeters(pause.height))}%"
+      >
+        "pause"
+      </span>
+    }
+  }
+}
+
+view Playhead() {
+  <div class="playhead" style.left="{across(crank.degrees)}%">
+    <span style.bottom="{up(workshop.design.motion.height_at(crank.step))}%"></span>
+  </div>
+}
