@@ -1,0 +1,90 @@
+// What a press on the graph takes hold of, and where a drag puts it.
+import ./motion { Height, Millimeters, Motion, Point, in_millimeters, tallest }
+import ./stretch { steps_per_degree }
+
+// These are in pixels. A press that moves less than `slack` is a click, and changes nothing.
+const point_reach = 16.0
+const pause_reach = 10.0
+const slack = 3.0
+
+// A height that's this many millimeters from a neighbor's becomes the same, which makes a pause.
+const magnet = 0.6
+
+// The pointer's distance from the graph's top left corner, and the graph's size, in pixels.
+pub data Pointer { x: F64, y: F64, width: F64, height: F64 }
+
+fn Pointer.degrees(self) -> F64 { @x / @width * 360.0 }
+fn Pointer.millimeters(self) -> F64 { (1.0 - @y / @height) * in_millimeters(tallest) }
+
+fn Pointer.pixels_from(self, degrees: F64, height: Height) -> F64 {
+  across = (degrees - @degrees()) / 360.0 * @width
+  across.hypot((in_millimeters(height) - @millimeters()) / in_millimeters(tallest) * @height)
+}
+
+pub type Grip = point | pause
+
+// A drag always works from the motion as it was at the press, so it can't gather errors.
+pub type Drag {
+  grip: Grip,
+  pub readonly index: Size,
+  original: Motion,
+  pressed_at: Pointer,
+  has_moved: Bool = false,
+}
+
+// Takes hold of a point or a pause, or else adds a point. It's none if there's no room for one.
+pub fn Drag.start(motion: Motion, pointer: Pointer) -> Drag? {
+  if point_near(motion, pointer) is some(index) {
+    return Drag { grip: :point, index, original: motion, pressed_at: pointer }
+  }
+
+  angle = pointer.degrees().round().to_int_clamped(0, 359)
+  under = motion.index_at(angle * steps_per_degree)
+  level = motion.points[under].height
+  if motion.is_pause(under) and pointer.pixels_from(pointer.degrees(), level) <= pause_reach {
+    return Drag { grip: :pause, index: under, original: motion, pressed_at: pointer }
+  }
+
+  var added = motion
+  height = snapped(pointer.millimeters(), [level, motion.points[motion.next(under)].height])
+  index = try added.add(Point { angle, height })
+  Drag { grip: :point, index, original: added, pressed_at: pointer }
+}
+
+fn point_near(motion: Motion, pointer: Pointer) -> Size? {
+  var distances = motion.points.map(point => pointer.pixels_from(F64(point.angle), point.height))
+
+  // The first point is drawn at both ends of the graph.
+  distances[0] = min(distances[0], pointer.pixels_from(360.0, motion.points[0].height))
+  nearest = try distances.min()
+  if nearest <= point_reach { distances.find(nearest) } else { none }
+}
+
+// The motion with what's held moved as far as the pointer has.
+pub fn Drag.follow(edit self, pointer: Pointer) -> Motion {
+  if (pointer.x - @pressed_at.x).hypot(pointer.y - @pressed_at.y) >= slack { @has_moved = true }
+  var moved = @original
+  if not @has_moved { return moved }
+
+  held = @original.points[@index]
+  angle = F64(held.angle) + pointer.degrees() - @pressed_at.degrees()
+  height = in_millimeters(held.height) + pointer.millimeters() - @pressed_at.millimeters()
+  neighbors = [@original.previous(@index), @original.next(@index)]
+  levels = neighbors.map(neighbor => @original.points[neighbor].height)
+  match @grip {
+    :point => moved.move(@index, angle.round().to_int_clamped(0, 360), snapped(height, levels))
+    :pause => moved.move_pause(@index, snapped(height, []))
+  }
+
+  moved
+}
+
+// The nearest of `levels` if it's close, and otherwise the nearest half millimeter on the graph.
+fn snapped(millimeters: F64, levels: [Height]) -> Height {
+  near = levels.filter(level => (in_millimeters(level) - millimeters).abs() <= magnet)
+  if near.min_by(level => (in_millimeters(level) - millimeters).abs()) is some(level) {
+    return level
+  }
+
+  Millimeters.units((millimeters * 2.0).round().to_int_clamped(0, tallest.units / 5) * 5)
+}

@@ -1,0 +1,56 @@
+import ./helpers { motion_of, motion_through, two_pecks }
+
+// The graph here has 2 pixels to a degree, and 10 to a millimeter.
+fn at(degrees: F64, millimeters: F64) -> Pointer {
+  Pointer { x: degrees * 2.0, y: 300.0 - millimeters * 10.0, width: 720.0, height: 300.0 }
+}
+
+fn dragged(motion: Motion, from: Pointer, to: Pointer) -> Motion {
+  var drag = Drag.start(motion, from) else panic("nothing was held")
+  drag.follow(to)
+}
+
+test "a point that's held off center moves as far as the pointer, to half a millimeter" {
+  moved = dragged(two_pecks(), at(54.0, 11.0), at(64.0, 16.4))
+  expect moved.points[1] == Point { angle: 60, height: 15.5 }
+}
+
+test "a click with a shaky hand moves nothing" {
+  fine = motion_of([(0, 0.0), (90, 12.3)])
+  expect dragged(fine, at(90.0, 12.3), at(91.0, 12.2)) == fine
+}
+
+test "a point that comes near its neighbor's height makes a pause" {
+  moved = dragged(motion_of([(0, 0.0), (90, 12.3), (180, 5.0)]), at(180.0, 5.0), at(180.0, 11.8))
+  expect moved.points[2].height == 12.3 and moved.is_pause(1)
+}
+
+test "the dot at 360° is the first point" {
+  expect dragged(two_pecks(), at(360.0, 0.0), at(300.0, 4.0)).points[0]
+    == Point { angle: 0, height: 4.0 }
+}
+
+test "a pause is dragged as one, and only up or down" {
+  moved = dragged(two_pecks(), at(280.0, 0.5), at(240.0, 3.5))
+  expect moved == motion_of([(0, 3.0), (50, 10.0), (100, 0.0), (150, 10.0), (200, 3.0)])
+}
+
+test "a press anywhere else adds a point, if there's room" {
+  expect dragged(two_pecks(), at(280.0, 6.1), at(280.0, 6.1)).points[5]
+    == Point { angle: 280, height: 6.0 }
+  expect Drag.start(two_pecks(), at(52.0, 25.0)) is none
+}
+
+test "a drag can go anywhere without a panic" (
+  points: List<Point>,
+  x: u16,
+  y: u8,
+  dx: i16,
+  dy: i16,
+) {
+  motion = motion_through(points)
+  press = Pointer { x: F64(x % 760) - 20.0, y: F64(y) - 20.0, width: 720.0, height: 215.0 }
+  var drag = Drag.start(motion, press) else return
+  moved = drag.follow(Pointer { ..press, x: F64(dx), y: F64(dy) })
+  expect motion.points.size <= moved.points.size <= motion.points.size + 1
+}
