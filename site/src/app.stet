@@ -1,8 +1,10 @@
+import widgets/toasts
 import ./editor { Editor }
 import ./stage { Stage }
+import ./workshop
 
 view Page() {
-  <main class="workbench">
+  <main class="workbench" on.keydown.escape={workshop.drop_draft()}>
     <header>
       <hgroup>
         <h1>"Wooden Cam Shaper"</h1>
@@ -11,5 +13,6 @@ view Page() {
     </header>
     <div class="toy-side"><Stage/></div>
     <div class="work-side"><Editor/></div>
+    <toasts.ToastList/>
   </main>
 }

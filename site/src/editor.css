@@ -1,5 +1,37 @@
 .plot {
   position: relative;
-  height: clamp(13rem, 30vh, 24rem);
-  margin: 0.9rem 0.9rem 1.6rem 1.7rem;
+  height: clamp(13rem, 28vh, 24rem);
+  margin: 0.6rem 0.9rem 1.6rem 2.8rem;
+  cursor: crosshair;
+  touch-action: none;
+  user-select: none;
+}
+
+.dot {
+  position: absolute;
+  width: 18px;
+  height: 18px;
+  min-height: 0;
+  padding: 0;
+  translate: -50% 50%;
+  border: 2.5px solid var(--primary-text);
+  border-radius: 50%;
+  background: var(--card);
+  cursor: grab;
+}
+
+/* A dot is as easy to catch as it is in drag.stet, even where it hangs over the graph's edge. */
+.dot::after { content: ""; position: absolute; inset: -9px; border-radius: 50% }
+.dot.selected { background: var(--primary-text) }
+.twin { left: 100%; border-style: dotted }
+
+.fields { display: flex; flex-wrap: wrap; align-items: center; gap: 0.4rem 1rem }
+.fields strong { min-width: 3.6rem }
+.fields label { display: flex; align-items: center; gap: 0.4rem; font-weight: normal }
+.fields .input { width: 5.6rem }
+.actions { display: flex; flex-wrap: wrap; margin-inline-start: auto }
+
+@media (max-width: 40rem) {
+  .fields strong { width: 100% }
+  .actions { margin-inline: -0.5rem }
 }

@@ -1,12 +1,91 @@
 // Where the motion is drawn and changed.
-import ./plot { Plot }
+import icons { Icon }
+import ./motion { in_millimeters }
+import ./plot { Plot, across, up }
+import ./shaping
+import ./workshop
 
 pub view Editor() {
   <section class="panel" aria-labelledby="motion-title">
     <header>
       <h2 id="motion-title">"Rise and fall"</h2>
-      <p class="muted">"The rod's height in mm, through one turn of the crank"</p>
+      <p class="muted">"Drag a dot, or press anywhere to add one. Two level dots make a pause."</p>
     </header>
-    <div class="plot"><Plot/></div>
+    <div
+      class="plot"
+      on.pointerdown={shaping.press(event)}
+      on.pointermove={shaping.follow(event)}
+      on.pointerup={shaping.release(event, true)}
+      on.pointercancel={shaping.release(event, false)}
+      // The press has already given a dot the focus, which the browser would take away.
+      on.mousedown={event.prevent_default()}
+    >
+      <Plot/>
+      <Dots/>
+    </div>
+    <PointFields/>
   </section>
+}
+
+view Dots() {
+  live points = workshop.design.motion.points
+
+  for index, point in @points key index {
+    <button
+      id="point-{index}"
+      class="dot plain"
+      class.selected={index == shaping.selected}
+      style.left="{across(F64(point.angle))}%"
+      style.bottom="{up(in_millimeters(point.height))}%"
+      aria-label="Point {index + 1}: {point.height} mm at {point.angle}°"
+      aria-description="Move it with the arrow keys."
+      on.focus={shaping.select(index)}
+      on.keydown={shaping.press_key(event)}
+    ></button>
+  }
+  <span
+    class="dot twin"
+    class.selected={shaping.selected == 0}
+    style.bottom="{up(in_millimeters(@points[0].height))}%"
+    title="The turn ends where it starts"
+  ></span>
+}
+
+view PointFields() {
+  live is_first = shaping.selected == 0
+
+  <div class="fields">
+    <strong>"Point {shaping.selected + 1}"</strong>
+    <Entry field={:angle} shown="{shaping.point.angle}" is_disabled={@is_first}/>
+    <Entry field={:height} shown="{shaping.point.height}"/>
+    <div class="actions">
+      <button class="ghost" disabled={not shaping.has_room} on.click={shaping.add_point()}>
+        <Icon name={icons.plus}/>"Add point"
+      </button>
+      <button class="ghost" disabled={not shaping.has_room} on.click={shaping.add_pause()}>
+        <Icon name={icons.equal}/>"Add pause"
+      </button>
+      <button class="ghost" disabled={@is_first} on.click={shaping.remove_point()}>
+        <Icon name={icons.trash_2}/>"Remove"
+      </button>
+    </div>
+  </div>
+}
+
+view Entry(field: shaping.Field, shown: Str, is_disabled: Bool = false) {
+  <label>
+    {field.label}
+    <span class="input">
+      <input
+        aria-label={field.label}
+        inputmode="decimal"
+        disabled={is_disabled}
+        value={shaping.typed_in(field) else shown}
+        on.input={shaping.type_in(field, value)}
+        on.blur={shaping.finish_typing()}
+        on.keydown.enter={shaping.finish_typing()}
+      />
+      {field.unit}
+    </span>
+  </label>
 }

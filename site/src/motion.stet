@@ -130,6 +130,11 @@ pub fn Motion.pauses(self) -> List<Pause> {
 }
 
 pub fn in_millimeters(length: Millimeters) -> F64 { F64(length.units) / 10.0 }
+
+pub fn nearest_height(millimeters: F64) -> Height {
+  Millimeters.units((millimeters * 10.0).round().to_int_clamped(0, tallest.units))
+}
+
 pub fn nanometers(height: Height) -> Int { height.units * 100_000 }
 
 fn Motion.start_step(self, index: Size) -> Int { @points[index].angle * steps_per_degree }

@@ -23,3 +23,33 @@ pub fn points_in(path: Str) -> List<(F64, F64)> {
 pub fn drawn_points(tab: BrowserTab, selector: Str) -> List<(F64, F64)> {
   points_in(tab.attribute(css(selector), "d") else panic("that isn't a path"))
 }
+
+// Where an angle and a height are on the graph, in pixels.
+pub fn on_graph(tab: BrowserTab, degrees: F64, millimeters: F64) -> (F64, F64) {
+  box = tab.bounding_box(css(".plot"))
+  (box.width * degrees / 360.0, box.height * (1.0 - millimeters / 30.0))
+}
+
+pub fn point_to(tab: BrowserTab, degrees: F64, millimeters: F64) {
+  (x, y) = on_graph(tab, degrees, millimeters)
+  tab.point_at(css(".plot"), x, y)
+}
+
+// Presses at one place on the graph and moves to another, without letting go.
+pub fn pull(tab: BrowserTab, from: (F64, F64), to: (F64, F64)) {
+  point_to(tab, from.0, from.1)
+  tab.pointer_down()
+  point_to(tab, to.0, to.1)
+}
+
+// What a point's label says of it, such as "12.0 mm at 55°". Points are numbered from 1.
+pub fn point(tab: BrowserTab, number: Int) -> Text {
+  tab.name_of(css("#point-{number - 1}")).replace("Point {number}: ", "")
+}
+
+pub fn point_count(tab: BrowserTab) -> Int { tab.count(css("button.dot")) }
+
+pub fn enter(tab: BrowserTab, field: Str, text: Str) {
+  tab.type(field, text)
+  tab.press("enter")
+}

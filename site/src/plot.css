@@ -7,7 +7,7 @@ path { fill: none; vector-effect: non-scaling-stroke }
 .pause { stroke: var(--primary-text); stroke-width: 7px; cursor: ns-resize }
 
 .tick, .pause-label, .playhead, .playhead span { position: absolute; pointer-events: none }
-.tick { color: var(--muted-foreground); font-size: 0.75rem }
+.tick { white-space: nowrap; color: var(--muted-foreground); font-size: 0.75rem }
 .below { top: calc(100% + 0.6rem); translate: -50% }
 .beside { right: calc(100% + 0.75rem); translate: 0 50% }
 

@@ -45,7 +45,7 @@ view Ticks() {
     </span>
   }
   for height in 0..=30 by 5 {
-    <span class="tick beside" style.bottom="{up(F64(height))}%">{height}</span>
+    <span class="tick beside" style.bottom="{up(F64(height))}%">"{height} mm"</span>
   }
 }
 

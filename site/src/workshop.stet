@@ -1,7 +1,27 @@
 // The design that's being worked on, and all that follows from it.
-import ./design { first_design }
+import ./design { Design, first_design }
 
-pub var design = first_design()
+var kept = first_design()
+
+// During a drag, the page shows a draft, which is only kept if the drag ends well.
+var draft: Design? = none
+
+pub live design = @draft else @kept
+pub live has_draft = @draft is not none
 
 pub live cam = @design.cam()
 pub live outline = @cam.outline()
+
+pub fn try_out(make_change: fn(edit Design)) {
+  var changed = @design
+  make_change(edit changed)
+  @draft = changed
+}
+
+pub fn keep_draft() { @kept = @draft.take() else return }
+pub fn drop_draft() { @draft = none }
+
+pub fn change(make_change: fn(edit Design)) {
+  try_out(make_change)
+  keep_draft()
+}

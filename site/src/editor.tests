@@ -1,0 +1,112 @@
+import test_tabs { css }
+import ./page_helpers {
+  drawn_points, enter, on_graph, open_still, point, point_count, point_to, pull,
+}
+
+with test_tabs
+
+test "dragging a dot reshapes the curve and the wheel as it goes, and stops when it's let go" {
+  tab = open_still()
+  pull(tab, (165.0, 12.0), (180.0, 20.0))
+  expect drawn_points(tab, ".curve")[360] == (180.0, 20.0)
+  expect drawn_points(tab, ".wood")[360].1 == 42.0
+  tab.pointer_up()
+  point_to(tab, 100.0, 5.0)
+  expect point(tab, 4) == "20.0 mm at 180°" and tab.value("Height") == "20.0"
+  expect tab.is_focused(css("#point-3"))
+}
+
+test "dragging the end of the turn moves its start too" {
+  tab = open_still()
+  pull(tab, (359.0, 0.5), (340.0, 6.5))
+  tab.pointer_up()
+  curve = drawn_points(tab, ".curve")
+  expect curve[0] == (0.0, 6.0) and curve[720] == (360.0, 6.0)
+}
+
+test "a pause is dragged whole, and stays level" {
+  tab = open_still()
+  pull(tab, (290.0, 0.5), (290.0, 5.5))
+  tab.pointer_up()
+  expect drawn_points(tab, ".curve")[440..].all(((_, height)) => height == 5.0)
+  expect point_count(tab) == 5
+}
+
+test "a press adds one point, even if it's done twice, and says why if it can't" {
+  tab = open_still()
+  for _ in 0..2 {
+    pull(tab, (290.0, 8.0), (290.0, 8.0))
+    tab.pointer_up()
+  }
+
+  expect point_count(tab) == 6 and point(tab, 6) == "8.0 mm at 290°"
+  pull(tab, (57.0, 25.0), (80.0, 25.0))
+  tab.pointer_up()
+  expect point_count(tab) == 6 and tab.is_visible("Points have to be at least 5° apart.")
+}
+
+test "Escape takes back a drag, though the pointer goes on moving" {
+  tab = open_still()
+  pull(tab, (290.0, 8.0), (300.0, 20.0))
+  tab.press("escape")
+  point_to(tab, 310.0, 22.0)
+  tab.pointer_up()
+  expect point_count(tab) == 5
+}
+
+test "a second finger is ignored, and a touch that's interrupted changes nothing" {
+  tab = open_still()
+  (x, y) = on_graph(tab, 55.0, 12.0)
+  (_, higher) = on_graph(tab, 55.0, 20.0)
+  tab.finger_down(css(".plot"), x, y)
+  tab.finger_move(css(".plot"), x, higher)
+  tab.finger_down(css(".plot"), x * 5.0, y, finger: 2)
+  tab.finger_move(css(".plot"), x * 5.0, 10.0, finger: 2)
+  tab.finger_up(finger: 2)
+  expect point(tab, 2) == "20.0 mm at 55°" and point_count(tab) == 5
+  tab.cancel_touch()
+  expect point(tab, 2) == "12.0 mm at 55°"
+}
+
+test "the keys move and remove a point, but the first one stays" {
+  tab = open_still()
+  for key in ["right", "shift+right", "up", "shift+down"] { tab.press_in(css("#point-1"), key) }
+  expect point(tab, 2) == "7.5 mm at 66°"
+  for key in ["delete", "delete", "right", "down"] { tab.press(key) }
+  expect point_count(tab) == 4 and point(tab, 1) == "0.0 mm at 0°"
+  expect tab.is_disabled("Remove") and tab.is_disabled("Angle")
+}
+
+test "a typed angle or height is held to what's possible, and nonsense is ignored" {
+  tab = open_still()
+  enter(tab, "Height", "7.3")
+  enter(tab, "Angle", "500")
+  expect point(tab, 2) == "7.3 mm at 105°" and tab.value("Angle") == "105"
+  expect tab.is_disabled("Add point") and tab.is_disabled("Add pause")
+  enter(tab, "Height", "99")
+  enter(tab, "Height", "tall")
+  expect point(tab, 2) == "30.0 mm at 105°" and tab.value("Height") == "30.0"
+  expect tab.is_visible("Height has to be a number, so it's been left as it was.")
+}
+
+test "a height that's still being typed goes to its own point when another is pressed" {
+  tab = open_still()
+  tab.type("Height", "9")
+  pull(tab, (165.0, 12.0), (165.0, 12.0))
+  tab.pointer_up()
+  expect point(tab, 2) == "9.0 mm at 55°" and point(tab, 4) == "12.0 mm at 165°"
+  tab.type("Height", "8,5")
+  tab.tap(css("#point-1"))
+  expect point(tab, 2) == "9.0 mm at 55°" and point(tab, 4) == "8.5 mm at 165°"
+  expect tab.value("Height") == "9.0"
+}
+
+test "the buttons add a pause, add a point on the curve and remove one" {
+  tab = open_still()
+  tab.click("Add pause")
+  expect point(tab, 3) == "12.0 mm at 82°" and tab.count(css(".pause")) == 2
+  tab.click("Add point")
+  expect point(tab, 4) == "6.0 mm at 96°"
+  tab.click("Remove")
+  expect point(tab, 4) == "0.0 mm at 110°"
+}

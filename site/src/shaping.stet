@@ -1,0 +1,138 @@
+// Which point is selected, and what the pointer, the keys and the buttons do to the motion.
+import widgets/toasts
+import ./drag { Drag, Pointer }
+import ./motion { Millimeters, Point, least_gap, nearest_height, tallest }
+import ./stretch { steps_per_degree }
+import ./workshop
+
+const new_pause_degrees = 30
+
+var chosen: Size = 1
+
+// `pointer_id` keeps a second finger from moving what the first one holds.
+data Hold { drag: Drag, pointer_id: Int }
+var hold: Hold? = none
+
+pub table Field | label: Str | unit: Str {
+  angle         | "Angle"    | "°"
+  height        | "Height"   | "mm"
+}
+
+// What's being typed is kept here, so that a press on another point can finish it first. A browser
+// wouldn't report it until the other point was already selected.
+var typing: (Field, Text)? = none
+
+live motion = workshop.design.motion
+
+// The chosen point may have gone since, as when another design is opened.
+pub live selected: Size = min(@chosen, @motion.points.size - 1)
+pub live point = @motion.points[@selected]
+
+live degrees_to_next = @motion.end_angle(@selected) - @point.angle
+pub live has_room = @degrees_to_next >= 2 * least_gap
+
+pub fn select(index: Size) { @chosen = index }
+
+fn focus_on(index: Size) {
+  select(index)
+  Window.focus("point-{index}")
+}
+
+fn pointer_of(event: PointerEvent) -> Pointer {
+  Pointer { x: event.x, y: event.y, width: event.width, height: event.height }
+}
+
+pub fn press(event: PointerEvent) {
+  if event.button != 0 or (@hold is not none and workshop.has_draft) { return }
+  finish_typing()
+  var drag = Drag.start(@motion, pointer_of(event)) else {
+    toasts.show("Points have to be at least {least_gap}° apart.")
+    return
+  }
+
+  workshop.try_out(it => it.motion = drag.follow(pointer_of(event)))
+  focus_on(drag.index)
+  @hold = Hold { drag, pointer_id: event.id }
+}
+
+pub fn follow(event: PointerEvent) {
+  // Something else, such as Escape, may have ended the draft while the pointer was down.
+  if not workshop.has_draft { @hold = none }
+  if edit @hold is some(held) and held.pointer_id == event.id {
+    moved = held.drag.follow(pointer_of(event))
+    workshop.try_out(it => it.motion = moved)
+  }
+}
+
+pub fn release(event: PointerEvent, is_kept: Bool) {
+  if @hold?.pointer_id != event.id { return }
+  @hold = none
+  if is_kept { workshop.keep_draft() } else { workshop.drop_draft() }
+}
+
+// Moves the selected point as near to this as it can go.
+fn place(angle: Int, height: Millimeters) {
+  index = @selected
+  workshop.change(it => it.motion.move(index, angle, height.clamp(0.0, tallest)))
+}
+
+pub fn typed_in(field: Field) -> Text? {
+  (typed_field, text) = try @typing
+  if typed_field == field { text } else { none }
+}
+
+pub fn type_in(field: Field, text: Str) { @typing = (field, text) }
+
+pub fn finish_typing() {
+  (field, text) = @typing.take() else return
+  number = text.trim().replace(",", ".").to_float() else {
+    toasts.show("{field.label} has to be a number, so it's been left as it was.")
+    return
+  }
+
+  match field {
+    :angle => place(number.round().to_int_clamped(0, 360), @point.height)
+    :height => place(@point.angle, nearest_height(number))
+  }
+}
+
+pub fn press_key(event: KeyEvent) {
+  if event.ctrl or event.meta or event.alt { return }
+  Point { angle, height } = @point
+  times = if event.shift { 10 } else { 1 }
+  rise = Millimeters.units(5 * times)
+  match event.key {
+    "ArrowLeft" => place(angle - times, height)
+    "ArrowRight" => place(angle + times, height)
+    "ArrowUp" => place(angle, height + rise)
+    "ArrowDown" => place(angle, height - rise)
+    "Delete" | "Backspace" => remove_point()
+    else => return
+  }
+
+  event.prevent_default()
+}
+
+// Adds a point on the curve, half way to the next.
+pub fn add_point() {
+  angle = @point.angle + @degrees_to_next / 2
+  add(Point { angle, height: nearest_height(@motion.height_at(angle * steps_per_degree)) })
+}
+
+pub fn add_pause() {
+  add(Point { ..@point, angle: @point.angle + min(new_pause_degrees, @degrees_to_next / 2) })
+}
+
+fn add(new_point: Point) {
+  var added = @motion
+  index = added.add(new_point) else return
+  workshop.change(it => it.motion = added)
+  focus_on(index)
+}
+
+pub fn remove_point() {
+  index = @selected
+  if index == 0 { return }
+  workshop.change(it => it.motion.remove(index))
+  focus_on(index - 1)
+}
