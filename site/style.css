@@ -48,3 +48,9 @@
 }
 
 .panel > header { display: flex; flex-wrap: wrap; align-items: baseline; gap: 0 0.75rem }
+
+/* A check has the same color on the graph, on the wheel and in the report. */
+.check-slope { --mark: light-dark(#c22f1e, #ff8573) }
+.check-hollow { --mark: light-dark(#7a3fc0, #c6a0ff) }
+.check-peak { --mark: light-dark(#9a5b00, #f5b73d) }
+.check-wall { --mark: light-dark(#1f62c4, #82b4ff) }

@@ -1,5 +1,6 @@
 import widgets/toasts
 import ./editor { Editor }
+import ./report { Report }
 import ./stage { Stage }
 import ./workshop
 
@@ -12,7 +13,10 @@ view Page() {
       </hgroup>
     </header>
     <div class="toy-side"><Stage/></div>
-    <div class="work-side"><Editor/></div>
+    <div class="work-side">
+      <Editor/>
+      <Report/>
+    </div>
     <toasts.ToastList/>
   </main>
 }

@@ -32,3 +32,6 @@ path { fill: none; vector-effect: non-scaling-stroke }
 @media (max-width: 40rem) {
   .minor { display: none }
 }
+
+.band { fill: var(--mark); opacity: 0.12 }
+.mark { stroke: var(--mark); stroke-width: 5px; stroke-linecap: round }

@@ -13,14 +13,15 @@ const top = in_millimeters(tallest)
 pub fn across(degrees: F64) -> F64 { degrees / 360.0 * 100.0 }
 pub fn up(millimeters: F64) -> F64 { millimeters / top * 100.0 }
 
-fn curve_of(motion: Motion) -> Text {
-  paths.through(List.filled_by(steps_per_turn + 1, step => {
-    vec2(crank.degrees_at(step), motion.height_at(step))
+// The part of the curve between two steps.
+fn curve_of(motion: Motion, first: Int, last: Int) -> Text {
+  paths.through(List.filled_by(last - first + 1, count => {
+    vec2(crank.degrees_at(first + count), motion.height_at(first + count))
   }))
 }
 
 pub view Plot() {
-  live curve = curve_of(workshop.design.motion)
+  live curve = curve_of(workshop.design.motion, 0, steps_per_turn)
 
   <svg viewBox="0 0 360 {top}" preserveAspectRatio="none" aria-hidden="true">
     <g transform="translate(0 {top}) scale(1 -1)">
@@ -29,6 +30,7 @@ pub view Plot() {
       <path class="area" d="{@curve} V 0 H 0 Z"/>
       <path class="curve" d={@curve}/>
       <Pauses/>
+      <Warnings/>
     </g>
   </svg>
   <div aria-hidden="true">
@@ -52,6 +54,18 @@ view Ticks() {
 view Pauses() {
   for pause in workshop.design.motion.pauses() key pause.from {
     <path class="pause" d="M {pause.from} {in_millimeters(pause.height)} H {pause.to}"/>
+  }
+}
+
+view Warnings() {
+  for finding in workshop.findings {
+    <g class="check-{finding.check.name}">
+      for i, zone in finding.zones key i {
+        (from, to) = (crank.degrees_at(zone.first), crank.degrees_at(zone.last))
+        <rect class="band" x={from} width={to - from} height={top}/>
+        <path class="mark" d={curve_of(workshop.design.motion, zone.first, zone.last)}/>
+      }
+    </g>
   }
 }
 

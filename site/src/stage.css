@@ -42,3 +42,15 @@
 .crank { display: flex; align-items: center; gap: 0.75rem; padding: 0.6rem 1rem 0.9rem }
 .crank input { flex: 1; min-width: 0 }
 .crank span { width: 2.4rem; text-align: end }
+
+.mark {
+  fill: none;
+  stroke: var(--mark);
+  stroke-width: 5px;
+  stroke-linecap: round;
+  stroke-linejoin: round;
+  vector-effect: non-scaling-stroke;
+}
+
+.alarm { fill: var(--mark); font-size: 13px; font-weight: 600; text-anchor: end }
+.roller.stuck { fill: #d9573f }

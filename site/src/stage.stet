@@ -1,8 +1,10 @@
 // The toy: its box, the cam and roller inside, and the controls for its crank.
 import icons { Icon }
+import ./checks { Check }
 import ./crank
 import ./figures
 import ./paths
+import ./wording
 import ./workshop
 
 const width = 400.0
@@ -21,6 +23,9 @@ live scale = min(
   min(108.0 / @widest, 132.0 / (@widest + F64(workshop.design.rig.roller))),
   44.0 / max(@travel, 11.0),
 )
+
+// The checks that fail where the crank is now.
+live troubles = Check.all.filter(check => not check.passes_at(workshop.cam, crank.step))
 
 pub view Stage() {
   <section class="panel stage" aria-label="The toy">
@@ -78,6 +83,11 @@ view Scene() {
   >
     <rect class="back" x="-170" y={lid} width="340" height="280"/>
     <Ruler/>
+    for i, check in @troubles key check.name {
+      <text class="alarm check-{check.name}" x="154" y={lid + 36.0 + 17.0 * F64(i)}>
+        {wording.trouble(check)}
+      </text>
+    }
     <g transform="scale({@scale})"><Wheel/></g>
     <Follower/>
     <Box/>
@@ -115,6 +125,14 @@ view Wheel() {
   </pattern>
   <g id="wheel" transform="rotate({crank.degrees})">
     <path class="wood" fill="url(#grain)" d={@edge}/>
+    for finding in workshop.findings {
+      for i, zone in finding.zones key i {
+        <path
+          class="mark check-{finding.check.name}"
+          d={paths.through(workshop.outline[zone.first..zone.last + 1])}
+        />
+      }
+    }
     <circle class="base-circle" r={workshop.design.base}/>
     <path class="handle" stroke-width={@axle * 1.3} d="M 0 0 V {-@handle}"/>
     <circle class="walnut" r={@axle}/>
@@ -127,7 +145,13 @@ view Follower() {
   live center = -workshop.cam.reach(crank.step) * @scale
   live top = lid - figures.rod_height - workshop.cam.lift(crank.step) * @scale
 
-  <circle id="roller" class="roller" cy={@center} r={@radius}/>
+  <circle
+    id="roller"
+    class="roller"
+    class.stuck={not @troubles.is_empty()}
+    cy={@center}
+    r={@radius}
+  />
   <rect class="rod" x="-4.5" y={@top} width="9" height={@center - @top + 4.5} rx="4.5"/>
   <circle class="pin" cy={@center} r="2"/>
 }

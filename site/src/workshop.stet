@@ -1,4 +1,5 @@
 // The design that's being worked on, and all that follows from it.
+import ./checks
 import ./design { Design, first_design }
 
 var kept = first_design()
@@ -11,6 +12,7 @@ pub live has_draft = @draft is not none
 
 pub live cam = @design.cam()
 pub live outline = @cam.outline()
+pub live findings = checks.inspect(@cam)
 
 pub fn try_out(make_change: fn(edit Design)) {
   var changed = @design

@@ -1,0 +1,22 @@
+ul { display: grid; gap: 2px; margin: 0 -0.4rem; padding: 0; list-style: none }
+li { margin: 0 }
+
+li button {
+  display: grid;
+  grid-template-columns: auto 1fr auto;
+  align-items: center;
+  gap: 0 0.5rem;
+  width: 100%;
+  padding: 0.3rem 0.4rem;
+  border-radius: 0.4rem;
+  text-align: start;
+  white-space: normal;
+}
+
+li button:hover { background: var(--muted) }
+li :global(svg) { color: var(--primary-text) }
+.limit { display: inline-block; margin-inline-start: 0.4rem; color: var(--muted-foreground) }
+.trouble { grid-column: 2 / -1 }
+
+.failed button { background: color-mix(in srgb, var(--mark) 10%, transparent) }
+.failed :global(svg), .failed strong, .trouble { color: var(--mark) }

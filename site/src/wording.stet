@@ -1,0 +1,63 @@
+// How the checks' findings are put into words.
+import ./cam { Rig }
+import ./checks { Check, Finding, Zone }
+import ./stretch { steps_per_degree }
+
+const most_zones_listed = 4
+
+pub table title(check: Check) -> Str {
+  :slope  => "Steepest slope"
+  :hollow => "Tightest hollow"
+  :peak   => "Sharpest peak"
+  :wall   => "Wood round the axle"
+}
+
+pub table trouble(check: Check) -> Str {
+  :slope  => "Would jam"
+  :hollow => "Too tight for the roller"
+  :peak   => "Too sharp to cut"
+  :wall   => "Too thin"
+}
+
+pub fn limit(check: Check, rig: Rig) -> Text {
+  number = check.limit(rig).to_fixed(0)
+  match check {
+    :slope => "at most {number}°"
+    :hollow | :peak => "radius at least {number} mm"
+    :wall => "at least {number} mm"
+  }
+}
+
+pub fn reading(finding: Finding, rig: Rig) -> Text {
+  Finding { check, worst, zones, .. } = finding
+  if not worst.is_finite() { return "none" }
+  if worst < 0.0 {
+    return if check == :peak { "crosses itself" } else { "breaks through" }
+  }
+
+  // A reading that only just fails mustn't be rounded to one that would pass.
+  allowed = check.limit(rig)
+  if check == :slope {
+    "{(if zones.is_empty() { worst } else { max(worst, allowed + 0.1) }).to_fixed(1)}°"
+  } else {
+    "{(if zones.is_empty() { worst } else { min(worst, allowed - 0.1) }).to_fixed(1)} mm"
+  }
+}
+
+// Such as "Would jam at 14°–37° and 73°–96°".
+pub fn warning(finding: Finding) -> Text {
+  var places = finding.zones.map(span)
+  if places.size > most_zones_listed {
+    places.truncate(most_zones_listed - 1)
+    places.push("{finding.zones.size - places.size} more places")
+  }
+
+  last = places.pop() else return ""
+  listed = if places.is_empty() { last } else { "{places.join(", ")} and {last}" }
+  "{trouble(finding.check)} at {listed}"
+}
+
+fn span(zone: Zone) -> Text {
+  (from, to) = (zone.first / steps_per_degree, zone.last.ceil_div(steps_per_degree))
+  if from == to { "{from}°" } else { "{from}°–{to}°" }
+}
