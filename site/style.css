@@ -30,11 +30,14 @@
   gap: 0.5rem 1rem;
 }
 
+.workbench :is(h1, h2, p) { margin: 0 }
 .workbench h1 { font-size: 1.65rem }
 .workbench h2 { font-size: 1.05rem }
-.workbench hgroup p { margin: 0; color: var(--muted-foreground) }
+.workbench hgroup p { color: var(--muted-foreground) }
 
 .toy-side, .work-side { display: grid; gap: 0.9rem }
+
+.pair { display: grid; grid-template-columns: 1.1fr 1fr; gap: 0.9rem }
 
 .panel {
   display: grid;
@@ -54,3 +57,11 @@
 .check-hollow { --mark: light-dark(#7a3fc0, #c6a0ff) }
 .check-peak { --mark: light-dark(#9a5b00, #f5b73d) }
 .check-wall { --mark: light-dark(#1f62c4, #82b4ff) }
+
+@media (max-width: 70rem) {
+  .pair { grid-template-columns: minmax(0, 1fr) }
+}
+
+@media (max-width: 50rem) {
+  .workbench { grid-template-columns: minmax(0, 1fr); padding-inline: 0.6rem }
+}

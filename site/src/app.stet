@@ -1,5 +1,6 @@
 import widgets/toasts
 import ./editor { Editor }
+import ./parts { Parts }
 import ./report { Report }
 import ./stage { Stage }
 import ./workshop
@@ -15,7 +16,7 @@ view Page() {
     <div class="toy-side"><Stage/></div>
     <div class="work-side">
       <Editor/>
-      <Report/>
+      <div class="pair"><Report/><Parts/></div>
     </div>
     <toasts.ToastList/>
   </main>

@@ -85,7 +85,7 @@ view Entry(field: shaping.Field, shown: Str, is_disabled: Bool = false) {
         on.blur={shaping.finish_typing()}
         on.keydown.enter={shaping.finish_typing()}
       />
-      {field.unit}
+      <span>{field.unit}</span>
     </span>
   </label>
 }

@@ -20,3 +20,18 @@ li :global(svg) { color: var(--primary-text) }
 
 .failed button { background: color-mix(in srgb, var(--mark) 10%, transparent) }
 .failed :global(svg), .failed strong, .trouble { color: var(--mark) }
+
+.verdict {
+  display: flex;
+  align-items: center;
+  justify-content: space-between;
+  gap: 0.75rem;
+  min-height: 3.9rem;
+  padding: 0.5rem 0.75rem;
+  border-radius: 0.5rem;
+  background: light-dark(#e3f1e4, #1c3023);
+}
+
+.verdict.bad { background: light-dark(#fbe7e1, #3a211c) }
+.verdict strong { display: block }
+.verdict button { flex: none; border: 1px solid var(--input); background: var(--card) }

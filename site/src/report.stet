@@ -1,5 +1,6 @@
 // Says whether the cam will work, and if not, where and why.
 import icons { Icon }
+import ./cam { largest_base }
 import ./checks { Finding }
 import ./crank
 import ./wording
@@ -8,10 +9,40 @@ import ./workshop
 pub view Report() {
   <section class="panel" aria-labelledby="report-title">
     <header><h2 id="report-title">"Will it work?"</h2></header>
+    <Verdict/>
     <ul>
       for finding in workshop.findings { <Row finding={finding}/> }
     </ul>
   </section>
+}
+
+view Verdict() {
+  live can_be_cut = workshop.offer is :offered(_)
+  live works = @can_be_cut and workshop.findings.all(finding => finding.zones.is_empty())
+
+  <div class="verdict" class.bad={not @works}>
+    <p role="status">
+      <strong>
+        if @works {
+          "It runs smoothly."
+        } else if @can_be_cut {
+          "It won't run smoothly."
+        } else {
+          "It can't be cut."
+        }
+      </strong>
+      if workshop.suggestion is some(base) {
+        <span>"The smallest base radius that works is {base} mm."</span>
+      } else {
+        <span>
+          "No base radius up to {largest_base} mm works. Make the marked parts lower, or spread them over more of the turn."
+        </span>
+      }
+    </p>
+    if workshop.suggestion is some(base) and base != workshop.design.base {
+      <button on.click={workshop.change(it => it.base = base)}>"Use {base} mm"</button>
+    }
+  </div>
 }
 
 view Row(finding: Finding) {

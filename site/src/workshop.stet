@@ -1,6 +1,8 @@
 // The design that's being worked on, and all that follows from it.
 import ./checks
 import ./design { Design, first_design }
+import ./sizing
+import ./template
 
 var kept = first_design()
 
@@ -13,6 +15,8 @@ pub live has_draft = @draft is not none
 pub live cam = @design.cam()
 pub live outline = @cam.outline()
 pub live findings = checks.inspect(@cam)
+pub live suggestion = sizing.smallest_workable(@cam)
+pub live offer = template.offer(@cam)
 
 pub fn try_out(make_change: fn(edit Design)) {
   var changed = @design
