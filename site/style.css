@@ -65,3 +65,15 @@
 @media (max-width: 50rem) {
   .workbench { grid-template-columns: minmax(0, 1fr); padding-inline: 0.6rem }
 }
+
+@page { margin: 12mm }
+
+/* Only a template is printed. The picture of the toy isn't to scale, and may not be fit to cut. */
+@media screen {
+  .print-hint { display: none }
+}
+
+@media print {
+  .workbench { display: block; padding: 0 }
+  .workbench > :not(dialog, .print-hint), .workbench:has(dialog) .print-hint { display: none }
+}

@@ -45,7 +45,7 @@ test "a quick fall needs a smaller cam once it's only cranked forward" {
 test "when no size works, it says what to change" {
   tab = open_still()
   enter(tab, "Angle", "105")
-  expect verdict(tab)[0] == "It can't be cut."
+  expect verdict(tab)[0] == "There's no template, since a peak is too sharp."
   expect verdict(tab)[1].starts_with("No base radius up to 150 mm works.")
   expect tab.count(css(".verdict button")) == 0
 }

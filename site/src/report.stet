@@ -17,18 +17,16 @@ pub view Report() {
 }
 
 view Verdict() {
-  live can_be_cut = workshop.offer is :offered(_)
-  live works = @can_be_cut and workshop.findings.all(finding => finding.zones.is_empty())
+  live works =
+    workshop.offer is :offered(_) and workshop.findings.all(finding => finding.zones.is_empty())
 
   <div class="verdict" class.bad={not @works}>
     <p role="status">
       <strong>
-        if @works {
-          "It runs smoothly."
-        } else if @can_be_cut {
-          "It won't run smoothly."
-        } else {
-          "It can't be cut."
+        match workshop.offer {
+          :refused(reason) => "There's no template, since {wording.refusal(reason)}."
+          :offered(_) if @works => "It runs smoothly."
+          :offered(_) => "It won't run smoothly."
         }
       </strong>
       if workshop.suggestion is some(base) {

@@ -2,6 +2,7 @@
 import ./cam { Rig }
 import ./checks { Check, Finding, Zone }
 import ./stretch { steps_per_degree }
+import ./template { Refusal }
 
 const most_zones_listed = 4
 
@@ -17,6 +18,12 @@ pub table trouble(check: Check) -> Str {
   :hollow => "Too tight for the roller"
   :peak   => "Too sharp to cut"
   :wall   => "Too thin"
+}
+
+pub table refusal(reason: Refusal) -> Str {
+  :sharp_peak => "a peak is too sharp"
+  :thin_wall  => "the axle leaves too little wood"
+  :crossing   => "the outline crosses itself"
 }
 
 pub fn limit(check: Check, rig: Rig) -> Text {

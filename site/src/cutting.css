@@ -1,0 +1,18 @@
+@media screen {
+  .cutting { width: min(56rem, 100vw - 1.5rem); max-width: none }
+  .layout { display: grid; grid-template-columns: minmax(0, 1.2fr) minmax(0, 1fr); gap: 1.75rem }
+}
+
+@media screen and (max-width: 50rem) {
+  .layout { grid-template-columns: minmax(0, 1fr) }
+  .instructions { order: -1 }
+}
+
+.instructions { display: grid; align-content: start; gap: 0.9rem }
+.instructions h2 { font-family: var(--font-heading); font-size: 1.5rem }
+ol { display: grid; gap: 0.5rem; margin: 0 }
+
+@media print {
+  .cutting { width: auto; max-width: none; margin: 0; padding: 0; border: 0 }
+  .instructions { display: none }
+}

@@ -1,0 +1,81 @@
+// The button that offers a template, and the dialog that prints or downloads it.
+import browser
+import icons { Icon }
+import widgets/dialog
+import ./paper
+import ./sheet { Sheets }
+import ./template { Template }
+import ./wording
+import ./workshop
+
+var is_open = false
+
+// The design can change under the dialog, from another tab.
+task close_when_refused {
+  run while @is_open and workshop.offer is :refused(_)
+
+  @is_open = false
+}
+
+pub view TemplateButton() {
+  <button class="primary" disabled={workshop.offer is :refused(_)} on.click={@is_open = true}>
+    <Icon name={icons.scissors}/>"Cutting template"
+  </button>
+}
+
+pub view TemplateDialog() {
+  if @is_open and workshop.offer is :offered(template) {
+    <dialog.Dialog class="cutting" aria-labelledby="cutting-title" on.close={@is_open = false}>
+      <div class="layout">
+        <Sheets template={template}/>
+        <Instructions template={template}/>
+      </div>
+    </dialog.Dialog>
+  }
+}
+
+fn download(template: Template) {
+  drawing = paper.cutting_file(template, workshop.design.rig.axle_radius())
+  Files.download(File([drawing], "cam-{workshop.design.base}mm.svg", type: "image/svg+xml"))
+}
+
+view Instructions(template: Template) {
+  live rig = workshop.design.rig
+  live blank = paper.blank_for(template)
+  live sheets = paper.sheets_for(template)
+  live is_one_sheet =
+    @sheets.across.length == paper.frame_width and @sheets.down.length == paper.frame_height
+
+  <div class="instructions">
+    <h2 id="cutting-title">"Cut your cam"</h2>
+    for finding in workshop.findings {
+      if not finding.zones.is_empty() { <p class="alert warning">"{wording.warning(finding)}."</p> }
+    }
+    <ol>
+      <li>"Print at 100%, and check the 100 mm line with a ruler."</li>
+      if not @is_one_sheet {
+        <li>"Trim the sheets to their frames, and tape them edge to edge so the spokes meet."</li>
+      }
+      <li>
+        "Glue it to plywood of at least "
+        <strong>"{@blank.across.length} × {@blank.down.length} mm"</strong> "."
+      </li>
+      <li>
+        "Drill the {@rig.axle} mm hole first. Saw just outside the line, and sand down to it."
+      </li>
+      <li>
+        "Fit a {@rig.roller} mm roller straight above the axle. Another size needs another outline."
+      </li>
+    </ol>
+    <div class="row">
+      <button class="primary" autofocus on.click={Window.print()}>
+        <Icon name={icons.printer}/>"Print"
+      </button>
+      <button on.click={download(template)}><Icon name={icons.download}/>"Download SVG"</button>
+      <button class="ghost" on.click={@is_open = false}>"Close"</button>
+    </div>
+    <small class="muted">
+      "The SVG is for a laser cutter or a router. It doesn't allow for the width of the cut."
+    </small>
+  </div>
+}

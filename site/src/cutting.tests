@@ -1,0 +1,75 @@
+import test_tabs { css, role }
+import ./page_helpers { drawn_points, enter, number_in, open_still }
+
+with test_tabs
+
+test "the template has the design's outline and hole, and the file has the same" {
+  tab = open_still()
+  enter(tab, "Axle diameter", "8")
+  tab.click("Cutting template")
+  outline = drawn_points(tab, "#outline")
+  expect outline.size == 720 and outline[0] == (0.0, -22.0) and outline[110] == (-27.851, -19.502)
+  expect number_in(tab, "#hole", "r") == 4.0
+  expect tab.texts(css(".details"))
+    == ["Base radius 22 mm · Roller diameter 12 mm · Axle diameter 8 mm · Travel 12.0 mm"]
+  expect tab.count(css(".caution, .alert")) == 0
+
+  tab.click("Download SVG")
+  [file] = tab.downloads() else panic("there should be one download")
+  expect file.name == "cam-22mm.svg" and file.text().contains(`r="4"`)
+  expect file.text().contains(tab.attribute(css("#outline"), "d") else panic("no outline"))
+  tab.click("Close")
+  expect not tab.is_visible(role(:dialog))
+}
+
+test "it prints at its true size, with nothing else on the page" {
+  tab = open_still()
+  enter(tab, "Base radius", "40")
+  tab.click("Cutting template")
+  blank = tab.texts(css("dialog li strong"))
+  tab.set_printing(true)
+  pixels = 96.0 / 25.4
+  expect tab.bounding_box(css("#ruler")).width.is_near(100.0 * pixels, 1.0)
+  box = tab.bounding_box(css("#outline"))
+  (width, height) = (box.width / pixels, box.height / pixels)
+  [wide, _, tall, _] =
+    blank[0].words().list().map(word => word.to_float() else 0.0) else panic("no size")
+  expect 80.0 < width <= wide < width + 2.0 and 80.0 < height <= tall < height + 2.0
+  expect not tab.is_visible("Print") and not tab.is_visible(css(".scene, .print-hint"))
+}
+
+test "a self-crossing outline can't be opened as a template, or printed from the page" {
+  tab = open_still()
+  enter(tab, "Roller diameter", "40")
+  enter(tab, "Base radius", "8")
+  expect tab.is_visible("crosses itself") and tab.is_disabled("Cutting template")
+  expect tab.is_visible("There's no template, since a peak is too sharp.")
+  tab.set_printing(true)
+  expect not tab.is_visible(css(".scene")) and tab.is_visible(css(".print-hint"))
+  tab.set_printing(false)
+  tab.click("Use 21 mm")
+  expect tab.is_enabled("Cutting template")
+}
+
+test "a cam that would jam is offered with its warning on the sheet" {
+  tab = open_still()
+  enter(tab, "Height", "20")
+  tab.click("Cutting template")
+  expect tab.texts(css(".caution")) == ["Warning: Would jam at 9°–39° and 71°–101°"]
+  expect tab.texts(css(".alert")) == ["Would jam at 9°–39° and 71°–101°."]
+}
+
+test "a large cam is spread over sheets that meet edge to edge" {
+  tab = open_still()
+  enter(tab, "Base radius", "120")
+  tab.click("Cutting template")
+  corners = [1, 2, 3, 4].map(number => {
+    view_box = tab.attribute(css(".sheet:nth-child({number}) .window"), "viewBox") else ""
+    view_box.words().list().filter_map(word => word.to_int())
+  })
+
+  (left, top) = (corners[0][0], corners[0][1])
+  expect corners[1] == [left + 180, top, 180, 190] and corners[2] == [left, top + 190, 180, 190]
+  expect corners[3] == [left + 180, top + 190, 180, 190] and tab.count(css(".sheet")) == 4
+  expect tab.has_text(css("dialog ol"), "tape them edge to edge")
+}

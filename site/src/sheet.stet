@@ -1,0 +1,102 @@
+// The printed pages of a template. They're drawn in millimeters, and print at their true size.
+import ./paper { frame_height, frame_width }
+import ./template { Template }
+import ./wording
+import ./workshop
+
+const page_width = frame_width + 2
+const page_height = 240
+const frame_top = 24
+const frame_bottom = frame_top + frame_height
+
+pub view Sheets(template: Template) {
+  live area = paper.sheets_for(template)
+  live columns = @area.across.length / frame_width
+  live rows = @area.down.length / frame_height
+
+  <div class="sheets" style.--columns={@columns}>
+    for row in 0..@rows {
+      for column in 0..@columns {
+        <Sheet
+          template={template}
+          left={@area.across.start + column * frame_width}
+          top={@area.down.start + row * frame_height}
+          place={if @rows * @columns == 1 { "" } else { "Row {row + 1}, column {column + 1}" }}
+        />
+      }
+    }
+  </div>
+}
+
+view Sheet(template: Template, left: Int, top: Int, place: Str) {
+  <svg
+    class="sheet"
+    width="{page_width}mm"
+    height="{page_height}mm"
+    viewBox="-1 0 {page_width} {page_height}"
+    role="img"
+    aria-label="Cutting template {place}"
+  >
+    <Heading place={place}/>
+    <svg
+      class="window"
+      y={frame_top}
+      width={frame_width}
+      height={frame_height}
+      viewBox="{left} {top} {frame_width} {frame_height}"
+    >
+      <Drawing template={template}/>
+    </svg>
+    <rect class="guide" y={frame_top} width={frame_width} height={frame_height}/>
+    <Ruler/>
+  </svg>
+}
+
+view Heading(place: Str) {
+  live design = workshop.design
+  live warnings = workshop.findings.filter(finding => not finding.zones.is_empty())
+
+  <text class="title" y="6">"Cam template"</text>
+  <text x={frame_width} y="6" text-anchor="end">{place}</text>
+  <text class="details" y="12">
+    "Base radius {@design.base} mm · Roller diameter {@design.rig.roller} mm · "
+    "Axle diameter {@design.rig.axle} mm · Travel {@design.motion.travel().to_fixed(1)} mm"
+  </text>
+  for i, finding in @warnings {
+    <text class="caution" y={17.0 + 4.5 * F64(i)}>"Warning: {wording.warning(finding)}"</text>
+  }
+}
+
+view Drawing(template: Template) {
+  live rig = workshop.design.rig
+  live base = F64(workshop.design.base)
+  live rim = F64(template.corners[0].y) / 1000.0
+  live arrow = (@base + @rig.axle_radius()) / 2.0
+
+  // The spokes run on from sheet to sheet, which helps in lining them up.
+  for degrees in 0..360 by 30 {
+    <path class="guide" transform="rotate({degrees})" d="M 0 0 V -300"/>
+  }
+  <circle class="guide" r={@base}/>
+  <path class="cut" id="outline" d={paper.path_of(template)}/>
+  <circle class="cut" id="hole" r={@rig.axle_radius()}/>
+  <path class="line" d="M -1.5 0 H 1.5 M 0 -1.5 V 1.5"/>
+  <path d="M 0 {@rim - 0.5} l -1.2 -2.5 h 2.4 Z"/>
+  <text x="2" y={@rim - 3.0}>"0°"</text>
+  <path class="line" d="M 0 {-@arrow} A {@arrow} {@arrow} 0 0 1 {@arrow} 0"/>
+  <path d="M {@arrow} 1.5 l -1 -2.2 h 2 Z"/>
+}
+
+view Ruler() {
+  <g transform="translate(0 {frame_bottom + 10})">
+    <path class="line" id="ruler" d="M 0 0 H 100"/>
+    for at in 0..=100 by 10 {
+      <path class="line" d="M {at} 0 v {if at % 50 == 0 { -4 } else { -2 }}"/>
+    }
+    <text y="5.5">"This line has to measure 100 mm. If it doesn't, print again at 100%."</text>
+    <text y="10.5">
+      "The cam turns as the arrow shows, with the roller straight above the axle."
+      if workshop.design.rig.is_one_way { " Never crank it backward." }
+    </text>
+  </g>
+}
