@@ -1,6 +1,7 @@
 import widgets/toasts
 import ./cutting
 import ./editor { Editor }
+import ./examples { Examples }
 import ./parts { Parts }
 import ./report { Report }
 import ./stage { Stage }
@@ -15,7 +16,7 @@ view Page() {
       </hgroup>
       <div class="row"><cutting.TemplateButton/></div>
     </header>
-    <div class="toy-side"><Stage/></div>
+    <div class="toy-side"><Stage/><Examples/></div>
     <div class="work-side">
       <Editor/>
       <div class="pair"><Report/><Parts/></div>

@@ -1,6 +1,6 @@
 .plot {
   position: relative;
-  height: clamp(13rem, 28vh, 24rem);
+  height: clamp(13rem, 32vh, 24rem);
   margin: 0.6rem 0.9rem 1.6rem 2.8rem;
   cursor: crosshair;
   touch-action: none;

@@ -12,5 +12,10 @@ path, circle, rect, ellipse {
 .green { fill: #5b9a6b }
 .blue { fill: #4f93b0 }
 .walnut { fill: #94633a }
+.deep { fill: #37708c }
+.fur { fill: #d9c3a8 }
+.pink { fill: #f0b3ac }
+.carrot { fill: #ea8a3a }
+.steel { fill: #8794a0 }
 .seed { fill: #e8cf8e }
 .ink { fill: #33200f; stroke: none }

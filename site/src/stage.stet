@@ -92,7 +92,11 @@ view Scene() {
     <Follower/>
     <Box/>
     <g transform="translate(0 {lid})">
-      <figures.Bird lift={workshop.cam.lift(crank.step) * @scale} travel={@travel * @scale}/>
+      <figures.Figure
+        toy={workshop.design.toy}
+        lift={workshop.cam.lift(crank.step) * @scale}
+        travel={@travel * @scale}
+      />
     </g>
   </svg>
 }

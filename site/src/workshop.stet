@@ -1,10 +1,10 @@
 // The design that's being worked on, and all that follows from it.
 import ./checks
-import ./design { Design, first_design }
+import ./design { Design, example }
 import ./sizing
 import ./template
 
-var kept = first_design()
+var kept = example(:bird)
 
 // During a drag, the page shows a draft, which is only kept if the drag ends well.
 var draft: Design? = none

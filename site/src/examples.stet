@@ -1,0 +1,33 @@
+// The toys to start from, each with a picture of its cam.
+import ./design { Toy, example }
+import ./paths
+import ./workshop
+
+pub view Examples() {
+  <section class="panel" aria-labelledby="examples-title">
+    <header><h2 id="examples-title">"Start from a toy"</h2></header>
+    <div class="toys">
+      for toy in Toy.all {
+        <button
+          class="plain"
+          aria-label={toy.title}
+          aria-current={toy == workshop.design.toy}
+          on.click={workshop.change(it => it = example(toy))}
+        >
+          <Thumbnail toy={toy}/>
+          <span><strong>{toy.title}</strong> <small>{toy.habit}</small></span>
+        </button>
+      }
+    </div>
+  </section>
+}
+
+view Thumbnail(toy: Toy) {
+  live sample = example(toy)
+  live reach = F64(@sample.base) + @sample.motion.travel()
+
+  <svg viewBox="{-@reach} {-@reach} {2.0 * @reach} {2.0 * @reach}" aria-hidden="true">
+    <path d="{paths.through(@sample.cam().outline())} Z"/>
+    <circle r={@reach / 10.0}/>
+  </svg>
+}
