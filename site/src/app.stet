@@ -1,4 +1,7 @@
+import icons { Icon }
+import widgets/shortcuts { Command }
 import widgets/toasts
+import widgets/tooltips
 import ./cutting
 import ./editor { Editor }
 import ./examples { Examples }
@@ -7,14 +10,34 @@ import ./report { Report }
 import ./stage { Stage }
 import ./workshop
 
+type Shortcut = undo | redo | cancel
+
+live commands = [
+  Command { id: Shortcut.undo, label: "Undo", keys: "mod+z" },
+  Command { id: Shortcut.redo, label: "Redo", keys: "mod+shift+z" },
+  Command { id: Shortcut.redo, label: "Redo", keys: "mod+y" },
+  Command { id: Shortcut.cancel, label: "Cancel the drag", keys: "escape" },
+]
+
+var listener = shortcuts.Listener()
+
+fn press_key(event: KeyEvent) {
+  shortcut = @listener.press(event, @commands) else return
+  match shortcut {
+    :undo => workshop.go_back()
+    :redo => workshop.go_forward()
+    :cancel => workshop.drop_draft()
+  }
+}
+
 view Page() {
-  <main class="workbench" on.keydown.escape={workshop.drop_draft()}>
+  <main class="workbench" on.keydown={press_key(event)}>
     <header>
       <hgroup>
         <h1>"Wooden Cam Shaper"</h1>
         <p>"Draw how your toy should move, and cut the wheel that does it."</p>
       </hgroup>
-      <div class="row"><cutting.TemplateButton/></div>
+      <Toolbar/>
     </header>
     <div class="toy-side"><Stage/><Examples/></div>
     <div class="work-side">
@@ -24,5 +47,30 @@ view Page() {
     <p class="print-hint">"To print a cam at its true size, press “Cutting template” first."</p>
     <cutting.TemplateDialog/>
     <toasts.ToastList/>
+    <tooltips.Tooltips/>
   </main>
+}
+
+view Toolbar() {
+  <div class="row">
+    <button
+      class="ghost icon"
+      aria-label="Undo"
+      data-tip="Undo"
+      disabled={not workshop.can_undo}
+      on.click={workshop.go_back()}
+    >
+      <Icon name={icons.undo_2}/>
+    </button>
+    <button
+      class="ghost icon"
+      aria-label="Redo"
+      data-tip="Redo"
+      disabled={not workshop.can_redo}
+      on.click={workshop.go_forward()}
+    >
+      <Icon name={icons.redo_2}/>
+    </button>
+    <cutting.TemplateButton/>
+  </div>
 }

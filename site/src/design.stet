@@ -1,4 +1,5 @@
 // Everything that the maker has chosen, and the examples that she can start from.
+import json { Json }
 import ./cam { BaseRadius, Cam, Rig }
 import ./motion { Height, Motion, Point }
 
@@ -10,6 +11,7 @@ pub table Toy | title: Str | habit: Str {
 }
 
 pub data Design { toy: Toy, motion: Motion, rig: Rig, base: BaseRadius }
+pub Design is Json
 
 pub fn Design.cam(self) -> Cam { Cam(@motion, @rig, @base) }
 

@@ -1,4 +1,5 @@
 // The rise and fall that's wanted: a few points, and the smooth curve through them.
+import json { Json }
 import ./stretch { Chord, Pose, Stretch, steps_per_degree, steps_per_turn }
 
 // Points are kept this many degrees apart, so that every stretch is sampled ten times or more.
@@ -15,6 +16,8 @@ pub data Point { angle: Angle, height: Height }
 // The first point is at 0°. It's also the point at 360°, so there's no second height to disagree.
 pub type Motion { pub readonly points: List<Point> }
   claim are_spaced(@points)
+
+pub Motion is Json
 
 fn are_spaced(points: [Point]) -> Bool {
   claim result

@@ -1,0 +1,76 @@
+import test_tabs { css, role, wait }
+import ./page_helpers { enter, open_still, point, point_count, point_to, pull }
+
+with test_tabs
+
+test "a whole drag is one step to undo and redo, and a click is none" {
+  tab = open_still()
+  pull(tab, (55.0, 12.0), (55.0, 12.0))
+  tab.pointer_up()
+  expect tab.is_disabled("Undo")
+  pull(tab, (290.0, 8.0), (280.0, 15.0))
+  point_to(tab, 300.0, 20.0)
+  tab.pointer_up()
+  tab.press("ctrl+z")
+  expect point_count(tab) == 5 and tab.is_disabled("Undo")
+  tab.click("Redo")
+  expect point(tab, 6) == "20.0 mm at 300°" and tab.is_disabled("Redo")
+}
+
+test "Undo in the middle of a drag takes back only the drag" {
+  tab = open_still()
+  enter(tab, "Height", "9")
+  pull(tab, (290.0, 8.0), (280.0, 15.0))
+  tab.press("ctrl+z")
+  point_to(tab, 300.0, 20.0)
+  tab.pointer_up()
+  expect point_count(tab) == 5 and point(tab, 2) == "9.0 mm at 55°"
+}
+
+test "starting from another toy can be undone" {
+  tab = open_still()
+  enter(tab, "Height", "9")
+  tab.click("Boat")
+  tab.click("Undo")
+  expect point(tab, 2) == "9.0 mm at 55°" and tab.count(css(".scene .bird")) == 1
+}
+
+test "the design is still there after a reload" {
+  tab = open_still()
+  tab.click("Hammer")
+  enter(tab, "Height", "9.3")
+  tab.type("Roller diameter slider", "10")
+  tab.reload()
+  expect point(tab, 2) == "9.3 mm at 240°" and tab.value("Roller diameter") == "10"
+  expect tab.is_checked("Only cranked forward")
+}
+
+test "a saved design that breaks the rules isn't used" {
+  tab = open_still()
+  enter(tab, "Height", "9")
+  good = tab.stored(:local, "design") else panic("nothing was saved")
+  for (from, to) in [(":55", ":109"), (":22", ":0"), (":9", ":31")] {
+    tab.store(:local, "design", good.replace(from, to))
+    tab.reload()
+    expect point(tab, 2) == "12.0 mm at 55°"
+  }
+}
+
+test "the page goes on working when nothing can be saved" {
+  tab = open_still()
+  tab.set_storage_full(true)
+  enter(tab, "Height", "9")
+  expect point(tab, 2) == "9.0 mm at 55°"
+}
+
+test "a change in another tab ends this one's history, and withdraws a template that it spoils" {
+  (first, second) = (open_still(), open_still())
+  enter(first, "Height", "9")
+  first.click("Cutting template")
+  enter(second, "Angle", "105")
+  wait(1s)
+  expect not first.is_visible(role(:dialog)) and first.is_disabled("Undo")
+  second.click("Undo")
+  wait(1s)
+  expect point(first, 2) == "9.0 mm at 55°" and not first.is_visible(role(:dialog))
+}
