@@ -1,4 +1,5 @@
 import icons { Icon }
+import widgets/dialog
 import widgets/shortcuts { Command }
 import widgets/toasts
 import widgets/tooltips
@@ -7,6 +8,7 @@ import ./editor { Editor }
 import ./examples { Examples }
 import ./parts { Parts }
 import ./report { Report }
+import ./sharing
 import ./stage { Stage }
 import ./workshop
 
@@ -46,6 +48,7 @@ view Page() {
     </div>
     <p class="print-hint">"To print a cam at its true size, press “Cutting template” first."</p>
     <cutting.TemplateDialog/>
+    <dialog.ConfirmDialog/>
     <toasts.ToastList/>
     <tooltips.Tooltips/>
   </main>
@@ -70,6 +73,9 @@ view Toolbar() {
       on.click={workshop.go_forward()}
     >
       <Icon name={icons.redo_2}/>
+    </button>
+    <button class="ghost" on.click={sharing.copy_link()}>
+      <Icon name={icons.link}/>"Copy link"
     </button>
     <cutting.TemplateButton/>
   </div>

@@ -1,0 +1,51 @@
+// A design can be carried in a link, after its #, so it's never sent to a server.
+import browser
+import codec
+import json
+import router
+import widgets/dialog
+import widgets/toasts
+import ./design { Design, example }
+import ./workshop
+
+fn design_in(fragment: Str) -> Design? {
+  json.try_decode<Design>(try (try codec.from_base64(fragment)).utf8())
+}
+
+pub action copy_link() {
+  skip if running
+
+  fragment = codec.base64_url(json.encode(workshop.design))
+  if await Clipboard.write("{window.origin}{window.location.pathname}#{fragment}") {
+    toasts.show("A link to this design has been copied.", kind: :success)
+  } else {
+    toasts.show("This browser wouldn't copy the link.", kind: :error)
+  }
+}
+
+// Only one design is saved, and Undo doesn't outlast the tab, so her own work isn't replaced
+// unasked.
+fn may_replace_with(shared: Design) -> Bool {
+  if workshop.design == shared or workshop.design == example(workshop.design.toy) { return true }
+  await dialog.confirm(
+    "Open the design from this link?",
+    detail: "It will replace the one that you've been working on.",
+    accept: "Open it",
+    decline: "Keep mine",
+  )
+}
+
+task open_link {
+  restart on router.fragment()
+
+  fragment = router.fragment()
+  if fragment.is_empty() { return }
+  if design_in(fragment) is some(shared) {
+    if await may_replace_with(shared) { workshop.change(it => it = shared) }
+  } else {
+    toasts.show("That link is damaged, so your own design is still here.", kind: :error)
+  }
+
+  // Otherwise a reload would put the link's design back over any changes to it.
+  router.replace("/")
+}
