@@ -64,6 +64,10 @@
 
 @media (max-width: 50rem) {
   .workbench { grid-template-columns: minmax(0, 1fr); padding-inline: 0.6rem }
+
+  /* In one column, the graph comes straight after the toy, so that both can be seen at once. */
+  .toy-side, .work-side { display: contents }
+  .toy-side > :last-child { order: 1 }
 }
 
 @page { margin: 12mm }

@@ -1,9 +1,9 @@
-.stage { padding: 0; overflow: hidden; gap: 0 }
+.stage { padding: 0; gap: 0; background: linear-gradient(var(--sky), var(--card) 85%) }
 
 .scene {
   display: block;
   width: 100%;
-  background: linear-gradient(var(--sky), var(--card));
+  margin-inline: auto;
   cursor: grab;
   user-select: none;
   /* A finger can still scroll the page from here, and cranks by starting sideways. */
@@ -54,3 +54,8 @@
 
 .alarm { fill: var(--mark); font-size: 13px; font-weight: 600; text-anchor: end }
 .roller.stuck { fill: #d9573f }
+
+@media (max-width: 50rem) {
+  .scene { width: clamp(13rem, 30vh, 100%) }
+  .crank { padding-block: 0.2rem 0.5rem }
+}
