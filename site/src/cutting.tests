@@ -7,9 +7,9 @@ test "the template has the design's outline and hole, and the file has the same"
   tab = open_still()
   enter(tab, "Axle diameter", "8")
   tab.click("Cutting template")
-  outline = drawn_points(tab, "#outline")
+  outline = drawn_points(tab, ".edge")
   expect outline.size == 720 and outline[0] == (0.0, -22.0) and outline[110] == (-27.851, -19.502)
-  expect number_in(tab, "#hole", "r") == 4.0
+  expect number_in(tab, ".hole", "r") == 4.0
   expect tab.texts(css(".details"))
     == ["Base radius 22 mm · Roller diameter 12 mm · Axle diameter 8 mm · Travel 12.0 mm"]
   expect tab.count(css(".caution, .alert")) == 0
@@ -17,7 +17,7 @@ test "the template has the design's outline and hole, and the file has the same"
   tab.click("Download SVG")
   [file] = tab.downloads() else panic("there should be one download")
   expect file.name == "cam-22mm.svg" and file.text().contains(`r="4"`)
-  expect file.text().contains(tab.attribute(css("#outline"), "d") else panic("no outline"))
+  expect file.text().contains(tab.attribute(css(".edge"), "d") else panic("no outline"))
   tab.click("Close")
   expect not tab.is_visible(role(:dialog))
 }
@@ -29,8 +29,8 @@ test "it prints at its true size, with nothing else on the page" {
   blank = tab.texts(css("dialog li strong"))
   tab.set_printing(true)
   pixels = 96.0 / 25.4
-  expect tab.bounding_box(css("#ruler")).width.is_near(100.0 * pixels, 1.0)
-  box = tab.bounding_box(css("#outline"))
+  expect tab.bounding_box(css(".gauge")).width.is_near(100.0 * pixels, 1.0)
+  box = tab.bounding_box(css(".edge"))
   (width, height) = (box.width / pixels, box.height / pixels)
   [wide, _, tall, _] =
     blank[0].words().list().map(word => word.to_float() else 0.0) else panic("no size")

@@ -78,8 +78,8 @@ view Drawing(template: Template) {
     <path class="guide" transform="rotate({degrees})" d="M 0 0 V -300"/>
   }
   <circle class="guide" r={@base}/>
-  <path class="cut" id="outline" d={paper.path_of(template)}/>
-  <circle class="cut" id="hole" r={@rig.axle_radius()}/>
+  <path class="cut edge" d={paper.path_of(template)}/>
+  <circle class="cut hole" r={@rig.axle_radius()}/>
   <path class="line" d="M -1.5 0 H 1.5 M 0 -1.5 V 1.5"/>
   <path d="M 0 {@rim - 0.5} l -1.2 -2.5 h 2.4 Z"/>
   <text x="2" y={@rim - 3.0}>"0°"</text>
@@ -89,7 +89,7 @@ view Drawing(template: Template) {
 
 view Ruler() {
   <g transform="translate(0 {frame_bottom + 10})">
-    <path class="line" id="ruler" d="M 0 0 H 100"/>
+    <path class="line gauge" d="M 0 0 H 100"/>
     for at in 0..=100 by 10 {
       <path class="line" d="M {at} 0 v {if at % 50 == 0 { -4 } else { -2 }}"/>
     }
