@@ -36,7 +36,7 @@ pub view Parts() {
     />
     <Setting
       label="Slope limit"
-      hint="30° suits bare wood"
+      hint="30° is usual"
       unit="°"
       least={15}
       most={45}

@@ -77,7 +77,7 @@ view Drawing(template: Template) {
   for degrees in 0..360 by 30 {
     <path class="guide" transform="rotate({degrees})" d="M 0 0 V -300"/>
   }
-  <circle class="guide" r={@base}/>
+  <circle class="guide" stroke-dasharray="1 1.5" r={@base}/>
   <path class="cut edge" d={paper.path_of(template)}/>
   <circle class="cut hole" r={@rig.axle_radius()}/>
   <path class="line" d="M -1.5 0 H 1.5 M 0 -1.5 V 1.5"/>
