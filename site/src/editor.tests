@@ -110,3 +110,10 @@ test "the buttons add a pause, add a point on the curve and remove one" {
   tab.click("Remove")
   expect point(tab, 4) == "0.0 mm at 110°"
 }
+
+test "a half-typed height is finished by a button that doesn't take the focus, as on an iPhone" {
+  tab = open_still()
+  tab.type("Height", "9")
+  tab.fire_event("Add pause", "click")
+  expect point(tab, 2) == "9.0 mm at 55°" and point(tab, 3) == "9.0 mm at 82°"
+}

@@ -115,11 +115,13 @@ pub fn press_key(event: KeyEvent) {
 
 // Adds a point on the curve, half way to the next.
 pub fn add_point() {
+  finish_typing()
   angle = @point.angle + @degrees_to_next / 2
   add(Point { angle, height: nearest_height(@motion.height_at(angle * steps_per_degree)) })
 }
 
 pub fn add_pause() {
+  finish_typing()
   add(Point { ..@point, angle: @point.angle + min(new_pause_degrees, @degrees_to_next / 2) })
 }
 
@@ -131,6 +133,7 @@ fn add(new_point: Point) {
 }
 
 pub fn remove_point() {
+  finish_typing()
   index = @selected
   if index == 0 { return }
   workshop.change(it => it.motion.remove(index))
