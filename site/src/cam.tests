@@ -1,4 +1,4 @@
-import ./helpers { motion_of, two_pecks }
+import ./helpers { motion_of, resting_height, two_pecks }
 
 test "a motion that never moves makes a circle of the base radius, however high it's drawn" {
   wheel = Cam(motion_of([(0, 9.0), (90, 9.0)]), Rig {}, 20)
@@ -10,20 +10,6 @@ test "the cam turns clockwise, so what comes up at 90° starts on the left" {
   outline = Cam(motion_of([(0, 0.0), (90, 10.0)]), Rig {}, 20).outline()
   expect (outline[0] - vec2(0.0, -20.0)).length() < 1e-9
   expect (outline[180] - vec2(-30.0, 0.0)).length() < 1e-9
-}
-
-// Lowers a roller onto the outline from above, and gives its center's height when it first touches.
-fn resting_height(outline: [Vec2<F64>], degrees: F64, radius: F64) -> F64 {
-  (cos, sin) = (degrees.to_radians().cos(), degrees.to_radians().sin())
-  var highest = 0.0
-  for point in outline {
-    (across, up) = (point.x * cos - point.y * sin, -(point.x * sin + point.y * cos))
-    if across.abs() < radius {
-      highest = max(highest, up + (radius * radius - across * across).sqrt())
-    }
-  }
-
-  highest
 }
 
 test "a roller that's lowered onto the outline rests at the height that was asked for" {
@@ -49,4 +35,9 @@ test "the edge of a pause has a curvature for each side" {
   // The fall ends with a second derivative of 6 × 10 mm / (50°)², which is 78.79.
   (least, most) = Cam(two_pecks(), Rig {}, 24).curvatures(400)
   expect least.is_near((30.0 - 78.79) / 900.0, 1e-4) and most.is_near(1.0 / 30.0, 1e-9)
+}
+
+test "a pause is an arc round the axle, so the roller neither rises nor falls on it" {
+  outline = Cam(motion_of([(0, 1.0), (90, 8.3), (200, 8.3)]), Rig {}, 20).outline()
+  expect outline[180..401].all(point => point.length().is_near(27.3, 1e-9))
 }

@@ -1,3 +1,4 @@
+import vectors { Vec2 }
 import ./motion { Height, Motion, Point }
 
 pub fn motion_of(pairs: [(Int, Height)]) -> Motion {
@@ -14,4 +15,18 @@ pub fn motion_through(points: [Point]) -> Motion {
   var made = motion_of([(0, points.first()?.height else 0.0)])
   for point in points { _ = made.add(point) }
   made
+}
+
+// Lowers a roller onto the outline from above, and gives its center's height when it first touches.
+pub fn resting_height(outline: [Vec2<F64>], degrees: F64, radius: F64) -> F64 {
+  (cos, sin) = (degrees.to_radians().cos(), degrees.to_radians().sin())
+  var highest = 0.0
+  for point in outline {
+    (across, up) = (point.x * cos - point.y * sin, -(point.x * sin + point.y * cos))
+    if across.abs() < radius {
+      highest = max(highest, up + (radius * radius - across * across).sqrt())
+    }
+  }
+
+  highest
 }

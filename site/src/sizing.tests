@@ -1,6 +1,7 @@
+import vectors { vec2 }
 import ./cam { Rig }
-import ./helpers { motion_of, two_pecks }
-import ./motion { Motion }
+import ./helpers { motion_of, motion_through, resting_height, two_pecks }
+import ./motion { Height, Motion, Point, in_millimeters }
 
 fn suggestion(motion: Motion, rig: Rig) -> BaseRadius? { smallest_workable(Cam(motion, rig, 50)) }
 
@@ -24,4 +25,25 @@ test "a still rod needs only the wall round the axle" {
 
 test "no size can lift 30 mm in 5°" {
   expect suggestion(motion_of([(0, 0.0), (5, 30.0)]), Rig {}) is none
+}
+
+// This uses none of the checks' formulas. It rolls the roller over the very corners that are cut.
+test "at the suggested size, the wood gives the wanted motion and stays within the slope limit" (
+  heights: [Height; 5],
+  rig: Rig,
+) {
+  angles = [0, 45, 130, 190, 290]
+  motion = motion_through(List.filled_by(5, i => Point { angle: angles[i], height: heights[i] }))
+  base = suggestion(motion, rig) else return
+  wood =
+    corners_of(Cam(motion, rig, base)).map(corner => vec2(F64(corner.x), F64(corner.y)) / 1000.0)
+  floor = F64(base) + rig.roller_radius() - in_millimeters(motion.lowest())
+  for degrees in 0..360 by 3 {
+    here = resting_height(wood, F64(degrees), rig.roller_radius())
+    expect here.is_near(floor + motion.height_at(degrees * 2), 0.01)
+
+    rise = resting_height(wood, F64(degrees + 1), rig.roller_radius()) - here
+    slope = (rise / (1.0).to_radians()).atan2(here + rise / 2.0).to_degrees()
+    expect (if rig.is_one_way { slope } else { slope.abs() }) <= F64(rig.slope_limit) + 0.3
+  }
 }
