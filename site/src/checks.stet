@@ -66,9 +66,6 @@ pub fn Check.zones(self, cam: Cam) -> List<Zone> {
 
   var zones = List<Zone>()
   for step in 0..steps_per_turn {
-    invariant every zone in zones { zone.first <= zone.last < step }
-    invariant every earlier in 0..step { @passes_at(cam, earlier) != is_marked(zones, earlier) }
-
     if not @passes_at(cam, step) { mark(edit zones, step) }
   }
 

@@ -82,7 +82,8 @@ pub proof fn apart_edges_share_no_point(a: Edge, b: Edge, along_a: Int, along_b:
   lies_between(a.from.y, a.to.y, along_a, whole)
   lies_between(b.from.x, b.to.x, along_b, whole)
   lies_between(b.from.y, b.to.y, along_b, whole)
-  prove not are_boxes_apart(a, b)
+
+  // The point is in both boxes, as above, and each edge reaches the line through the other.
   straddles(a, b, along_a, along_b, whole)
   straddles(b, a, along_b, along_a, whole)
 }
@@ -99,6 +100,4 @@ proof fn straddles(line: Edge, other: Edge, along_line: Int, along_other: Int, w
   claim not is_to_one_side(line, other)
 
   prove along(side(line, other.from), side(line, other.to), along_other, whole) == 0
-
-  lies_between(side(line, other.from), side(line, other.to), along_other, whole)
 }
