@@ -73,3 +73,16 @@ test "a large cam is spread over sheets that meet edge to edge" {
   expect corners[3] == [left + 180, top + 190, 180, 190] and tab.count(css(".sheet")) == 4
   expect tab.has_text(css("dialog ol"), "tape them edge to edge")
 }
+
+test "the template says which way the cam turns, and which parts it's cut for" {
+  tab = open_still()
+  tab.click("Cutting template")
+  expect tab.attribute(css(".arrow"), "d") == "M 0 -12.5 A 12.5 12.5 0 0 1 12.5 0"
+  expect tab.has_text(css("dialog ol"), "Drill the 6 mm hole")
+  expect tab.has_text(css("dialog ol"), "Fit a 12 mm roller")
+  expect not tab.has_text(css(".sheet"), "Never crank it backward.")
+  tab.click("Close")
+  tab.click("Hammer")
+  tab.click("Cutting template")
+  expect tab.has_text(css(".sheet"), "Never crank it backward.")
+}

@@ -83,7 +83,7 @@ view Drawing(template: Template) {
   <path class="line" d="M -1.5 0 H 1.5 M 0 -1.5 V 1.5"/>
   <path d="M 0 {@rim - 0.5} l -1.2 -2.5 h 2.4 Z"/>
   <text x="2" y={@rim - 3.0}>"0°"</text>
-  <path class="line" d="M 0 {-@arrow} A {@arrow} {@arrow} 0 0 1 {@arrow} 0"/>
+  <path class="line arrow" d="M 0 {-@arrow} A {@arrow} {@arrow} 0 0 1 {@arrow} 0"/>
   <path d="M {@arrow} 1.5 l -1 -2.2 h 2 Z"/>
 }
 

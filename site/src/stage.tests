@@ -59,3 +59,10 @@ test "dragging round the axle cranks the toy by hand, and stops the motor" {
   wait(1s)
   expect (angle(tab) - (start + 90 - 360)).abs() <= 1
 }
+
+test "the 10 mm ruler is to the same scale as the roller and the wheel" {
+  tab = open_still()
+  ruler = tab.bounding_box(css(".ruler path")).width
+  expect (tab.bounding_box(css("#roller")).width / ruler).is_near(1.2, 0.06)
+  expect (tab.bounding_box(css(".base-circle")).width / ruler).is_near(4.4, 0.15)
+}
