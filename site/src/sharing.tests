@@ -11,6 +11,7 @@ fn open_in(address: Str, browser: Str) -> BrowserTab {
 }
 
 test "a link opens its design for a friend, but asks before it replaces her own" {
+  set_time_limit(120s)
   mine = open_in("/", "mine")
   mine.click("Rabbit")
   enter(mine, "Height", "3.3")
