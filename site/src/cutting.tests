@@ -1,5 +1,8 @@
 import test_tabs { css, role }
-import ./page_helpers { drawn_points, enter, number_in, open_still }
+import ./cam { Rig }
+import ./design { Design }
+import ./helpers { motion_of, necked_lobe }
+import ./page_helpers { drawn_points, enter, number_in, open_still, open_with }
 
 with test_tabs
 
@@ -48,6 +51,29 @@ test "a self-crossing outline can't be opened as a template, or printed from the
   expect not tab.is_visible(css(".scene")) and tab.is_visible(css(".print-hint"))
   tab.set_printing(false)
   tab.click("Use 21 mm")
+  expect tab.is_enabled("Cutting template")
+}
+
+test "a lobe that crosses itself at the neck has no template, and the page says why" {
+  tab = open_with(Design {
+    toy: :bird,
+    motion: necked_lobe(),
+    rig: Rig { roller: 9, axle: 3 },
+    base: 8,
+  })
+
+  expect tab.texts(css(".check-peak strong")) == ["1.3 mm"]
+  expect tab.is_visible("There's no template, since the outline crosses itself.")
+  expect tab.is_disabled("Cutting template")
+  enter(tab, "Base radius", "9")
+  expect tab.is_enabled("Cutting template")
+}
+
+test "a cam with too little wood round its axle has no template, and the page says why" {
+  tab = open_with(Design { toy: :bird, motion: motion_of([(0, 0.0)]), rig: Rig {}, base: 6 })
+  expect tab.is_visible("There's no template, since the axle leaves too little wood.")
+  expect tab.is_disabled("Cutting template")
+  tab.click("Use 7 mm")
   expect tab.is_enabled("Cutting template")
 }
 

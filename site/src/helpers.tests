@@ -10,6 +10,14 @@ pub fn two_pecks() -> Motion {
   motion_of([(0, 0.0), (50, 10.0), (100, 0.0), (150, 10.0), (200, 0.0)])
 }
 
+// A tall, narrow lobe with a round top. On a small cam its two flanks cross at the neck, though no
+// peak is too sharp.
+pub fn necked_lobe() -> Motion {
+  motion_of([
+    (0, 0.0), (160, 0.0), (165, 18.1), (171, 26.7), (180, 30.0), (189, 26.7), (195, 18.1), (200, 0.0),
+  ])
+}
+
 // Any list of points makes a motion, by leaving out those that are too close together.
 pub fn motion_through(points: [Point]) -> Motion {
   var made = motion_of([(0, points.first()?.height else 0.0)])

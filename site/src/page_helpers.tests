@@ -1,10 +1,21 @@
+import json
 import test_tabs { BrowserTab, css, open_blank_tab }
+import ./design { Design }
 
 // Opens the page with its motor off, as someone who prefers less motion would find it.
 pub fn open_still(address: Str = "/") -> BrowserTab {
   tab = open_blank_tab()
   tab.set_reduced_motion(true)
   tab.visit(address)
+  tab
+}
+
+// Opens the page as it would be if `design` had been saved there.
+pub fn open_with(design: Design) -> BrowserTab {
+  tab = open_blank_tab()
+  tab.set_reduced_motion(true)
+  tab.store(:local, "design", json.encode(design))
+  tab.visit("/")
   tab
 }
 

@@ -1,5 +1,5 @@
 import ./cam { BaseRadius, Rig }
-import ./helpers { motion_of, motion_through, two_pecks }
+import ./helpers { motion_of, motion_through, necked_lobe, two_pecks }
 import ./motion { Point }
 
 test "the template has the base radius at 0°, and a peck's full height at 50°" {
@@ -17,6 +17,17 @@ test "an outline with a loop at its peak is refused" {
   cam = Cam(two_pecks(), Rig { roller: 40 }, 10)
   expect not is_simple(corners_of(cam))
   expect offer(cam) == :refused(:sharp_peak)
+}
+
+test "a lobe whose flanks cross at its neck is refused, though its peak and its wall pass" {
+  cam = Cam(necked_lobe(), Rig { roller: 9, axle: 3 }, 8)
+  expect Check.peak.passes(cam) and Check.wall.passes(cam)
+  expect offer(cam) == :refused(:crossing)
+
+  // The lobe points straight down, so the flank that lifts the roller belongs left of the middle.
+  expect corners_of(cam)[320..360].any(corner => corner.x > 0)
+  :offered(template) = offer(cam.resized(9)) else panic("it was refused")
+  expect template.corners[320..360].all(corner => corner.x < 0)
 }
 
 test "a cam that the axle's hole would break is refused" {
