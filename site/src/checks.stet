@@ -63,6 +63,7 @@ pub data Zone { first: Step, last: Step }
 // The runs of steps at which the check fails. One that goes through 0° is given as two.
 pub fn Check.zones(self, cam: Cam) -> List<Zone> {
   claim every step in 0..steps_per_turn { @passes_at(cam, step) != is_marked(result, step) }
+  claim result.is_empty() == @passes(cam)
 
   var zones = List<Zone>()
   for step in 0..steps_per_turn {
@@ -93,11 +94,26 @@ spec fn is_marked(zones: [Zone], step: Int) -> Bool {
 // How a cam does at one check. `worst` is the reading with the least to spare.
 pub data Finding { key check: Check, worst: F64, worst_step: Step, zones: List<Zone> }
 
+pub fn Finding.has_failed(self) -> Bool { not @zones.is_empty() }
+
 pub fn inspect(cam: Cam) -> List<Finding> {
+  claim result.map(finding => finding.check) == Check.all
+  claim every finding in result { finding.zones == finding.check.zones(cam) }
+
   Check.all.map(check => {
     worst_step = check.worst_step(cam)
     Finding { check, worst: check.reading(cam, worst_step), worst_step, zones: check.zones(cam) }
   })
+}
+
+// What the page and the template have to warn of.
+pub fn failures(findings: [Finding]) -> List<Finding> {
+  findings.filter(finding => finding.has_failed())
+}
+
+pub proof fn warns_of_just_what_fails(cam: Cam, check: Check) {
+  claim (any finding in failures(inspect(cam)) { finding.check == check })
+    == (any step in 0..steps_per_turn { not check.passes_at(cam, step) })
 }
 
 fn Check.worst_step(self, cam: Cam) -> Step {

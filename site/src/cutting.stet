@@ -48,9 +48,7 @@ view Instructions(template: Template) {
 
   <div class="instructions">
     <h2 id="cutting-title">"Cut your cam"</h2>
-    for finding in workshop.findings {
-      if not finding.zones.is_empty() { <p class="alert warning">"{wording.warning(finding)}."</p> }
-    }
+    for finding in workshop.failures { <p class="alert warning">"{wording.warning(finding)}."</p> }
     <ol>
       <li>"Print at 100%, and check the 100 mm line with a ruler."</li>
       if not @is_one_sheet {

@@ -1,6 +1,6 @@
 import test_tabs { css, role }
 import ./cam { Rig }
-import ./design { Design }
+import ./design { Design, example }
 import ./helpers { motion_of, necked_lobe }
 import ./page_helpers { drawn_points, enter, number_in, open_still, open_with }
 
@@ -83,6 +83,25 @@ test "a cam that would jam is offered with its warning on the sheet" {
   tab.click("Cutting template")
   expect tab.texts(css(".caution")) == ["Warning: Would jam at 9°–39° and 71°–101°"]
   expect tab.texts(css(".alert")) == ["Would jam at 9°–39° and 71°–101°."]
+}
+
+test "a tight hollow is warned of on the sheet, alone or beside a jam" {
+  tab = open_with(Design { ..example(:hammer), base: 31 })
+  tab.click("Cutting template")
+  expect tab.texts(css(".caution")) == ["Warning: Too tight for the roller at 305°"]
+  expect tab.texts(css(".alert")) == ["Too tight for the roller at 305°."]
+  tab.click("Close")
+  tab.click("Only cranked forward")
+  tab.click("Cutting template")
+  expect tab.texts(css(".caution"))
+    == ["Warning: Would jam at 281°–301°", "Warning: Too tight for the roller at 305°"]
+  expect tab.texts(css(".alert"))
+    == ["Would jam at 281°–301°.", "Too tight for the roller at 305°."]
+
+  // The second warning is printed below the first, and above the drawing.
+  tab.set_printing(true)
+  [first, second] = tab.bounding_boxes(css(".caution")) else panic("there should be two")
+  expect not first.overlaps(second) and not second.overlaps(tab.bounding_box(css("rect.guide")))
 }
 
 test "a large cam is spread over sheets that meet edge to edge" {

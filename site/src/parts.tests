@@ -19,6 +19,17 @@ test "the suggested size passes, and one millimeter less doesn't" {
   expect verdict(tab)[0] == "It won't run smoothly." and tab.count(css(".plot .mark")) == 2
 }
 
+test "a cam whose only fault is a tight hollow isn't said to run smoothly" {
+  tab = open_still()
+  tab.click("Hammer")
+  enter(tab, "Base radius", "31")
+  expect tab.texts(css(".trouble")) == ["Too tight for the roller at 305°"]
+  expect verdict(tab) == ["It won't run smoothly.", "The smallest base radius that works is 32 mm."]
+  expect tab.count(css(".verdict.bad")) == 1
+  tab.click("Use 32 mm")
+  expect verdict(tab)[0] == "It runs smoothly." and tab.count(css(".verdict.bad")) == 0
+}
+
 test "a cam that's larger than it needs to be is offered a smaller size" {
   tab = open_still()
   enter(tab, "Slope limit", "40")

@@ -3,6 +3,7 @@ import icons { Icon }
 import ./cam { largest_base }
 import ./checks { Finding }
 import ./crank
+import ./sizing
 import ./wording
 import ./workshop
 
@@ -17,8 +18,7 @@ pub view Report() {
 }
 
 view Verdict() {
-  live works =
-    workshop.offer is :offered(_) and workshop.findings.all(finding => finding.zones.is_empty())
+  live works = sizing.runs_smoothly(workshop.offer, workshop.findings)
 
   <div class="verdict" class.bad={not @works}>
     <p role="status">
@@ -45,7 +45,7 @@ view Verdict() {
 
 view Row(finding: Finding) {
   live rig = workshop.design.rig
-  live has_failed = not finding.zones.is_empty()
+  live has_failed = finding.has_failed()
 
   <li class="check-{finding.check.name}" class.failed={@has_failed}>
     <button

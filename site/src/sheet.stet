@@ -54,7 +54,6 @@ view Sheet(template: Template, left: Int, top: Int, place: Str) {
 
 view Heading(place: Str) {
   live design = workshop.design
-  live warnings = workshop.findings.filter(finding => not finding.zones.is_empty())
 
   <text class="title" y="6">"Cam template"</text>
   <text x={frame_width} y="6" text-anchor="end">{place}</text>
@@ -62,7 +61,7 @@ view Heading(place: Str) {
     "Base radius {@design.base} mm · Roller diameter {@design.rig.roller} mm · "
     "Axle diameter {@design.rig.axle} mm · Travel {@design.motion.travel().to_fixed(1)} mm"
   </text>
-  for i, finding in @warnings {
+  for i, finding in workshop.failures {
     <text class="caution" y={17.0 + 4.5 * F64(i)}>"Warning: {wording.warning(finding)}"</text>
   }
 }

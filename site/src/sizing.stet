@@ -1,9 +1,9 @@
-// Finds the smallest cam that works.
+// Says whether a cam works, and finds the smallest that does.
 import ./cam { BaseRadius, Cam, largest_base, smallest_base }
-import ./checks { Check }
+import ./checks { Check, Finding, failures, inspect }
 import ./polygon { is_simple, never_meets_itself }
 import ./stretch { steps_per_turn }
-import ./template { can_be_cut, corners_of }
+import ./template { Offer, can_be_cut, corners_of, offer }
 
 // Every check passes at every sampled angle, and the outline as a whole doesn't cross itself.
 spec fn is_workable(cam: Cam) -> Bool {
@@ -37,4 +37,14 @@ pub fn smallest_workable(cam: Cam) -> BaseRadius? {
 // Someone who takes the suggestion is never then refused a template.
 pub proof fn suggestion_can_be_cut(cam: Cam) {
   claim if smallest_workable(cam) is some(found) { can_be_cut(cam.resized(found)) }
+}
+
+// The page's verdict, from what it has already worked out about the cam.
+pub fn runs_smoothly(offered: Offer, findings: [Finding]) -> Bool {
+  offered is :offered(_) and failures(findings).is_empty()
+}
+
+// The verdict and the suggestion go by the same rule, so they never contradict each other.
+pub proof fn verdict_is_right(cam: Cam) {
+  claim if offer(cam) returns offered { runs_smoothly(offered, inspect(cam)) == is_workable(cam) }
 }

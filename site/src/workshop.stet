@@ -20,6 +20,7 @@ pub live can_redo = @history.can_redo()
 pub live cam = @design.cam()
 pub live outline = @cam.outline()
 pub live findings = checks.inspect(@cam)
+pub live failures = checks.failures(@findings)
 pub live suggestion = sizing.smallest_workable(@cam)
 pub live offer = template.offer(@cam)
 
