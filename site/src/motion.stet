@@ -42,10 +42,14 @@ pub fn Motion.of(take points: List<Point>) -> Motion? {
 }
 
 pub fn Motion.next(self, index: Size) -> Size {
+  claim if index < @points.size { result == (index + 1) % @points.size }
+
   if index + 1 < @points.size { index + 1 } else { 0 }
 }
 
 pub fn Motion.previous(self, index: Size) -> Size {
+  claim if index < @points.size { result < @points.size and @next(result) == index }
+
   if index > 0 { index - 1 } else { @points.size - 1 }
 }
 
@@ -169,6 +173,8 @@ pub fn Motion.index_at(self, step: Int) -> Size {
 // The rod's pose as the crank leaves `step`.
 pub fn Motion.leaving(self, step: Int) -> Pose {
   require 0 <= step < steps_per_turn
+  claim never panics
+  claim terminates
 
   @pose_in(@index_at(step), step)
 }
@@ -177,6 +183,8 @@ pub fn Motion.leaving(self, step: Int) -> Pose {
 // one that it leaves with.
 pub fn Motion.arriving(self, step: Int) -> Pose {
   require 0 < step <= steps_per_turn
+  claim never panics
+  claim terminates
 
   @pose_in(@index_at(step - 1), step)
 }

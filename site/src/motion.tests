@@ -15,6 +15,18 @@ test "the rod doesn't stop at a point that's part way up a slope" {
   expect ramp.leaving(150) == Pose { height: 9_000_000, speed: 60_000, acceleration: 0 }
 }
 
+test "at a point part way along a slope, the speed is the average, up to twice the gentler side's" {
+  // These chords move 30, 90 and 15 micrometers a step.
+  rise = motion_of([(0, 0.0), (50, 3.0), (100, 12.0), (200, 15.0)])
+  expect (rise.leaving(100).speed, rise.leaving(200).speed) == (60_000, 30_000)
+  fall = motion_of([(0, 15.0), (50, 12.0), (100, 3.0), (200, 0.0)])
+  expect (fall.leaving(100).speed, fall.leaving(200).speed) == (-60_000, -30_000)
+
+  // These move 60 and 90, so their average is well under twice the gentler.
+  expect motion_of([(0, 0.0), (50, 6.0), (100, 15.0)]).leaving(100).speed == 75_000
+  expect motion_of([(0, 15.0), (50, 9.0), (100, 0.0)]).leaving(100).speed == -75_000
+}
+
 test "a slope carries on through the end of the turn" {
   wave = motion_of([(0, 9.0), (75, 0.0), (285, 18.0)])
   expect wave.arriving(steps_per_turn).speed == -60_000

@@ -9,11 +9,14 @@ pub const steps_per_turn = 360 * steps_per_degree
 
 pub type Steps = Int where 1 <= it <= steps_per_turn
 
+// A meter is far taller than any point can be, and small enough that no sum here can overflow.
+pub type Nanometers = Int where 0 <= it <= 1_000_000_000
+
 // What the rod is doing at one angle, in nanometers, per step, and per step squared.
 pub data Pose { height: Int, speed: Int, acceleration: Int }
 
 // The straight line from one point to the next.
-pub data Chord { from: Int, to: Int, steps: Steps }
+pub data Chord { from: Nanometers, to: Nanometers, steps: Steps }
 
 // A pace is a third of the speed at that end, which is how a Bézier curve's handles are measured.
 pub type Stretch {
@@ -44,6 +47,16 @@ fn pace_between(before: Chord, after: Chord) -> Int {
   0
 }
 
+// A fall is shaped just as a rise is, so a motion that's drawn backward has the same curve.
+pub proof fn is_even_handed(before: Chord, after: Chord) {
+  claim pace_between(backward(after), backward(before)) == -pace_between(before, after)
+
+  prove backward(before).speed() == -before.speed()
+  prove backward(after).speed() == -after.speed()
+}
+
+spec fn backward(chord: Chord) -> Chord { Chord { ..chord, from: chord.to, to: chord.from } }
+
 fn Chord.speed(self) -> Int { (@to - @from) / @steps }
 
 // The pose `step` steps into the stretch, by de Casteljau's construction.
@@ -72,7 +85,7 @@ pub fn Stretch.pose(self, step: Int) -> Pose {
   }
 }
 
-fn part_way(from: Int, to: Int, step: Int, steps: Steps) -> Int {
+fn part_way(from: Nanometers, to: Nanometers, step: Int, steps: Steps) -> Nanometers {
   require 0 <= step <= steps
   claim min(from, to) <= result <= max(from, to)
   claim if step == 0 { result == from }
