@@ -2,7 +2,7 @@
 // turns clockwise. Lengths are in millimeters, from the axle, with y pointing down as it's drawn.
 import math { tau }
 import vectors { Vec2, vec2 }
-import ./motion { Motion, nanometers }
+import ./motion { Motion, nanometers, rests_at_lowest, rests_through_pause, stays_in_range }
 import ./stretch { steps_per_turn }
 
 pub const smallest_base = 1
@@ -51,12 +51,21 @@ pub type Cam { samples: Frozen<List<Sample>>, pub readonly rig: Rig, pub readonl
   claim @samples.size == steps_per_turn
 
 pub fn Cam.new(motion: Motion, rig: Rig, base: BaseRadius) -> Cam {
+  claim result.rig == rig and result.base == base
+  claim every step: Step {
+    identical(result.samples[step], sample(motion, step, nanometers(motion.lowest())))
+  }
+
   floor = nanometers(motion.lowest())
   samples = List.filled_by(steps_per_turn, step => sample(motion, step, floor))
   Cam { samples: Frozen.of(samples), rig, base }
 }
 
-pub fn Cam.resized(self, base: BaseRadius) -> Cam { Cam { ..self, base } }
+pub fn Cam.resized(self, base: BaseRadius) -> Cam {
+  claim result.base == base and result.rig == @rig and identical(result.samples, @samples)
+
+  Cam { ..self, base }
+}
 
 pub fn Cam.lift(self, step: Step) -> F64 { @samples[step].lift }
 
@@ -95,4 +104,84 @@ pub fn Cam.curvatures(self, step: Step) -> (F64, F64) {
   before = (unbent - reach * bend_before) / (speed * speed * speed)
   after = (unbent - reach * bend_after) / (speed * speed * speed)
   (min(before, after), max(before, after))
+}
+
+// The lemmas below carry the motion's rules over to the cam, which the outline, the checks and the
+// animation are all made from.
+
+// Each lift is the curve's height at that step, measured from the motion's lowest point.
+pub proof fn lifts_as_drawn(motion: Motion, rig: Rig, base: BaseRadius, step: Step) {
+  spec above_lowest = motion.leaving(step).height - motion.lowest().units * 100_000
+  claim Cam(motion, rig, base).lift(step) == F64(above_lowest) / 1e6
+}
+
+// Step 0 is also the end of the turn, so it's made from both ends of the curve.
+pub proof fn closes(motion: Motion, rig: Rig, base: BaseRadius) {
+  spec first = Cam(motion, rig, base).samples[0]
+  spec end = motion.arriving(steps_per_turn)
+  claim first.lift == millimeters(end.height - nanometers(motion.lowest()))
+  claim first.rise == millimeters(end.speed) / step_radians
+  claim first.bend_before == millimeters(end.acceleration) / (step_radians * step_radians)
+}
+
+// From one end of a pause to the other, the lift is the very same number, with no slope.
+pub proof fn pauses_level(motion: Motion, rig: Rig, base: BaseRadius, index: Size, step: Int) {
+  require index < motion.points.size
+  require motion.points[index].height == motion.points[motion.next(index)].height
+  require motion.start_step(index) <= step <= motion.end_step(index)
+
+  spec cam = Cam(motion, rig, base)
+  claim cam.lift(step % steps_per_turn) == cam.lift(motion.start_step(index))
+  claim cam.gradient(step % steps_per_turn) == 0.0
+
+  rests_through_pause(motion, index, step)
+  rests_through_pause(motion, index, motion.start_step(index))
+  stays_in_range(motion, step % steps_per_turn)
+  lifts_as_drawn(motion, rig, base, step % steps_per_turn)
+  lifts_as_drawn(motion, rig, base, motion.start_step(index))
+  stays_outside_base(motion, rig, base, step % steps_per_turn)
+  has_no_slope(motion, rig, base, step % steps_per_turn)
+}
+
+// No lift is below zero, so the roller never comes inside the base radius.
+pub proof fn stays_outside_base(motion: Motion, rig: Rig, base: BaseRadius, step: Step) {
+  claim Cam(motion, rig, base).lift(step) >= 0.0
+
+  stays_in_range(motion, step)
+}
+
+// At a lowest point, the roller rests right on the base radius.
+pub proof fn rests_on_base(motion: Motion, rig: Rig, base: BaseRadius, index: Size) {
+  require index < motion.points.size
+  require every point in motion.points { motion.points[index].height <= point.height }
+
+  spec cam = Cam(motion, rig, base)
+  spec step = motion.start_step(index)
+  claim cam.lift(step) == 0.0
+  claim (cam.reach(step) - F64(rig.roller) / 2.0 - F64(base)).abs() <= 1e-9
+  claim cam.gradient(step) == 0.0
+
+  rests_at_lowest(motion, index)
+  lifts_as_drawn(motion, rig, base, step)
+  has_no_slope(motion, rig, base, step)
+  zero_stays_zero(motion.leaving(step).height - nanometers(motion.lowest()))
+}
+
+proof fn has_no_slope(motion: Motion, rig: Rig, base: BaseRadius, step: Step) {
+  require motion.leaving(step).speed == 0
+  claim Cam(motion, rig, base).gradient(step) == 0.0
+
+  stays_outside_base(motion, rig, base, step)
+  zero_stays_zero(motion.leaving(step).speed)
+  is_level(Cam(motion, rig, base), step)
+}
+
+proof fn is_level(cam: Cam, step: Step) {
+  require cam.lift(step) >= 0.0 and cam.samples[step].rise == 0.0
+  claim cam.gradient(step) == 0.0
+}
+
+proof fn zero_stays_zero(length: Int) {
+  require length == 0
+  claim millimeters(length) == 0.0 and millimeters(length) / step_radians == 0.0
 }

@@ -114,8 +114,19 @@ pub fn Motion.move_pause(edit self, index: Size, height: Height) {
   for member in @level_with(index) { @move(member, @points[member].angle, height) }
 }
 
-pub fn Motion.lowest(self) -> Height { @points.map(point => point.height).min() else 0.0 }
-pub fn Motion.highest(self) -> Height { @points.map(point => point.height).max() else 0.0 }
+pub fn Motion.lowest(self) -> Height {
+  claim every point in @points { result <= point.height }
+  claim any point in @points { result == point.height }
+
+  @points.map(point => point.height).min() else 0.0
+}
+
+pub fn Motion.highest(self) -> Height {
+  claim every point in @points { result >= point.height }
+  claim any point in @points { result == point.height }
+
+  @points.map(point => point.height).max() else 0.0
+}
 
 pub fn Motion.travel(self) -> F64 { in_millimeters(@highest() - @lowest()) }
 
@@ -144,8 +155,13 @@ pub fn nearest_height(millimeters: F64) -> Height {
 
 pub fn nanometers(height: Height) -> Int { height.units * 100_000 }
 
-fn Motion.start_step(self, index: Size) -> Int { @points[index].angle * steps_per_degree }
-fn Motion.end_step(self, index: Size) -> Int { @end_angle(index) * steps_per_degree }
+pub fn Motion.start_step(self, index: Size) -> Int { @points[index].angle * steps_per_degree }
+
+pub fn Motion.end_step(self, index: Size) -> Int {
+  claim result == if index + 1 < @points.size { @start_step(index + 1) } else { steps_per_turn }
+
+  @end_angle(index) * steps_per_degree
+}
 
 fn Motion.chord(self, index: Size) -> Chord {
   Chord {
@@ -218,4 +234,50 @@ pub proof fn follows_its_points(motion: Motion, index: Size, step: Int) {
   claim if step == motion.start_step(index) { pose.height == from }
   claim min(from, to) <= pose.height <= max(from, to)
   claim if from == to { pose == Pose { height: from, speed: 0, acceleration: 0 } }
+}
+
+// The same is true of the side that the crank arrives from, up to and including the next point.
+pub proof fn reaches_its_points(motion: Motion, index: Size, step: Int) {
+  require index < motion.points.size
+  require motion.start_step(index) < step <= motion.end_step(index)
+
+  spec from = nanometers(motion.points[index].height)
+  spec to = nanometers(motion.points[motion.next(index)].height)
+  spec pose = motion.arriving(step)
+  claim if step == motion.end_step(index) { pose.height == to }
+  claim if from == to { pose == Pose { height: from, speed: 0, acceleration: 0 } }
+}
+
+// The curve never dips under its lowest point, or swings over its highest.
+pub proof fn stays_in_range(motion: Motion, step: Int) {
+  require 0 <= step < steps_per_turn
+  claim nanometers(motion.lowest()) <= motion.leaving(step).height <= nanometers(motion.highest())
+
+  follows_its_points(motion, motion.index_at(step), step)
+}
+
+// The rod comes to rest at a lowest point.
+pub proof fn rests_at_lowest(motion: Motion, index: Size) {
+  require index < motion.points.size and motion.points[index].height == motion.lowest()
+
+  spec pose = motion.leaving(motion.start_step(index))
+  claim pose.height == nanometers(motion.lowest()) and pose.speed == 0
+
+  follows_its_points(motion, index, motion.start_step(index))
+}
+
+// A pause includes both of its points, and one at 360° is the one at 0°.
+pub proof fn rests_through_pause(motion: Motion, index: Size, step: Int) {
+  require index < motion.points.size and motion.is_pause(index)
+  require motion.start_step(index) <= step <= motion.end_step(index)
+
+  spec pose = motion.leaving(step % steps_per_turn)
+  claim pose.height == nanometers(motion.points[index].height) and pose.speed == 0
+
+  if step < motion.end_step(index) {
+    follows_its_points(motion, index, step)
+  } else {
+    reaches_its_points(motion, index, step)
+    if step == steps_per_turn { closes(motion) } else { is_unbroken(motion, step) }
+  }
 }

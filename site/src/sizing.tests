@@ -1,5 +1,6 @@
 import vectors { vec2 }
 import ./cam { Rig }
+import ./checks { Zone }
 import ./helpers { motion_of, motion_through, resting_height, two_pecks }
 import ./motion { Height, Motion, Point, in_millimeters }
 
@@ -17,6 +18,14 @@ test "a quick drop needs a smaller cam if it's only cranked one way" {
   snail = motion_of([(0, 0.0), (300, 15.0), (330, 0.0)])
   expect suggestion(snail, Rig {}) == 62
   expect suggestion(snail, Rig { is_one_way: true }) == 36
+}
+
+test "a hollow where the turn ends counts, as it would anywhere else" {
+  // This is the hammer, started at the end of its drop. Only the side that arrives at 0° is tight.
+  late = motion_of([(0, 0.0), (55, 0.0), (295, 16.0), (330, 16.0)])
+  rig = Rig { roller: 8, is_one_way: true }
+  expect suggestion(late, rig) == 32
+  expect Check.hollow.zones(Cam(late, rig, 31)) == [Zone { first: 0, last: 0 }]
 }
 
 test "a still rod needs only the wall round the axle" {
