@@ -32,8 +32,9 @@ pub fn Check.limit(self, rig: Rig) -> F64 {
   match self {
     :slope => F64(rig.slope_limit)
 
-    // A hollow that only just fits the roller is a notch that it drops into and sticks in.
-    :hollow => 2.0 * rig.roller_radius()
+    // A hollow that only just fits the roller is a notch that it drops into and sticks in. So its
+    // radius has to be the roller's diameter.
+    :hollow => F64(rig.roller)
     :peak => sharpest_peak
     :wall => thinnest_wall
   }
@@ -45,7 +46,25 @@ fn Check.margin(self, cam: Cam, step: Step) -> F64 {
   if self == :slope { -spare } else { spare }
 }
 
-pub fn Check.passes_at(self, cam: Cam, step: Step) -> Bool { @margin(cam, step) >= 0.0 }
+pub fn Check.passes_at(self, cam: Cam, step: Step) -> Bool {
+  spec reading = @reading(cam, step)
+  claim result == match self {
+    :slope => reading <= F64(cam.rig.slope_limit)
+    :hollow => reading >= F64(cam.rig.roller)
+    :peak => reading >= 1.0
+    :wall => reading >= 4.0
+  }
+
+  proof keeps_its_sign(reading, @limit(cam.rig))
+  @margin(cam, step) >= 0.0
+}
+
+// Rounding never turns a reading that only just fails into a margin of zero.
+proof fn keeps_its_sign(reading: F64, limit: F64) {
+  require 1.0 <= limit <= 45.0
+  claim (reading - limit >= 0.0) == (reading >= limit)
+  claim (-(reading - limit) >= 0.0) == (reading <= limit)
+}
 
 pub fn Check.passes(self, cam: Cam) -> Bool {
   claim result == (every step in 0..steps_per_turn { @passes_at(cam, step) })
@@ -117,8 +136,13 @@ pub proof fn warns_of_just_what_fails(cam: Cam, check: Check) {
 }
 
 fn Check.worst_step(self, cam: Cam) -> Step {
+  claim not (any step: Step { @margin(cam, step) < @margin(cam, result) })
+
   var worst: Step = 0, least = F64.infinity()
   for step in 0..steps_per_turn {
+    invariant least == F64.infinity() or least == @margin(cam, worst)
+    invariant every earlier in 0..step { not (@margin(cam, earlier) < least) }
+
     margin = @margin(cam, step)
     if margin < least { (worst, least) = (step, margin) }
   }

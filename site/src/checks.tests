@@ -1,4 +1,7 @@
-import ./helpers { motion_of, two_pecks }
+import ./cam { BaseRadius }
+import ./helpers { motion_of, motion_through, two_pecks }
+import ./motion { Motion, Point }
+import ./textbook { shape_at, stations_of, wall_error }
 
 fn failing(cam: Cam) -> List<Check> { Check.all.filter(check => not check.passes(cam)) }
 
@@ -43,4 +46,46 @@ test "a finding has the worst reading, and where it is" {
   expect 450 <= findings[0].worst_step <= 465 and 29.0 < findings[0].worst < 30.0
   expect findings[1].worst_step == 500 and findings[2].worst_step == 400
   expect findings[3].worst == 17.0
+}
+
+test "every reading at every step agrees with the textbook" (
+  points: List<Point>,
+  rig: Rig,
+  base: BaseRadius,
+) {
+  motion = motion_through(points)
+  cam = Cam(motion, rig, base)
+  radius = F64(rig.roller) / 2.0
+  var inward = List.filled(720, 0.0), outward = List.filled(720, 0.0)
+  var errors = List.filled(720, 0.0)
+  for station in stations_of(motion.points) {
+    (step, shape) = (station.step, shape_at(station, rig, base))
+    expect cam.reach(step).is_near(shape.reach, 0.001)
+    expect Check.slope.reading(cam, step).is_near(shape.slope, shape.slope_error())
+    expect Check.wall.reading(cam, step).is_near(shape.wall, wall_error)
+
+    // At a point, it's the tighter of its two sides that counts.
+    inward[step] = max(inward[step], -shape.curvature)
+    outward[step] = max(outward[step], shape.curvature)
+    errors[step] = max(errors[step], shape.curvature_error())
+  }
+
+  for step in 0..720 {
+    expect (1.0 / (Check.hollow.reading(cam, step) - radius)).is_near(inward[step], errors[step])
+    expect (1.0 / (Check.peak.reading(cam, step) + radius)).is_near(outward[step], errors[step])
+  }
+}
+
+test "it makes no difference which point the turn starts at" (points: List<Point>, rig: Rig) {
+  motion = motion_through(points)
+  start = motion.points[motion.points.size / 2].angle
+  shifted =
+    motion.points.map(point => Point { ..point, angle: (point.angle - start).floor_mod(360) })
+  turned = Motion.of(shifted.sorted_by(point => point.angle)) else panic("badly spaced")
+  (cam, turned_cam) = (Cam(motion, rig, 25), Cam(turned, rig, 25))
+  for check in Check.all {
+    for step in 0..720 {
+      expect check.reading(turned_cam, step) == check.reading(cam, (step + 2 * start) % 720)
+    }
+  }
 }

@@ -3,6 +3,7 @@ import ./cam { Rig }
 import ./checks { Zone }
 import ./helpers { motion_of, motion_through, resting_height, two_pecks }
 import ./motion { Height, Motion, Point, in_millimeters }
+import ./textbook { judge, stations_of }
 
 fn suggestion(motion: Motion, rig: Rig) -> BaseRadius? { smallest_workable(Cam(motion, rig, 50)) }
 
@@ -54,5 +55,24 @@ test "at the suggested size, the wood gives the wanted motion and stays within t
     rise = resting_height(wood, F64(degrees + 1), rig.roller_radius()) - here
     slope = (rise / (1.0).to_radians()).atan2(here + rise / 2.0).to_degrees()
     expect (if rig.is_one_way { slope } else { slope.abs() }) <= F64(rig.slope_limit) + 0.3
+  }
+}
+
+test "the textbook passes the suggested size, and no smaller one" (
+  heights: [Height; 4],
+  gaps: [u8; 3],
+  rig: Rig,
+) {
+  var points: List<Point> = [Point { angle: 0, height: heights[0] }]
+  for i, gap in gaps {
+    points.push(Point { angle: points[i].angle + 20 + Int(gap % 90), height: heights[i + 1] })
+  }
+
+  cam = Cam(motion_through(points), rig, 50)
+  stations = stations_of(points)
+  found = smallest_workable(cam)
+  if found is some(base) { expect judge(stations, rig, base) != :fails_a_check }
+  for base in 1..(found else 151) {
+    expect judge(stations, rig, base) != :passes or not is_simple(corners_of(cam.resized(base)))
   }
 }
