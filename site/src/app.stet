@@ -12,6 +12,9 @@ import ./sharing
 import ./stage { Stage }
 import ./workshop
 
+// The only file that the page ever hands over is drawn from a Template, which can't cross itself.
+claim never uses Files.download except [cutting.download]
+
 type Shortcut = undo | redo | cancel
 
 live commands = [

@@ -34,7 +34,7 @@ pub view TemplateDialog() {
   }
 }
 
-fn download(template: Template) {
+pub fn download(template: Template) {
   drawing = paper.cutting_file(template, workshop.design.rig.axle_radius())
   Files.download(File([drawing], "cam-{workshop.design.base}mm.svg", type: "image/svg+xml"))
 }

@@ -1,5 +1,7 @@
 import ./cam { BaseRadius, Cam, Rig }
+import ./design { Toy, example }
 import ./helpers { motion_of }
+import ./polygon { Micrometers }
 import ./template { offer }
 
 fn disc(radius: BaseRadius) -> Template {
@@ -24,4 +26,42 @@ test "the file is measured in millimeters, and has the outline and the axle's ho
   expect file.contains(`width="58mm" height="58mm" viewBox="-29 -29 58 58"`)
   expect file.contains(`d="M 0.000,-20.000 -0.175,-19.999 `) and file.contains(`0.175,-19.999 Z"`)
   expect file.contains(`<circle stroke="red" r="3.5"/>`)
+}
+
+fn template_for(toy: Toy) -> Template {
+  :offered(template) = offer(example(toy).cam()) else panic("refused")
+  template
+}
+
+fn read_micrometers(text: Str) -> Int {
+  if text.size < 5 or text[text.size - 4] != '.' { panic("that doesn't have three decimals") }
+  text.replace(".", "").to_int() else panic("that isn't a number")
+}
+
+test "a length is written without losing a micrometer" (length: Micrometers) {
+  expect read_micrometers(millimeters(length)) == length
+}
+
+test "the path is the very corners that were checked, in their order, and it's closed" {
+  template = template_for(each(Toy.all))
+  words = path_of(template).words().list()
+  expect words.first() == "M" and words.last() == "Z"
+  written = words[1..words.size - 1].map(word => {
+    (x, y) = word.cut(',')
+    Corner { x: read_micrometers(x), y: read_micrometers(y else "") }
+  })
+
+  expect written == template.corners
+}
+
+test "a lopsided cam's file is at true size, with 8 mm round the outline on each side" {
+  // The lobe points left, so the outline reaches twice as far that way.
+  lobe = motion_of([(0, 0.0), (90, 20.0), (180, 0.0)])
+  :offered(template) = offer(Cam(lobe, Rig {}, 20)) else panic("refused")
+  (xs, ys) = (template.corners.map(corner => corner.x), template.corners.map(corner => corner.y))
+  expect (xs.min(), xs.max()) == (some(-40_000), some(20_000))
+  expect (ys.min(), ys.max()) == (some(-21_021), some(21_021))
+  file = cutting_file(template, 3.0)
+  expect file.contains(`width="78mm" height="60mm" viewBox="-49 -30 78 60"`)
+  expect file.contains(`<path stroke="blue" d="M 0 -4 v -2.5"/>`)
 }

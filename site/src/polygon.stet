@@ -88,6 +88,29 @@ pub proof fn apart_edges_share_no_point(a: Edge, b: Edge, along_a: Int, along_b:
   straddles(b, a, along_b, along_a, whole)
 }
 
+// The same for a whole outline. This picks out its edges without `edge` or `are_neighbors`, so a
+// slip in one of those can't loosen the rule along with the code.
+pub proof fn simple_outline_shares_no_point(
+  corners: [Corner],
+  earlier: Size,
+  later: Size,
+  along_earlier: Int,
+  along_later: Int,
+  whole: Int,
+) {
+  require never_meets_itself(corners)
+  require later < corners.size and 2 <= later - earlier <= corners.size - 2
+  require whole > 0 and 0 <= along_earlier <= whole and 0 <= along_later <= whole
+
+  spec a = Edge { from: corners[earlier], to: corners[earlier + 1] }
+  spec b = Edge { from: corners[later], to: corners[(later + 1) % corners.size] }
+  claim not meet(a, b, along_earlier, along_later, whole)
+
+  if meet(a, b, along_earlier, along_later, whole) {
+    apart_edges_share_no_point(a, b, along_earlier, along_later, whole)
+  }
+}
+
 proof fn lies_between(from: Int, to: Int, part: Int, whole: Int) {
   require 0 <= part <= whole
   claim min(from, to) * whole <= along(from, to, part, whole) <= max(from, to) * whole
