@@ -119,6 +119,31 @@ test "a large cam is spread over sheets that meet edge to edge" {
   expect tab.has_text(css("dialog ol"), "tape them edge to edge")
 }
 
+test "a cam that's too wide for one sheet, but not too tall, takes two side by side" {
+  tab = open_with(Design { toy: :bird, motion: motion_of([(0, 0.0)]), rig: Rig {}, base: 82 })
+  tab.click("Cutting template")
+  expect tab.texts(css(".place")) == ["Row 1, column 1", "Row 1, column 2"]
+  expect tab.attribute(css(".sheet:first-child .window"), "viewBox") == "-180 -95 180 190"
+  expect tab.attribute(css(".sheet:last-child .window"), "viewBox") == "0 -95 180 190"
+  expect tab.has_text(css("dialog ol"), "tape them edge to edge")
+}
+
+// test/printing.py checks how the sheets break into pages.
+test "a sheet fits A4 and Letter inside 12 mm margins, and nothing is cut off it" {
+  tab = open_with(Design { ..example(:hammer), base: 31 })
+  tab.click("Cutting template")
+  tab.set_printing(true)
+  pixels = 96.0 / 25.4
+  sheet = tab.bounding_box(css(".sheet"))
+
+  // A4 is the narrower, and Letter is the shorter.
+  expect sheet.width / pixels <= 210.0 - 24.0 and sheet.height / pixels <= 279.4 - 24.0
+  for box in tab.bounding_boxes(css(".sheet text, .edge, .gauge, rect.guide")) {
+    expect sheet.x <= box.x and box.x + box.width <= sheet.x + sheet.width
+    expect sheet.y <= box.y and box.y + box.height <= sheet.y + sheet.height
+  }
+}
+
 test "the template says which way the cam turns, and which parts it's cut for" {
   tab = open_still()
   tab.click("Cutting template")

@@ -56,7 +56,7 @@ view Heading(place: Str) {
   live design = workshop.design
 
   <text class="title" y="6">"Cam template"</text>
-  <text x={frame_width} y="6" text-anchor="end">{place}</text>
+  <text class="place" x={frame_width} y="6" text-anchor="end">{place}</text>
   <text class="details" y="12">
     "Base radius {@design.base} mm · Roller diameter {@design.rig.roller} mm · "
     "Axle diameter {@design.rig.axle} mm · Travel {@design.motion.travel().to_fixed(1)} mm"
