@@ -1,4 +1,5 @@
-import test_tabs { css, role }
+import test_tabs { BrowserTab, css, role }
+import vectors { Vec2, vec2 }
 import ./cam { Rig }
 import ./design { Design, example }
 import ./helpers { motion_of, necked_lobe }
@@ -126,6 +127,42 @@ test "a cam that's too wide for one sheet, but not too tall, takes two side by s
   expect tab.attribute(css(".sheet:first-child .window"), "viewBox") == "-180 -95 180 190"
   expect tab.attribute(css(".sheet:last-child .window"), "viewBox") == "0 -95 180 190"
   expect tab.has_text(css("dialog ol"), "tape them edge to edge")
+}
+
+test "a cam that's too tall for one sheet, but not too wide, takes one above another" {
+  lobe = motion_of([(0, 0.0), (120, 0.0), (180, 30.0), (240, 0.0)])
+  tab = open_with(Design { toy: :bird, motion: lobe, rig: Rig {}, base: 78 })
+  tab.click("Cutting template")
+  expect tab.texts(css(".place")) == ["Row 1, column 1", "Row 2, column 1"]
+  expect tab.has_text(css("dialog ol"), "tape them edge to edge")
+}
+
+// The middle of something that's printed, in millimeters right of and below the axle's hole.
+fn printed_at(tab: BrowserTab, selector: Str) -> Vec2<F64> {
+  (middle_of(tab, selector) - middle_of(tab, ".hole")) * (25.4 / 96.0)
+}
+
+fn middle_of(tab: BrowserTab, selector: Str) -> Vec2<F64> {
+  box = tab.bounding_box(css(selector))
+  vec2(box.x + box.width / 2.0, box.y + box.height / 2.0)
+}
+
+test "the printout is the right way round, with its marks in their places" {
+  // This lobe reaches 40 mm to the left, and the rest of the cam is 20 mm out.
+  lobe = motion_of([(0, 0.0), (90, 20.0), (180, 0.0)])
+  tab = open_with(Design { toy: :bird, motion: lobe, rig: Rig {}, base: 20 })
+  tab.click("Cutting template")
+  expect not tab.has_text(css("dialog ol"), "tape them edge to edge")
+  tab.set_printing(true)
+  expect number_in(tab, ".base", "r") == 20.0
+  for (selector, wanted) in [
+    (".edge", vec2(-10.0, 0.0)),
+    ("rect.guide", vec2(-10.0, 0.0)),
+    (".zero", vec2(0.0, -21.75)),
+    (".arrowhead", vec2(11.5, 0.4)),
+  ] {
+    expect (printed_at(tab, selector) - wanted).length() < 0.1
+  }
 }
 
 // test/printing.py checks how the sheets break into pages.

@@ -76,14 +76,14 @@ view Drawing(template: Template) {
   for degrees in 0..360 by 30 {
     <path class="guide" transform="rotate({degrees})" d="M 0 0 V -300"/>
   }
-  <circle class="guide" stroke-dasharray="1 1.5" r={@base}/>
+  <circle class="guide base" stroke-dasharray="1 1.5" r={@base}/>
   <path class="cut edge" d={paper.path_of(template)}/>
   <circle class="cut hole" r={@rig.axle_radius()}/>
   <path class="line" d="M -1.5 0 H 1.5 M 0 -1.5 V 1.5"/>
-  <path d="M 0 {@rim - 0.5} l -1.2 -2.5 h 2.4 Z"/>
+  <path class="zero" d="M 0 {@rim - 0.5} l -1.2 -2.5 h 2.4 Z"/>
   <text x="2" y={@rim - 3.0}>"0°"</text>
   <path class="line arrow" d="M 0 {-@arrow} A {@arrow} {@arrow} 0 0 1 {@arrow} 0"/>
-  <path d="M {@arrow} 1.5 l -1 -2.2 h 2 Z"/>
+  <path class="arrowhead" d="M {@arrow} 1.5 l -1 -2.2 h 2 Z"/>
 }
 
 view Ruler() {
