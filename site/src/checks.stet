@@ -117,7 +117,11 @@ pub fn Finding.has_failed(self) -> Bool { not @zones.is_empty() }
 
 pub fn inspect(cam: Cam) -> List<Finding> {
   claim result.map(finding => finding.check) == Check.all
-  claim every finding in result { finding.zones == finding.check.zones(cam) }
+  claim every finding in result {
+    finding.zones == finding.check.zones(cam)
+      and finding.worst_step == finding.check.worst_step(cam)
+      and identical(finding.worst, finding.check.reading(cam, finding.worst_step))
+  }
 
   Check.all.map(check => {
     worst_step = check.worst_step(cam)

@@ -1,5 +1,8 @@
 import test_tabs { css }
-import ./page_helpers { drawn_points, enter, number_in, open_still }
+import ./cam { Rig }
+import ./design { Design }
+import ./helpers { motion_of }
+import ./page_helpers { drawn_points, enter, number_in, open_still, open_with, point_to, pull }
 
 with test_tabs
 
@@ -38,4 +41,54 @@ test "a sudden drop has a hollow that's too tight, and a peak that crosses itsel
   expect tab.texts(css("li strong")) == ["80.8°", "6.1 mm", "crosses itself", "19.0 mm"]
   expect tab.has_text(css("li.check-hollow"), "Too tight for the roller at")
   expect tab.count(css(".scene .mark.check-hollow")) == 1
+}
+
+// A quick drop on a small cam, which fails all four checks.
+fn ruined() -> Design {
+  motion = motion_of([(0, 0.0), (200, 12.0), (235, 0.0)])
+  Design { toy: :hammer, motion, rig: Rig { roller: 16, axle: 12 }, base: 9 }
+}
+
+test "each of the four checks is listed, and marked at its own steps on the graph and the wheel" {
+  tab = open_with(ruined())
+  expect tab.texts(css(".trouble")) == [
+    "Would jam at 206°–232°",
+    "Too tight for the roller at 230°–235°",
+    "Too sharp to cut at 200°–208°",
+    "Too thin at 0°–32° and 233°–360°",
+  ]
+
+  (curve, wood) = (drawn_points(tab, ".curve"), drawn_points(tab, ".wood"))
+  for (check, first, last) in [("slope", 412, 463), ("hollow", 460, 470), ("peak", 400, 415)] {
+    expect drawn_points(tab, ".plot .check-{check} .mark") == curve[first..last + 1]
+    expect drawn_points(tab, ".scene .mark.check-{check}") == wood[first..last + 1]
+  }
+
+  expect tab.count(css(".plot .check-wall .mark")) == 2
+  expect tab.count(css(".scene .mark.check-wall")) == 2
+}
+
+test "pressing any check turns the crank to its worst place, where the toy names all that's wrong" {
+  tab = open_with(ruined())
+  for (check, angle, alarms) in [
+    ("slope", "221°", "Would jam"),
+    ("hollow", "235°", "Too tight for the roller, Too thin"),
+    ("peak", "200°", "Too sharp to cut"),
+    ("wall", "0°", "Too thin"),
+  ] {
+    tab.click(css("li.check-{check} button"))
+    expect tab.texts(css("#crank-angle")) == [angle]
+    expect tab.texts(css(".alarm")).join(", ") == alarms
+  }
+}
+
+test "the verdict, the suggestion and the offer of a template follow a drag before it's let go" {
+  tab = open_still()
+  pull(tab, (55.0, 12.0), (55.0, 20.0))
+  expect tab.is_visible("It won't run smoothly.") and tab.is_visible("Use 40 mm")
+  expect tab.is_enabled("Cutting template")
+  point_to(tab, 105.0, 20.0)
+  expect tab.is_disabled("Cutting template")
+  tab.press("escape")
+  expect tab.is_visible("It runs smoothly.") and tab.is_enabled("Cutting template")
 }

@@ -1,4 +1,6 @@
 import test_tabs { BrowserTab, css, open_tab, wait }
+import vectors { vec2 }
+import ./helpers { resting_height }
 import ./page_helpers { drawn_points, number_in, open_still }
 
 with test_tabs
@@ -39,6 +41,16 @@ test "at the top of a peck the wheel has turned, the roller is up and the bird i
   expect tab.attribute(css("#wheel"), "transform") == "rotate(55)"
   expect roller_height(tab).is_near(40.0, 1e-6)
   expect (tab.attribute(css(".mover"), "transform") else "").starts_with("rotate(38")
+}
+
+test "the roller rests on the wheel as they're drawn, on a slope as well as in a pause" {
+  tab = open_still()
+  wood = drawn_points(tab, ".wood").map(((x, y)) => vec2(x, y))
+  for degrees in [13, 27, 84, 111, 198, 301, 359] {
+    tab.type("Crank angle", "{degrees}")
+    expect tab.attribute(css("#wheel"), "transform") == "rotate({degrees})"
+    expect roller_height(tab).is_near(resting_height(wood, F64(degrees), 6.0), 0.02)
+  }
 }
 
 test "the wheel is drawn 22 mm out at rest, and 34 mm out at a peck" {
