@@ -25,6 +25,13 @@ test "a point that comes near its neighbor's height makes a pause" {
   expect moved.points[2].height == 12.3 and moved.is_pause(1)
 }
 
+test "a point levels with the neighbor after it too, whether it's dragged or new" {
+  hills = motion_of([(0, 0.0), (90, 5.0), (180, 12.3)])
+  expect dragged(hills, at(90.0, 5.0), at(90.0, 11.8)).points[1].height == 12.3
+  expect dragged(hills, at(130.0, 11.8), at(130.0, 11.8)).points[2].height == 12.3
+  expect dragged(hills, at(130.0, 11.6), at(130.0, 11.6)).points[2].height == 11.5
+}
+
 test "the dot at 360° is the first point" {
   expect dragged(two_pecks(), at(360.0, 0.0), at(300.0, 4.0)).points[0]
     == Point { angle: 0, height: 4.0 }

@@ -71,6 +71,7 @@ pub fn Motion.leeway(self, index: Size) -> (Int, Int) {
 pub fn Motion.move(edit self, index: Size, angle: Int, height: Height) {
   claim @points.size == old @points.size and @points[index].height == height
   claim every i in 0..@points.size { i == index or @points[i] == (old @points)[i] }
+  claim if angle == (old @points)[index].angle { @points[index].angle == angle }
 
   (earliest, latest) = @leeway(index)
   @points[index] = Point { angle: angle.clamp(earliest, latest), height }
@@ -79,6 +80,7 @@ pub fn Motion.move(edit self, index: Size, angle: Int, height: Height) {
 // Returns the new point's index, or none if it would be too near another.
 pub fn Motion.add(edit self, point: Point) -> Size? {
   claim if result is some(index) { @points[index] == point } else { identical(self, old self) }
+  claim if result is some(index) { @points[..index] + @points[index + 1..] == old @points }
 
   before = @index_at(point.angle * steps_per_degree)
   if not @points[before].angle + least_gap <= point.angle <= @end_angle(before) - least_gap {
@@ -91,6 +93,7 @@ pub fn Motion.add(edit self, point: Point) -> Size? {
 
 pub fn Motion.remove(edit self, index: Size) {
   require 0 < index < @points.size
+  claim @points == (old @points)[..index] + (old @points)[index + 1..]
 
   _ = @points.remove(index)
 }

@@ -88,3 +88,34 @@ test "pauses that adjoin are listed as one" {
   ]
   expect steps.travel() == 7.0
 }
+
+test "every way of making pauses from five points is listed rightly, and dragged whole" {
+  // Two heights are only a tenth of a millimeter apart, and a stretch between them is no pause.
+  levels: [Height; 3] = [2.0, 2.1, 9.0]
+  for code in 0..3.pow(5) {
+    heights = List.filled_by(5, i => levels[code / 3.pow(i) % 3])
+    motion = motion_of(List.filled_by(5, i => (i * 72, heights[i])))
+    is_level = List.filled_by(5, i => heights[i] == heights[(i + 1) % 5])
+    for i in 0..5 {
+      listed = motion.pauses().filter(pause => pause.from <= i * 72 + 36 <= pause.to)
+      expect listed.map(pause => pause.height) == if is_level[i] { [heights[i]] } else { [] }
+
+      var moved = copy motion
+      moved.move_pause(i, 20.0)
+      for other in 0..5 {
+        height = if are_joined(is_level, i, other) or are_joined(is_level, other, i) {
+          20.0
+        } else {
+          heights[other]
+        }
+
+        expect moved.points[other] == Point { angle: other * 72, height }
+      }
+    }
+  }
+}
+
+// Whether every stretch is level on the way forward from one point to another.
+fn are_joined(is_level: [Bool], from: Int, to: Int) -> Bool {
+  (is_level + is_level)[from..from + (to - from).floor_mod(is_level.size)].all(level => level)
+}

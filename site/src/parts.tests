@@ -67,3 +67,18 @@ test "a size that's out of range is held to it" {
   enter(tab, "Roller diameter", "0")
   expect tab.value("Base radius") == "150" and tab.value("Roller diameter") == "4"
 }
+
+test "each setting reaches both ends of its range" {
+  tab = open_still()
+  for (label, least, most) in [
+    ("Base radius", "1", "150"),
+    ("Roller diameter", "4", "40"),
+    ("Axle diameter", "3", "12"),
+    ("Slope limit", "15", "45"),
+  ] {
+    enter(tab, label, "0")
+    expect tab.value(label) == least
+    enter(tab, label, "999")
+    expect tab.value(label) == most
+  }
+}

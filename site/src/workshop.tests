@@ -17,6 +17,17 @@ test "a whole drag is one step to undo and redo, and a click is none" {
   expect point(tab, 6) == "20.0 mm at 300°" and tab.is_disabled("Redo")
 }
 
+test "either of the usual keys redoes a change" {
+  tab = open_still()
+  tab.press_in(css("#point-1"), "up")
+  for keys in ["ctrl+shift+z", "ctrl+y"] {
+    tab.press("ctrl+z")
+    expect point(tab, 2) == "12.0 mm at 55°"
+    tab.press(keys)
+    expect point(tab, 2) == "12.5 mm at 55°"
+  }
+}
+
 test "Undo in the middle of a drag takes back only the drag" {
   tab = open_still()
   enter(tab, "Height", "9")
