@@ -136,10 +136,7 @@ pub proof fn pauses_level(motion: Motion, rig: Rig, base: BaseRadius, index: Siz
 
   rests_through_pause(motion, index, step)
   rests_through_pause(motion, index, motion.start_step(index))
-  stays_in_range(motion, step % steps_per_turn)
   lifts_as_drawn(motion, rig, base, step % steps_per_turn)
-  lifts_as_drawn(motion, rig, base, motion.start_step(index))
-  stays_outside_base(motion, rig, base, step % steps_per_turn)
   has_no_slope(motion, rig, base, step % steps_per_turn)
 }
 

@@ -255,8 +255,6 @@ pub proof fn reaches_its_points(motion: Motion, index: Size, step: Int) {
 pub proof fn stays_in_range(motion: Motion, step: Int) {
   require 0 <= step < steps_per_turn
   claim nanometers(motion.lowest()) <= motion.leaving(step).height <= nanometers(motion.highest())
-
-  follows_its_points(motion, motion.index_at(step), step)
 }
 
 // The rod comes to rest at a lowest point.
