@@ -7,10 +7,11 @@ and prints a template to cut. It runs in the browser, with no server.
 It's written in Stet, whose pages are experimental. It has only been tried in Chromium, and no cam
 from it has been cut in wood yet.
 
-    stet run --watch    # serves it at http://127.0.0.1:8080
-    stet test           # runs the tests, many of them in Chromium
-    stet prove          # proves the claims
-    stet release        # writes the site to site/dist
+    stet run --watch       # serves it at http://127.0.0.1:8080
+    stet test              # runs the tests, many of them in Chromium
+    stet test --scripts    # also tests page breaks, which takes Python 3
+    stet prove             # proves the claims
+    stet release           # writes the site to site/dist
 
 ## Using it
 
@@ -40,34 +41,61 @@ Each check is made at every half degree. The brief gives no limits, so these are
 
 They're about shape alone, and know nothing of friction, weight or speed.
 
+**An open question: should a thin neck be refused?** Nothing checks how thick a lobe is. One whose
+flanks only just miss each other gets a template, though it would snap. The tests' `necked_lobe`,
+with a 9 mm roller, is 0.4 mm across at a base radius of 9 mm. Its template warns of a jam and of a
+tight hollow, but not of that.
+
 ## The rules, and what's proved
 
+A motion's curve is worked out in whole nanometers. A cam keeps it as a *lift* in floats for each
+half degree, and the outline, the checks and the animation are all made from those.
+
 **The motion closes exactly after one turn.** It's proved that the curve ends at the height and the
-speed that it starts with, and that neither jumps where two stretches of it join. The curve is worked out
-in whole nanometers, so "exactly" means equal.
+speed that it starts with, and that neither jumps where two stretches of it join. "Exactly" means
+equal. It's also proved that each of the cam's lifts is the curve's height at that angle, and that
+at 0° the cam has the height, the speed and the arriving acceleration that the turn ends with.
 
 **Pauses stay perfectly level.** It's proved that at every sampled angle between two dots of one
-height, the rod is at that height with no speed or acceleration. Between any two dots it never goes
-above the higher or below the lower.
+height, the rod is at that height with no speed or acceleration. From one of those dots to the other,
+the cam's lift is the very same number, and its slope is zero. Between any two dots the curve never
+goes above the higher or below the lower, and it passes a dot as fast on a fall as it would on the
+same rise. Its shape between the dots is only tested. So is dragging a pause whole.
 
-Turning that curve into an outline takes floats, and is only tested. The tests lower a roller onto
-the outlines of generated designs, and expect it to rest within 0.01 mm of the height that was drawn.
+**The base radius is the cam's radius where the motion is lowest.** It's proved that lifts are
+measured from the lowest dot, and that none is below zero. At that dot the cam has no slope, and the
+roller's edge is at the base radius, to a billionth of a millimeter.
+
+Those proofs stop at the lifts and slopes. Turning them into an outline is only tested. The tests
+lower a roller onto the outlines of generated designs, and expect it to rest within 0.01 mm of the
+height that was drawn.
 
 **The suggested size is the smallest that works.** It's proved that the suggestion passes every
 check at every sampled angle with an outline that doesn't cross itself, and that no smaller whole
-radius does. There's no suggestion only if none from 1 to 150 mm works. It's also proved that a cam
-of the suggested size is offered a template, and that the zones which are found for marking are
-exactly the angles that fail. The checks' own formulas are only tested, against figures that were
-worked out separately.
+radius does. There's no suggestion only if none from 1 to 150 mm works. These are proved too:
 
-**A self-crossing outline is never offered as a template.** Each outline is checked before it's
-offered, in the whole micrometers that are printed. It's proved that no template can be made without
-passing that check, and that the check only passes if no two edges share a point, other than
-neighbors. It's also proved that the outline lies inside the area that's split into sheets.
+- A check passes just when its reading is within the limit in the table above.
+- The verdict that a cam runs smoothly goes by the same rule as the suggestion.
+- A cam of the suggested size is offered a template.
+- The list of warnings has just the checks that fail, and the zones that are found for marking are
+  exactly the angles where they do.
+
+The formulas for the readings are only tested. On generated designs, every reading at every half
+degree, and the suggestion, are compared with a separate model in textbook.tests.
+
+**A self-crossing outline is never offered as a template.** Each outline is checked at run time,
+before it's offered, in the whole micrometers that are printed. It's proved that no template can be
+made without passing that check, and that the check only passes if no two edges share a point, other
+than neighbors. That it doesn't refuse a good outline is only tested. It's also proved that the
+outline lies inside the area that's split into sheets, and the compiler checks that a file can only
+be downloaded through the function that takes a template. Writing the corners out is only tested.
+
+The proofs about an outline assume that working out its corners doesn't panic, as it would for one
+that's a meter from the axle. That's only tested, on generated designs.
 
 Everything on the screen is only tested: dragging, the drawings and their marks, the wording, undo,
-saving, links, the downloaded file and the size of the printout. How the sheets break into pages
-was checked by hand.
+saving, links and the downloaded file. So is printing. test/printing.py prints templates of one, two
+and four sheets to PDF on A4, Letter and A2, and expects one sheet on each page, at its true size.
 
 ## The code
 
