@@ -14,7 +14,8 @@ pub fn two_pecks() -> Motion {
 // peak is too sharp.
 pub fn necked_lobe() -> Motion {
   motion_of([
-    (0, 0.0), (160, 0.0), (165, 18.1), (171, 26.7), (180, 30.0), (189, 26.7), (195, 18.1), (200, 0.0),
+    (0, 0.0), (160, 0.0), (165, 18.1), (171, 26.7), (180, 30.0), (189, 26.7), (195, 18.1),
+    (200, 0.0),
   ])
 }
 

@@ -79,8 +79,12 @@ pub fn judge(stations: [Station], rig: Rig, base: Int) -> Judgment {
 
     // What each check has to spare, as a multiple of what rounding could account for.
     least = min(
-      min((F64(rig.slope_limit) - shape.slope) / shape.slope_error(), (shape.wall - 4.0) / wall_error),
-      min(shape.curvature + 1.0 / radius, 1.0 / (radius + 1.0) - shape.curvature) / shape.curvature_error(),
+      min(
+        (F64(rig.slope_limit) - shape.slope) / shape.slope_error(),
+        (shape.wall - 4.0) / wall_error,
+      ),
+      min(shape.curvature + 1.0 / radius, 1.0 / (radius + 1.0) - shape.curvature)
+        / shape.curvature_error(),
     )
 
     if least < -1.0 { return :fails_a_check }
