@@ -1,5 +1,5 @@
 import test_tabs { css }
-import ./page_helpers { number_in, open_still, point_count }
+import ./page_helpers { enter, number_in, open_still, point, point_count }
 
 with test_tabs
 
@@ -11,6 +11,14 @@ test "every example runs smoothly as it comes" {
     expect tab.count(css(".scene .{toy.name}")) == 1
     expect tab.texts(css("[aria-current=true] strong")) == [toy.title]
   }
+}
+
+test "a stray press on a toy doesn't cost her the design that she's made" {
+  tab = open_still()
+  enter(tab, "Height", "9")
+  tab.click("Bird")
+  tab.reload()
+  expect point(tab, 2) == "9.0 mm at 55°"
 }
 
 test "the selection survives a change to a toy with fewer points" {
