@@ -1,5 +1,8 @@
+import json
 import test_tabs { css, role, wait }
-import ./page_helpers { enter, open_still, point, point_count, point_to, pull }
+import ./cam { Rig }
+import ./helpers { motion_of }
+import ./page_helpers { enter, open_still, open_with, point, point_count, point_to, pull }
 
 with test_tabs
 
@@ -44,6 +47,27 @@ test "starting from another toy can be undone" {
   tab.click("Boat")
   tab.click("Undo")
   expect point(tab, 2) == "9.0 mm at 55°" and tab.count(css(".scene .bird")) == 1
+}
+
+// This finds the buttons on the page, so it covers any that's added later. Undo doesn't outlast the
+// tab, so it's what is saved that counts.
+test "no single press costs her more than one point or one size" {
+  set_time_limit(120s)
+  motion = motion_of([(0, 1.1), (100, 7.7), (230, 4.4)])
+  hers = Design { toy: :bird, motion, rig: Rig { roller: 15, axle: 7 }, base: 41 }
+  tab = open_with(hers)
+  tab.resize(1280, 1000)
+  for box in tab.bounding_boxes(css("button:enabled")) {
+    tab.store(:local, "design", json.encode(hers))
+    tab.reload()
+    tab.point_at(css("html"), box.x + box.width / 2.0, box.y + box.height / 2.0)
+    tab.pointer_down()
+    tab.pointer_up()
+    kept = json.decode<Design>(tab.stored(:local, "design") else "")
+    lost_points = motion.points.count(point => not kept.motion.points.has(point))
+    lost_sizes = [kept.rig != hers.rig, kept.base != hers.base].count(is_lost => is_lost)
+    expect lost_points + lost_sizes <= 1
+  }
 }
 
 test "the design is still there after a reload" {
