@@ -24,7 +24,8 @@ from it has been cut in wood yet.
 4. Press **Cutting template** to print at true size, or to download an SVG. A large cam is spread
    over several sheets of A4 or Letter.
 
-One design is kept in the browser, and **Copy link** puts it in a link.
+One design is kept in the browser, and **Copy link** puts it in a link. Once you've changed it, a toy
+or a link asks before it takes its place.
 
 ## The checks
 

@@ -3,6 +3,12 @@ import ./design { Toy, example }
 import ./paths
 import ./workshop
 
+action start_from(toy: Toy) {
+  skip if running
+
+  await workshop.replace_design(example(toy), "Start again from the {toy.name}?", "Start again")
+}
+
 pub view Examples() {
   <section class="panel" aria-labelledby="examples-title">
     <header><h2 id="examples-title">"Start from a toy"</h2></header>
@@ -12,7 +18,7 @@ pub view Examples() {
           class="plain"
           aria-label={toy.title}
           aria-current={toy == workshop.design.toy}
-          on.click={workshop.change(it => it = example(toy))}
+          on.click={start_from(toy)}
         >
           <Thumbnail toy={toy}/>
           <span><strong>{toy.title}</strong> <small>{toy.habit}</small></span>

@@ -3,9 +3,8 @@ import browser
 import codec
 import json
 import router
-import widgets/dialog
 import widgets/toasts
-import ./design { Design, example }
+import ./design { Design }
 import ./workshop
 
 fn design_in(fragment: Str) -> Design? {
@@ -23,25 +22,13 @@ pub action copy_link() {
   }
 }
 
-// Only one design is saved, and Undo doesn't outlast the tab, so her own work isn't replaced
-// unasked.
-fn may_replace_with(shared: Design) -> Bool {
-  if workshop.design == shared or workshop.design == example(workshop.design.toy) { return true }
-  await dialog.confirm(
-    "Open the design from this link?",
-    detail: "It will replace the one that you've been working on.",
-    accept: "Open it",
-    decline: "Keep mine",
-  )
-}
-
 task open_link {
   restart on router.fragment()
 
   fragment = router.fragment()
   if fragment.is_empty() { return }
   if design_in(fragment) is some(shared) {
-    if await may_replace_with(shared) { workshop.change(it => it = shared) }
+    await workshop.replace_design(shared, "Open the design from this link?", "Open it")
   } else {
     toasts.show("That link is damaged, so your own design is still here.", kind: :error)
   }

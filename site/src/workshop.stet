@@ -1,6 +1,7 @@
 // The design that's being worked on, and all that follows from it.
 import storage
 import extra/undo
+import widgets/dialog
 import ./checks
 import ./design { Design, example }
 import ./sizing
@@ -42,6 +43,19 @@ pub fn drop_draft() { @draft = none }
 pub fn change(make_change: fn(edit Design)) {
   try_out(make_change)
   keep_draft()
+}
+
+// Only one design is saved, and Undo doesn't outlast the tab, so her own work isn't replaced
+// unasked.
+pub fn replace_design(other: Design, question: Str, accept: Str) {
+  if @design != other and @design != example(@design.toy) {
+    detail = "It will replace the design that you've been working on."
+    if not await dialog.confirm(question, detail: detail, accept: accept, decline: "Keep mine") {
+      return
+    }
+  }
+
+  change(it => it = other)
 }
 
 // In the middle of a drag, it's the drag that's undone.

@@ -41,10 +41,15 @@ test "Undo in the middle of a drag takes back only the drag" {
   expect point_count(tab) == 5 and point(tab, 2) == "9.0 mm at 55°"
 }
 
-test "starting from another toy can be undone" {
+test "starting from another toy can be turned down, or undone" {
   tab = open_still()
   enter(tab, "Height", "9")
   tab.click("Boat")
+  tab.click("Keep mine")
+  expect point(tab, 2) == "9.0 mm at 55°"
+  tab.click("Boat")
+  tab.click("Start again")
+  expect point(tab, 2) == "16.0 mm at 60°"
   tab.click("Undo")
   expect point(tab, 2) == "9.0 mm at 55°" and tab.count(css(".scene .bird")) == 1
 }
