@@ -77,6 +77,17 @@ test "the keys move and remove a point, but the first one stays" {
   expect tab.is_disabled("Remove") and tab.is_disabled("Angle")
 }
 
+test "the keys alone can give the first peck an exact height" {
+  tab = open_still()
+  tab.press_in(css("#point-1"), "enter")
+  for _ in 0..10 {
+    if not tab.is_focused("Height") { tab.press("tab") }
+  }
+
+  enter(tab, "Height", "7.3")
+  expect point(tab, 2) == "7.3 mm at 55°" and point(tab, 5) == "0.0 mm at 220°"
+}
+
 test "a typed angle or height is held to what's possible, and nonsense is ignored" {
   tab = open_still()
   enter(tab, "Height", "7.3")
