@@ -88,6 +88,23 @@ test "the keys alone can give the first peck an exact height" {
   expect point(tab, 2) == "7.3 mm at 55°" and point(tab, 5) == "0.0 mm at 220°"
 }
 
+test "from every dot, the keys alone reach each of that point's fields and buttons" {
+  tab = open_still()
+  key = each("enter", "space")
+  for index in 0..point_count(tab) {
+    tab.press_in(css("#point-{index}"), key)
+    controls = tab.count(css(".fields :enabled"))
+    var reached = 0
+    while tab.count(css(".fields :focus")) == 1 {
+      expect tab.texts(css(".fields strong")) == ["Point {index + 1}"]
+      reached += 1
+      tab.press("tab")
+    }
+
+    expect reached == controls
+  }
+}
+
 test "a typed angle or height is held to what's possible, and nonsense is ignored" {
   tab = open_still()
   enter(tab, "Height", "7.3")
