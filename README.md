@@ -18,7 +18,7 @@ from it has been cut in wood yet.
 1. Start from the bird, the rabbit, the boat or the hammer.
 2. Drag the dots on the graph, or press anywhere to add one. Two level dots make a pause, which
    can be dragged whole. The arrow keys move a dot, in larger steps with Shift, and Delete removes
-   it. Escape cancels a drag, and Ctrl+Z undoes a change.
+   it. Enter goes to its fields and buttons. Escape cancels a drag, and Ctrl+Z undoes a change.
 3. Set the roller and the axle. If anything is marked, reshape it or take the suggested size.
    Press a check to turn the crank to its worst place, or drag round the axle to crank by hand.
 4. Press **Cutting template** to print at true size, or to download an SVG. A large cam is spread

@@ -25,6 +25,15 @@
 .dot.selected { background: var(--primary-text) }
 .twin { left: 100%; border-style: dotted }
 
+.keys {
+  position: absolute;
+  inset: 0.3rem 0.6rem auto auto;
+  color: var(--muted-foreground);
+  pointer-events: none;
+}
+
+.plot:not(:has(.dot:focus-visible)) .keys { display: none }
+
 .fields { display: flex; flex-wrap: wrap; align-items: center; gap: 0.4rem 1rem }
 .fields strong { min-width: 3.6rem }
 .fields label { display: flex; align-items: center; gap: 0.4rem; font-weight: normal }

@@ -22,6 +22,9 @@ pub view Editor() {
     >
       <Plot/>
       <Dots/>
+      <small class="keys" id="dot-keys">
+        "The arrow keys move this dot, and Enter goes to its fields."
+      </small>
     </div>
     <PointFields/>
   </section>
@@ -38,7 +41,7 @@ view Dots() {
       style.left="{across(F64(point.angle))}%"
       style.bottom="{up(in_millimeters(point.height))}%"
       aria-label="Point {index + 1}: {point.height} mm at {point.angle}°"
-      aria-description="Move it with the arrow keys."
+      aria-describedby="dot-keys"
       on.focus={shaping.select(index)}
       on.keydown={shaping.press_key(event)}
     ></button>

@@ -105,6 +105,13 @@ test "from every dot, the keys alone reach each of that point's fields and butto
   }
 }
 
+test "the keys are explained while a dot has the keyboard's focus" {
+  tab = open_still()
+  expect not tab.is_visible(css(".keys"))
+  tab.press_in(css("#point-0"), "tab")
+  expect tab.has_text(css(".keys"), "Enter goes to its fields")
+}
+
 test "a typed angle or height is held to what's possible, and nonsense is ignored" {
   tab = open_still()
   enter(tab, "Height", "7.3")

@@ -107,6 +107,9 @@ pub fn press_key(event: KeyEvent) {
     "ArrowUp" => place(angle, height + rise)
     "ArrowDown" => place(angle, height - rise)
     "Delete" | "Backspace" => remove_point()
+
+    // Tab would select each later dot on its way to the fields.
+    "Enter" | " " => Window.focus_match(".fields :enabled", 0)
     else => return
   }
 
