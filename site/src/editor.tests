@@ -152,3 +152,20 @@ test "a half-typed height is finished by a button that doesn't take the focus, a
   tab.fire_event("Add pause", "click")
   expect point(tab, 2) == "9.0 mm at 55°" and point(tab, 3) == "9.0 mm at 82°"
 }
+
+test "a dot can be dragged straight after a size has been typed" {
+  tab = open_still()
+  tab.type("Base radius", "30")
+  pull(tab, (165.0, 12.0), (180.0, 20.0))
+  tab.pointer_up()
+  expect point(tab, 4) == "20.0 mm at 180°" and tab.value("Base radius") == "30"
+}
+
+test "a half-typed height doesn't go to another point when Undo takes its own away" {
+  tab = open_still()
+  tab.click("Add pause")
+  tab.type("Height", "20")
+  tab.fire_event("Undo", "click")
+  tab.focus("Copy link")
+  expect point(tab, 3) == "12.0 mm at 82°" and point(tab, 4) == "0.0 mm at 110°"
+}
