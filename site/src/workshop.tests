@@ -1,5 +1,5 @@
 import json
-import test_tabs { css, role, wait }
+import test_tabs { BrowserTab, css, role, wait }
 import ./cam { Rig }
 import ./helpers { motion_of }
 import ./page_helpers { enter, open_still, open_with, point, point_count, point_to, pull }
@@ -73,6 +73,43 @@ test "no single press costs her more than one point or one size" {
     lost_sizes = [kept.rig != hers.rig, kept.base != hers.base].count(is_lost => is_lost)
     expect lost_points + lost_sizes <= 1
   }
+}
+
+type Move = drag | slide | add_pause | undo | use_suggestion | start_again | copy_link
+
+// `fire_event` presses a button without giving it the focus, as a tap does on an iPhone.
+fn make(tab: BrowserTab, move: Move) {
+  match move {
+    :drag => {
+      pull(tab, (165.0, 12.0), (180.0, 20.0))
+      tab.pointer_up()
+    }
+    :slide => tab.type("Axle diameter slider", "4")
+    :add_pause => tab.fire_event("Add pause", "click")
+    :undo => tab.fire_event("Undo", "click")
+    :use_suggestion => tab.fire_event(css(".verdict button"), "click")
+    :start_again => tab.fire_event("Rabbit", "click")
+    :copy_link => tab.fire_event("Copy link", "click")
+  }
+}
+
+test "whatever she does after typing a number, it's as if she had pressed Enter first" {
+  set_time_limit(120s)
+  (field, text) =
+    each(("Angle", "70"), ("Height", "9"), ("Base radius", "35"), ("Roller diameter", "9"))
+  move = each(Move.all)
+  tab = open_still()
+  outcomes = [true, false].map(presses_enter => {
+    tab.store(:local, "design", none)
+    tab.reload()
+    tab.click("Add pause")
+    tab.type(field, text)
+    if presses_enter { tab.press("enter") }
+    make(tab, move)
+    (tab.stored(:local, "design"), tab.copied())
+  })
+
+  expect outcomes[1] == outcomes[0]
 }
 
 test "the design is still there after a reload" {
