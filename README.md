@@ -104,9 +104,9 @@ It's all in site/src, with each file's tests beside it.
 
 | | |
 |-|-|
-| The rules, with no vars or views | `stretch` and `motion` are the curve, `cam` is the geometry, `checks` and `sizing` judge it, and `polygon`, `template` and `paper` make the template. `design`, `drag` and `wording` serve the page. |
-| The state | `workshop` has the design and its history, `shaping` the editing, `crank` the motor and `sharing` the links. |
-| The views | `app`, `stage`, `figures`, `editor`, `plot`, `report`, `parts`, `examples`, `cutting` and `sheet`. |
+| The rules, with no vars or views | `stretch` and `motion` are the curve, `cam` is the geometry, `checks` and `sizing` judge it, and `polygon`, `template` and `paper` make the template. `design`, `drag`, `fields` and `wording` serve the page. |
+| The state | `workshop` has the design, its history and what's being typed, `shaping` the editing, `crank` the motor and `sharing` the links. |
+| The views | `app`, `stage`, `figures`, `editor`, `entry`, `plot`, `report`, `parts`, `examples`, `cutting` and `sheet`. |
 
 The page uses Stet's look, icons, dialog, toasts, tooltips, shortcuts and undo. It leaves out
 extra/zoomable, since a drag on the toy turns its crank, a drag on the graph moves a dot, and the

@@ -17,8 +17,13 @@ task close_when_refused {
   @is_open = false
 }
 
+fn open_dialog() {
+  workshop.finish_typing()
+  @is_open = true
+}
+
 pub view TemplateButton() {
-  <button class="primary" disabled={workshop.offer is :refused(_)} on.click={@is_open = true}>
+  <button class="primary" disabled={workshop.offer is :refused(_)} on.click={open_dialog()}>
     <Icon name={icons.scissors}/>"Cutting template"
   </button>
 }

@@ -37,7 +37,7 @@
 .fields { display: flex; flex-wrap: wrap; align-items: center; gap: 0.4rem 1rem }
 .fields strong { min-width: 3.6rem }
 .fields label { display: flex; align-items: center; gap: 0.4rem; font-weight: normal }
-.fields .input { width: 6rem }
+.fields :global(.input) { width: 6rem }
 .actions { display: flex; flex-wrap: wrap; margin-inline-start: auto }
 
 @media (max-width: 40rem) {

@@ -1,5 +1,6 @@
 // Where the motion is drawn and changed.
 import icons { Icon }
+import ./entry { Entry }
 import ./motion { in_millimeters }
 import ./plot { Plot, across, up }
 import ./shaping
@@ -59,8 +60,17 @@ view PointFields() {
 
   <div class="fields">
     <strong>"Point {shaping.selected + 1}"</strong>
-    <Entry field={:angle} shown="{shaping.point.angle}" is_disabled={@is_first}/>
-    <Entry field={:height} shown="{shaping.point.height}"/>
+    <label>
+      "Angle"
+      <Entry
+        field={:angle(shaping.selected)}
+        shown="{shaping.point.angle}"
+        is_disabled={@is_first}
+      />
+    </label>
+    <label>
+      "Height" <Entry field={:height(shaping.selected)} shown="{shaping.point.height}"/>
+    </label>
     <div class="actions">
       <button class="ghost" disabled={not shaping.has_room} on.click={shaping.add_point()}>
         <Icon name={icons.plus}/>"Add point"
@@ -73,22 +83,4 @@ view PointFields() {
       </button>
     </div>
   </div>
-}
-
-view Entry(field: shaping.Field, shown: Str, is_disabled: Bool = false) {
-  <label>
-    {field.label}
-    <span class="input">
-      <input
-        aria-label={field.label}
-        inputmode="decimal"
-        disabled={is_disabled}
-        value={shaping.typed_in(field) else shown}
-        on.input={shaping.type_in(field, value)}
-        on.blur={shaping.finish_typing()}
-        on.keydown.enter={shaping.finish_typing()}
-      />
-      <span>{field.unit}</span>
-    </span>
-  </label>
 }

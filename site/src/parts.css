@@ -9,7 +9,7 @@
 }
 
 .setting small { display: block }
-.setting input { min-width: 0; width: 100% }
+.setting :global(input) { min-width: 0; width: 100% }
 small { color: var(--muted-foreground) }
 .one-way { margin-top: 0.2rem; font-weight: normal }
 .one-way small { display: inline; font-size: inherit }

@@ -82,3 +82,10 @@ test "each setting reaches both ends of its range" {
     expect tab.value(label) == most
   }
 }
+
+test "a size that isn't a whole number is refused, and its field shows the size that's in use" {
+  tab = open_still()
+  enter(tab, "Roller diameter", each("9.5", "9,5", "", "big"))
+  expect tab.value("Roller diameter") == "12" and tab.is_disabled("Undo")
+  expect tab.is_visible("Roller diameter has to be a whole number, so it's been left as it was.")
+}

@@ -38,7 +38,7 @@ view Verdict() {
       }
     </p>
     if workshop.suggestion is some(base) and base != workshop.design.base {
-      <button on.click={workshop.change(it => it.base = base)}>"Use {base} mm"</button>
+      <button on.click={workshop.take_suggestion()}>"Use {base} mm"</button>
     }
   </div>
 }

@@ -13,15 +13,6 @@ var chosen: Size = 1
 data Hold { drag: Drag, pointer_id: Int }
 var hold: Hold? = none
 
-pub table Field | label: Str | unit: Str {
-  angle         | "Angle"    | "°"
-  height        | "Height"   | "mm"
-}
-
-// What's being typed is kept here, so that a press on another point can finish it first. A browser
-// wouldn't report it until the other point was already selected.
-var typing: (Field, Text)? = none
-
 live motion = workshop.design.motion
 
 // The chosen point may have gone since, as when another design is opened.
@@ -44,7 +35,7 @@ fn pointer_of(event: PointerEvent) -> Pointer {
 
 pub fn press(event: PointerEvent) {
   if event.button != 0 or (@hold is not none and workshop.has_draft) { return }
-  finish_typing()
+  workshop.finish_typing()
   var drag = Drag.start(@motion, pointer_of(event)) else {
     toasts.show("Points have to be at least {least_gap}° apart.")
     return
@@ -76,26 +67,6 @@ fn place(angle: Int, height: Millimeters) {
   workshop.change(it => it.motion.move(index, angle, height.clamp(0.0, tallest)))
 }
 
-pub fn typed_in(field: Field) -> Text? {
-  (typed_field, text) = try @typing
-  if typed_field == field { text } else { none }
-}
-
-pub fn type_in(field: Field, text: Str) { @typing = (field, text) }
-
-pub fn finish_typing() {
-  (field, text) = @typing.take() else return
-  number = text.trim().replace(",", ".").to_float() else {
-    toasts.show("{field.label} has to be a number, so it's been left as it was.")
-    return
-  }
-
-  match field {
-    :angle => place(number.round().to_int_clamped(0, 360), @point.height)
-    :height => place(@point.angle, nearest_height(number))
-  }
-}
-
 pub fn press_key(event: KeyEvent) {
   if event.ctrl or event.meta or event.alt { return }
   Point { angle, height } = @point
@@ -118,13 +89,13 @@ pub fn press_key(event: KeyEvent) {
 
 // Adds a point on the curve, half way to the next.
 pub fn add_point() {
-  finish_typing()
+  workshop.finish_typing()
   angle = @point.angle + @degrees_to_next / 2
   add(Point { angle, height: nearest_height(@motion.height_at(angle * steps_per_degree)) })
 }
 
 pub fn add_pause() {
-  finish_typing()
+  workshop.finish_typing()
   add(Point { ..@point, angle: @point.angle + min(new_pause_degrees, @degrees_to_next / 2) })
 }
 
@@ -136,7 +107,7 @@ fn add(new_point: Point) {
 }
 
 pub fn remove_point() {
-  finish_typing()
+  workshop.finish_typing()
   index = @selected
   if index == 0 { return }
   workshop.change(it => it.motion.remove(index))

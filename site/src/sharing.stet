@@ -14,6 +14,7 @@ fn design_in(fragment: Str) -> Design? {
 pub action copy_link() {
   skip if running
 
+  workshop.finish_typing()
   fragment = codec.base64_url(json.encode(workshop.design))
   if await Clipboard.write("{window.origin}{window.location.pathname}#{fragment}") {
     toasts.show("A link to this design has been copied.", kind: :success)

@@ -2,8 +2,10 @@
 import storage
 import extra/undo
 import widgets/dialog
+import widgets/toasts
 import ./checks
 import ./design { Design, example }
+import ./fields { Field }
 import ./sizing
 import ./template
 
@@ -12,6 +14,10 @@ var history = undo.History<Design>.new()
 
 // During a drag, the page shows a draft, which is only kept if the drag ends well.
 var draft: Design? = none
+
+// What's being typed is kept here, so that any other change can finish it first. A browser only
+// reports it once the focus has left, which on an iPhone may be long after the next press.
+var typing: (Field, Text)? = none
 
 pub live design = @draft else @saved.value
 pub live has_draft = @draft is not none
@@ -26,6 +32,7 @@ pub live suggestion = sizing.smallest_workable(@cam)
 pub live offer = template.offer(@cam)
 
 pub fn try_out(make_change: fn(edit Design)) {
+  finish_typing()
   var changed = @design
   make_change(edit changed)
   @draft = changed
@@ -45,9 +52,37 @@ pub fn change(make_change: fn(edit Design)) {
   keep_draft()
 }
 
+pub fn typed_in(field: Field) -> Text? {
+  (typed_field, text) = try @typing
+  if typed_field == field { text } else { none }
+}
+
+// Typing ends any drag, so that Escape can't take away the point that's being typed for.
+pub fn type_in(field: Field, text: Str) {
+  keep_draft()
+  @typing = (field, text)
+}
+
+pub fn finish_typing() {
+  (field, text) = @typing.take() else return
+  number = field.parse(text) else {
+    wanted = if field.takes_fractions() { "a number" } else { "a whole number" }
+    toasts.show("{field.label()} has to be {wanted}, so it's been left as it was.")
+    return
+  }
+
+  change(it => field.set_in(edit it, number))
+}
+
+pub fn take_suggestion() {
+  finish_typing()
+  if @suggestion is some(base) { change(it => it.base = base) }
+}
+
 // Only one design is saved, and Undo doesn't outlast the tab, so her own work isn't replaced
 // unasked.
 pub fn replace_design(other: Design, question: Str, accept: Str) {
+  finish_typing()
   if @design != other and @design != example(@design.toy) {
     detail = "It will replace the design that you've been working on."
     if not await dialog.confirm(question, detail: detail, accept: accept, decline: "Keep mine") {
@@ -60,12 +95,14 @@ pub fn replace_design(other: Design, question: Str, accept: Str) {
 
 // In the middle of a drag, it's the drag that's undone.
 pub fn go_back() {
+  finish_typing()
   keep_draft()
   var earlier = copy @saved.value
   if @history.undo(edit earlier) { @saved.set(earlier) }
 }
 
 pub fn go_forward() {
+  finish_typing()
   drop_draft()
   var later = copy @saved.value
   if @history.redo(edit later) { @saved.set(later) }
@@ -73,6 +110,7 @@ pub fn go_forward() {
 
 // Another tab has saved its design, which an Undo here would erase.
 fn forget_history() {
+  @typing = none
   drop_draft()
   @history.clear()
 }

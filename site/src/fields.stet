@@ -1,0 +1,69 @@
+// The numbers in a design that can be typed, and what typing one does.
+import ./cam { largest_base, smallest_base }
+import ./design { Design }
+import ./motion { nearest_height }
+
+pub table Setting | label: Str        | hint: Str                 | unit: Str | least: Int    | most: Int {
+  base            | "Base radius"     | "Axle to the lowest edge" | "mm"      | smallest_base | largest_base
+  roller          | "Roller diameter" | "It rides on the cam"     | "mm"      | 4             | 40
+  axle            | "Axle diameter"   | "The hole to drill"       | "mm"      | 3             | 12
+  slope_limit     | "Slope limit"     | "30° is usual"            | "°"       | 15            | 45
+}
+
+pub fn Setting.value_in(self, design: Design) -> Int {
+  match self {
+    :base => design.base
+    :roller => design.rig.roller
+    :axle => design.rig.axle
+    :slope_limit => design.rig.slope_limit
+  }
+}
+
+// Sets it as near to `wanted` as its range allows.
+pub fn Setting.set_in(self, edit design: Design, wanted: Int) {
+  number = wanted.clamp(@least, @most)
+  match self {
+    :base => design.base = number
+    :roller => design.rig.roller = number
+    :axle => design.rig.axle = number
+    :slope_limit => design.rig.slope_limit = number
+  }
+}
+
+// A point's field names its point, so what's typed there can't go to another.
+pub type Field = angle(Size) | height(Size) | setting(Setting)
+
+pub fn Field.label(self) -> Str {
+  match self {
+    :angle(_) => "Angle"
+    :height(_) => "Height"
+    :setting(setting) => setting.label
+  }
+}
+
+pub fn Field.unit(self) -> Str {
+  match self {
+    :angle(_) => "°"
+    :height(_) => "mm"
+    :setting(setting) => setting.unit
+  }
+}
+
+// A part's size isn't rounded, since the cam would then be cut for a part that she hasn't got.
+pub fn Field.takes_fractions(self) -> Bool { self is not :setting(_) }
+
+pub fn Field.parse(self, text: Str) -> F64? {
+  number = try text.trim().replace(",", ".").to_float()
+  if @takes_fractions() or number == number.round() { number } else { none }
+}
+
+// Sets it as near to `number` as it can go.
+pub fn Field.set_in(self, edit design: Design, number: F64) {
+  whole = number.round().to_int_clamped()
+  edit motion = design.motion
+  match self {
+    :angle(index) => motion.move(index, whole, motion.points[index].height)
+    :height(index) => motion.move(index, motion.points[index].angle, nearest_height(number))
+    :setting(setting) => setting.set_in(edit design, whole)
+  }
+}
