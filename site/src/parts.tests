@@ -89,3 +89,15 @@ test "a size that isn't a whole number is refused, and its field shows the size 
   expect tab.value("Roller diameter") == "12" and tab.is_disabled("Undo")
   expect tab.is_visible("Roller diameter has to be a whole number, so it's been left as it was.")
 }
+
+test "a slider whose touch is interrupted doesn't show a size that hasn't been saved" {
+  tab = open_still()
+  box = tab.bounding_box("Base radius slider")
+  tab.finger_down("Base radius slider", box.width * 0.5, box.height / 2.0)
+  tab.finger_move("Base radius slider", box.width * 0.7, box.height / 2.0)
+  expect tab.value("Base radius") != "22"
+  tab.cancel_touch()
+  shown = tab.value("Base radius")
+  tab.reload()
+  expect tab.value("Base radius") == shown
+}
