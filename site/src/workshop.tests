@@ -1,6 +1,7 @@
 import json
 import test_tabs { BrowserTab, css, role, wait }
 import ./cam { Rig }
+import ./fields { Setting }
 import ./helpers { motion_of }
 import ./page_helpers { enter, open_still, open_with, point, point_count, point_to, pull }
 
@@ -110,6 +111,33 @@ test "whatever she does after typing a number, it's as if she had pressed Enter 
   })
 
   expect outcomes[1] == outcomes[0]
+}
+
+type Ending = lifted | interrupted | escaped | undone
+
+test "however a drag ends, the design that's shown is the one that's saved" {
+  tab = open_still()
+  target = each([css(".plot")] + Setting.all.map(setting => "{setting.label} slider"))
+  box = tab.bounding_box(target)
+  untouched = design_shown(tab)
+  tab.finger_down(target, box.width * 0.7, box.height / 2.0)
+  tab.finger_move(target, box.width * 0.85, box.height / 2.0)
+  expect design_shown(tab) != untouched
+  ending = each(Ending.all)
+  if ending == :escaped { tab.press("escape") }
+  if ending == :undone { tab.press("ctrl+z") }
+  if ending == :interrupted { tab.cancel_touch() } else { tab.finger_up() }
+  shown = design_shown(tab)
+  tab.reload()
+  expect design_shown(tab) == shown
+}
+
+fn design_shown(tab: BrowserTab) -> List<Text> {
+  points = List.filled_by(point_count(tab), i => point(tab, i + 1))
+  points + Setting.all.flat_map(setting => [
+    tab.value(setting.label),
+    tab.value("{setting.label} slider"),
+  ])
 }
 
 test "the design is still there after a reload" {
