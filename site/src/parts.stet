@@ -34,6 +34,8 @@ view Row(setting: Setting) {
       value={@number}
       on.input={workshop.try_out(it => setting.set_in(edit it, value))}
       on.change={workshop.keep_draft()}
+      // No change is reported for a touch that's interrupted.
+      on.pointercancel={workshop.drop_draft()}
     />
     <Entry field={:setting(setting)} shown="{@number}"/>
   </div>

@@ -128,6 +128,7 @@ test "however a drag ends, the design that's shown is the one that's saved" {
   if ending == :undone { tab.press("ctrl+z") }
   if ending == :interrupted { tab.cancel_touch() } else { tab.finger_up() }
   shown = design_shown(tab)
+  expect (shown == untouched) == (ending != :lifted)
   tab.reload()
   expect design_shown(tab) == shown
 }
