@@ -13,6 +13,25 @@ from it has been cut in wood yet.
     stet prove             # proves the claims
     stet release           # writes the site to site/dist
 
+## Open questions for the owner
+
+1. **Should a thin neck be refused?** Nothing checks how thick a lobe is. One whose flanks only just
+   miss each other gets a template, though it would fall apart. With a 7 mm roller, a 3 mm axle and
+   a base radius of 6 mm, this motion has a neck of 0.002 mm: 0 mm at 0° and 159°, 18.8 at 165°,
+   26.3 at 171°, 30 at 180°, and the same down again. Its template warns of a jam, but not of that.
+   A rough search found no thin neck on a cam that passes every check, but nothing rules one out.
+   The alternative is to refuse any neck under a width that you choose.
+2. **Should the SVG carry the warnings?** It has only the cuts and a mark at 0°, since a cutter may
+   burn whatever else is there. So someone who's handed just the file isn't told of a jam, the
+   roller's size or the way to turn it. They could go in its description, or be engraved.
+3. **Should a roller or an axle take fractions?** They're whole millimeters, so a 3/8 inch roller or
+   a 1/4 inch dowel can't be entered exactly. Tenths would change the saved design and the links.
+4. **Is 150 mm large enough?** A motion that needs a larger base radius gets no suggestion, as a
+   rise of 30 mm in 25° does.
+5. **Should the last minute's work outlast a crash?** Stet's guide says that a browser that's killed
+   can lose that much. Its `:unsent` storage doesn't, but the designs that are already saved would
+   have to be moved there.
+
 ## Using it
 
 1. Start from the bird, the rabbit, the boat or the hammer.
@@ -25,7 +44,8 @@ from it has been cut in wood yet.
    over several sheets of A4 or Letter.
 
 One design is kept in the browser, and **Copy link** puts it in a link. Once you've changed it, a toy
-or a link asks before it takes its place.
+or a link asks before it takes its place. All of a browser's tabs share that design. Undo doesn't
+outlast a reload or a change in another tab.
 
 ## The checks
 
@@ -35,17 +55,12 @@ Each check is made at every half degree. The brief gives no limits, so these are
 
 | Check | It passes if | If it fails |
 |-|-|-|
-| Slope | The cam's push leans no more than 30° from the rod, or the limit that you set. Falls count too, unless the toy is only cranked forward. | The template carries a warning. |
-| Hollow | Its radius is at least twice the roller's. | The template carries a warning. |
+| Slope | The cam's push leans no more than 30° from the rod, or the limit that you set. Falls count too, unless the toy is only cranked forward. | The printed template carries a warning. |
+| Hollow | Its radius is at least twice the roller's. | The printed template carries a warning. |
 | Peak | Its radius is at least 1 mm. Below zero, the outline would loop. | There's no template. |
 | Axle | There's at least 4 mm of wood round the hole. | There's no template. |
 
 They're about shape alone, and know nothing of friction, weight or speed.
-
-**An open question: should a thin neck be refused?** Nothing checks how thick a lobe is. One whose
-flanks only just miss each other gets a template, though it would snap. The tests' `necked_lobe`,
-with a 9 mm roller, is 0.4 mm across at a base radius of 9 mm. Its template warns of a jam and of a
-tight hollow, but not of that.
 
 ## The rules, and what's proved
 
@@ -57,11 +72,11 @@ speed that it starts with, and that neither jumps where two stretches of it join
 equal. It's also proved that each of the cam's lifts is the curve's height at that angle, and that
 at 0° the cam has the height, the speed and the arriving acceleration that the turn ends with.
 
-**Pauses stay perfectly level.** It's proved that at every sampled angle between two dots of one
-height, the rod is at that height with no speed or acceleration. From one of those dots to the other,
-the cam's lift is the very same number, and its slope is zero. Between any two dots the curve never
-goes above the higher or below the lower, and it passes a dot as fast on a fall as it would on the
-same rise. Its shape between the dots is only tested. So is dragging a pause whole.
+**Pauses stay perfectly level.** It's proved that at every sampled angle between two neighboring
+dots of one height, the rod is at that height with no speed or acceleration. From one of those dots
+to the other, the cam's lift is the very same number, and its slope is zero. From any dot to the next
+the curve never goes above the higher or below the lower, and it passes a dot as fast on a fall as it
+would on the same rise. Its shape between the dots is only tested. So is dragging a pause whole.
 
 **The base radius is the cam's radius where the motion is lowest.** It's proved that lifts are
 measured from the lowest dot, and that none is below zero. At that dot the cam has no slope, and the
@@ -89,14 +104,16 @@ before it's offered, in the whole micrometers that are printed. It's proved that
 made without passing that check, and that the check only passes if no two edges share a point, other
 than neighbors. That it doesn't refuse a good outline is only tested. It's also proved that the
 outline lies inside the area that's split into sheets, and the compiler checks that a file can only
-be downloaded through the function that takes a template. Writing the corners out is only tested.
+be downloaded through the function that takes a template. That the file and the printed sheets show
+that template's corners, and the hole that was checked, is only tested.
 
 The proofs about an outline assume that working out its corners doesn't panic, as it would for one
 that's a meter from the axle. That's only tested, on generated designs.
 
-Everything on the screen is only tested: dragging, the drawings and their marks, the wording, undo,
-saving, links and the downloaded file. So is printing. test/printing.py prints templates of one, two
-and four sheets to PDF on A4, Letter and A2, and expects one sheet on each page, at its true size.
+Everything on the screen is only tested: dragging, typing, the keys, the drawings and their marks, the
+wording, undo, saving, links and the downloaded file. So is printing. test/printing.py prints
+templates of one, two and four sheets to PDF on A4, Letter and A2, and expects one sheet on each
+page, at its true size.
 
 ## The code
 

@@ -12,7 +12,7 @@ import ./sharing
 import ./stage { Stage }
 import ./workshop
 
-// The only file that the page ever hands over is drawn from a Template, which can't cross itself.
+// A file can only be handed over by the function that takes a Template, which can't cross itself.
 claim never uses Files.download except [cutting.download]
 
 type Shortcut = undo | redo | cancel

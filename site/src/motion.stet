@@ -219,7 +219,7 @@ pub proof fn closes(motion: Motion) {
   claim motion.arriving(steps_per_turn).speed == motion.leaving(0).speed
 }
 
-// The rod never jumps or jerks on the way round.
+// The rod's height and speed never jump on the way round, though its acceleration can at a point.
 pub proof fn is_unbroken(motion: Motion, step: Int) {
   require 0 < step < steps_per_turn
   claim motion.arriving(step).height == motion.leaving(step).height
