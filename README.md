@@ -13,24 +13,13 @@ from it has been cut in wood yet.
     stet prove             # proves the claims
     stet release           # writes the site to site/dist
 
-## Open questions for the owner
+## Limits
 
-1. **Should a thin neck be refused?** Nothing checks how thick a lobe is. One whose flanks only just
-   miss each other gets a template, though it would fall apart. With a 7 mm roller, a 3 mm axle and
-   a base radius of 6 mm, this motion has a neck of 0.002 mm: 0 mm at 0° and 159°, 18.8 at 165°,
-   26.3 at 171°, 30 at 180°, and the same down again. Its template warns of a jam, but not of that.
-   A rough search found no thin neck on a cam that passes every check, but nothing rules one out.
-   The alternative is to refuse any neck under a width that you choose.
-2. **Should the SVG carry the warnings?** It has only the cuts and a mark at 0°, since a cutter may
-   burn whatever else is there. So someone who's handed just the file isn't told of a jam, the
-   roller's size or the way to turn it. They could go in its description, or be engraved.
-3. **Should a roller or an axle take fractions?** They're whole millimeters, so a 3/8 inch roller or
-   a 1/4 inch dowel can't be entered exactly. Tenths would change the saved design and the links.
-4. **Is 150 mm large enough?** A motion that needs a larger base radius gets no suggestion, as a
-   rise of 30 mm in 25° does.
-5. **Should the last minute's work outlast a crash?** Stet's guide says that a browser that's killed
-   can lose that much. Its `:unsent` storage doesn't, but the designs that are already saved would
-   have to be moved there.
+- Rollers and axles are whole millimeters. For an inch size, enter the nearest, and drill the hole
+  to fit the real dowel.
+- The largest base radius is 150 mm. A motion that needs more gets no suggestion.
+- A browser that's killed may lose the last minute's work, and a reload loses a number that's still
+  being typed.
 
 ## Using it
 
