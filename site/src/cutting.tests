@@ -2,7 +2,7 @@ import test_tabs { BrowserTab, css, role }
 import vectors { Vec2, vec2 }
 import ./cam { Rig }
 import ./design { Design, example }
-import ./helpers { motion_of, necked_lobe }
+import ./helpers { motion_of, narrow_lobe, necked_lobe }
 import ./page_helpers { drawn_points, enter, number_in, open_still, open_with }
 
 with test_tabs
@@ -68,6 +68,20 @@ test "a lobe that crosses itself at the neck has no template, and the page says 
   expect tab.is_disabled("Cutting template")
   enter(tab, "Base radius", "9")
   expect tab.is_enabled("Cutting template")
+}
+
+test "a lobe that would fall off has no template, and the page says why" {
+  rig = Rig { roller: 7, axle: 3 }
+  tab = open_with(Design { toy: :bird, motion: narrow_lobe(), rig, base: 6 })
+  for base in ["6", "11"] {
+    enter(tab, "Base radius", base)
+    expect tab.is_disabled("Cutting template")
+    expect tab.is_visible("There's no template, since a lobe is too thin.")
+  }
+
+  enter(tab, "Base radius", "12")
+  expect tab.is_enabled("Cutting template") and tab.is_visible("It won't run smoothly.")
+  expect tab.has_text(css(".verdict"), "No base radius up to 150 mm works.")
 }
 
 test "a cam with too little wood round its axle has no template, and the page says why" {

@@ -19,6 +19,14 @@ pub fn necked_lobe() -> Motion {
   ])
 }
 
+// The same kind of lobe, a little wider. On the smallest cam its flanks only just miss each other.
+pub fn narrow_lobe() -> Motion {
+  motion_of([
+    (0, 0.0), (159, 0.0), (165, 18.8), (171, 26.3), (180, 30.0), (189, 26.3), (195, 18.8),
+    (201, 0.0),
+  ])
+}
+
 // Any list of points makes a motion, by leaving out those that are too close together.
 pub fn motion_through(points: [Point]) -> Motion {
   var made = motion_of([(0, points.first()?.height else 0.0)])
