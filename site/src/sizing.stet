@@ -1,13 +1,16 @@
 // Says whether a cam works, and finds the smallest that does.
 import ./cam { BaseRadius, Cam, largest_base, smallest_base }
 import ./checks { Check, Finding, failures, inspect }
+import ./necks { has_no_neck }
 import ./polygon { is_simple, never_meets_itself }
 import ./stretch { steps_per_turn }
 import ./template { Offer, can_be_cut, corners_of, offer }
 
-// Every check passes at every sampled angle, and the outline as a whole doesn't cross itself.
+// Every check passes at every sampled angle, and the outline as a whole neither crosses itself nor
+// has a lobe that's too thin.
 spec fn is_workable(cam: Cam) -> Bool {
   never_meets_itself(corners_of(cam))
+    and has_no_neck(corners_of(cam))
     and (every check: Check {
       every step in 0..steps_per_turn { check.passes_at(cam, step) }
     })

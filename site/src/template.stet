@@ -2,11 +2,13 @@
 // only this file can make one.
 import ./cam { Cam }
 import ./checks { Check }
+import ./necks { has_no_neck }
 import ./polygon { Corner, Micrometers, is_simple, never_meets_itself }
 import ./stretch { steps_per_turn }
 
 pub type Template { pub readonly corners: List<Corner> }
   claim @corners.size == steps_per_turn and never_meets_itself(@corners)
+  claim has_no_neck(@corners)
 
 pub type Refusal = sharp_peak | thin_wall | crossing
 pub type Offer = offered(Template) | refused(Refusal)
