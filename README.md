@@ -49,7 +49,13 @@ Each check is made at every half degree. The brief gives no limits, so these are
 | Peak | Its radius is at least 1 mm. Below zero, the outline would loop. | There's no template. |
 | Axle | There's at least 4 mm of wood round the hole. | There's no template. |
 
-They're about shape alone, and know nothing of friction, weight or speed.
+There's also no template if the outline crosses itself, or if a lobe is too thin. That's when two
+corners of the printed outline are less than 4 mm apart in a straight line, though they're at least
+20 mm apart along it, whichever way round you go. The verdict gives the first reason that applies,
+out of the peak, the axle, a crossing and a thin lobe. When that's a thin lobe, the turning cam has a
+ringed mark across the closest such pair.
+
+The checks are about shape alone, and know nothing of friction, weight or speed.
 
 ## The rules, and what's proved
 
@@ -76,8 +82,9 @@ lower a roller onto the outlines of generated designs, and expect it to rest wit
 height that was drawn.
 
 **The suggested size is the smallest that works.** It's proved that the suggestion passes every
-check at every sampled angle with an outline that doesn't cross itself, and that no smaller whole
-radius does. There's no suggestion only if none from 1 to 150 mm works. These are proved too:
+check at every sampled angle with an outline that neither crosses itself nor has a lobe that's too
+thin, and that no smaller whole radius does. There's no suggestion only if none from 1 to 150 mm
+works. These are proved too:
 
 - A check passes just when its reading is within the limit in the table above.
 - The verdict that a cam runs smoothly goes by the same rule as the suggestion.
@@ -96,6 +103,11 @@ outline lies inside the area that's split into sheets, and the compiler checks t
 be downloaded through the function that takes a template. That the file and the printed sheets show
 that template's corners, and the hole that was checked, is only tested.
 
+**A cam whose lobe is too thin is never offered as a template, or suggested.** It's proved that no
+template has such a pair of corners, and that the search finds a pair just when there is one, and
+then the closest. Each edge's length is rounded up to a nanometer, so a way round that's short of
+20 mm by less than a micrometer may count as 20. Drawing the mark is only tested.
+
 The proofs about an outline assume that working out its corners doesn't panic, as it would for one
 that's a meter from the axle. That's only tested, on generated designs.
 
@@ -110,7 +122,7 @@ It's all in site/src, with each file's tests beside it.
 
 | | |
 |-|-|
-| The rules, with no vars or views | `stretch` and `motion` are the curve, `cam` is the geometry, `checks` and `sizing` judge it, and `polygon`, `template` and `paper` make the template. `design`, `drag`, `fields` and `wording` serve the page. |
+| The rules, with no vars or views | `stretch` and `motion` are the curve, `cam` is the geometry, `checks` and `sizing` judge it, and `polygon`, `necks`, `template` and `paper` make the template. `design`, `drag`, `fields` and `wording` serve the page. |
 | The state | `workshop` has the design, its history and what's being typed, `shaping` the editing, `crank` the motor and `sharing` the links. |
 | The views | `app`, `stage`, `figures`, `editor`, `entry`, `plot`, `report`, `parts`, `examples`, `cutting` and `sheet`. |
 

@@ -66,7 +66,12 @@ test "a lobe that crosses itself at the neck has no template, and the page says 
   expect tab.texts(css(".check-peak strong")) == ["1.3 mm"]
   expect tab.is_visible("There's no template, since the outline crosses itself.")
   expect tab.is_disabled("Cutting template")
-  enter(tab, "Base radius", "9")
+  for base in ["9", "14"] {
+    enter(tab, "Base radius", base)
+    expect tab.is_visible("There's no template, since a lobe is too thin.")
+  }
+
+  enter(tab, "Base radius", "15")
   expect tab.is_enabled("Cutting template")
 }
 

@@ -1,5 +1,10 @@
 import vectors { Vec2 }
 import ./motion { Height, Motion, Point }
+import ./polygon { Corner, Micrometers }
+
+pub fn shape(pairs: [(Micrometers, Micrometers)]) -> List<Corner> {
+  pairs.map(((x, y)) => Corner { x, y })
+}
 
 pub fn motion_of(pairs: [(Int, Height)]) -> Motion {
   Motion.of(pairs.map(((angle, height)) => Point { angle, height })) else panic("badly spaced")

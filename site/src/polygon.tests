@@ -1,6 +1,4 @@
-fn shape(pairs: [(Micrometers, Micrometers)]) -> List<Corner> {
-  pairs.map(((x, y)) => Corner { x, y })
-}
+import ./helpers { shape }
 
 test "a square and a notched shape are simple" {
   expect is_simple(shape([(0, 0), (9, 0), (9, 9), (0, 9)]))

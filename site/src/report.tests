@@ -1,7 +1,7 @@
 import test_tabs { css }
 import ./cam { Rig }
 import ./design { Design }
-import ./helpers { motion_of }
+import ./helpers { motion_of, narrow_lobe }
 import ./page_helpers { drawn_points, enter, number_in, open_still, open_with, point_to, pull }
 
 with test_tabs
@@ -80,6 +80,23 @@ test "pressing any check turns the crank to its worst place, where the toy names
     expect tab.texts(css("#crank-angle")) == [angle]
     expect tab.texts(css(".alarm")).join(", ") == alarms
   }
+}
+
+test "a thin lobe is marked across its neck on the turning wheel, until it's thick enough" {
+  rig = Rig { roller: 7, axle: 3 }
+  tab = open_with(Design { toy: :bird, motion: narrow_lobe(), rig, base: 6 })
+  for base in ["6", "11"] {
+    enter(tab, "Base radius", base)
+    wood = drawn_points(tab, ".wood")
+
+    // These are the corners for 159.5° and 200.5°.
+    expect drawn_points(tab, "#wheel .neck") == [wood[319], wood[401]]
+    expect number_in(tab, ".neck-ring", "cx").is_near(0.0, 0.01)
+    expect number_in(tab, ".neck-ring", "cy").is_near(wood[319].1, 0.01)
+  }
+
+  enter(tab, "Base radius", "12")
+  expect tab.count(css(".neck, .neck-ring")) == 0
 }
 
 test "the verdict, the suggestion and the offer of a template follow a drag before it's let go" {

@@ -1,7 +1,7 @@
 // Says whether a cam works, and finds the smallest that does.
 import ./cam { BaseRadius, Cam, largest_base, smallest_base }
 import ./checks { Check, Finding, failures, inspect }
-import ./necks { has_no_neck }
+import ./necks { has_no_neck, narrowest_neck }
 import ./polygon { is_simple, never_meets_itself }
 import ./stretch { steps_per_turn }
 import ./template { Offer, can_be_cut, corners_of, offer }
@@ -19,7 +19,9 @@ spec fn is_workable(cam: Cam) -> Bool {
 fn works(cam: Cam) -> Bool {
   claim result == is_workable(cam)
 
-  Check.all.all(check => check.passes(cam)) and is_simple(corners_of(cam))
+  if not Check.all.all(check => check.passes(cam)) { return false }
+  corners = corners_of(cam)
+  is_simple(corners) and narrowest_neck(corners) is none
 }
 
 // Each size is tried in turn, since nothing says that a cam which works still does when it's

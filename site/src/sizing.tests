@@ -1,9 +1,10 @@
 import vectors { vec2 }
 import ./cam { Rig }
 import ./checks { Zone }
+import ./design { Toy, example }
 import ./helpers { motion_of, motion_through, resting_height, two_pecks }
 import ./motion { Height, Motion, Point, in_millimeters }
-import ./textbook { judge, stations_of }
+import ./textbook { judge, stations_of, thinnest_lobe }
 
 fn suggestion(motion: Motion, rig: Rig) -> BaseRadius? { smallest_workable(Cam(motion, rig, 50)) }
 
@@ -31,6 +32,15 @@ test "a hollow where the turn ends counts, as it would anywhere else" {
 
 test "a still rod needs only the wall round the axle" {
   expect suggestion(motion_of([(0, 5.0)]), Rig { axle: 7 }) == 8
+}
+
+test "no toy is held back by a thin lobe" {
+  expect Toy.all.filter_map(toy => smallest_workable(example(toy).cam())) == [22, 26, 10, 32]
+}
+
+test "the smallest round cam works, though its outline is under 40 mm long" {
+  disc = Cam(motion_of([(0, 0.0)]), Rig { roller: 4, axle: 3 }, 6)
+  expect runs_smoothly(offer(disc), inspect(disc)) and smallest_workable(disc) == 6
 }
 
 test "no size can lift 30 mm in 5°" {
@@ -71,8 +81,16 @@ test "the textbook passes the suggested size, and no smaller one" (
   cam = Cam(motion_through(points), rig, 50)
   stations = stations_of(points)
   found = smallest_workable(cam)
-  if found is some(base) { expect judge(stations, rig, base) != :fails_a_check }
-  for base in 1..(found else 151) {
-    expect judge(stations, rig, base) != :passes or not is_simple(corners_of(cam.resized(base)))
+  if found is some(base) {
+    expect judge(stations, rig, base) != :fails_a_check and holds_together(cam.resized(base))
   }
+
+  for base in 1..(found else 151) {
+    expect judge(stations, rig, base) != :passes or not holds_together(cam.resized(base))
+  }
+}
+
+fn holds_together(cam: Cam) -> Bool {
+  corners = corners_of(cam)
+  is_simple(corners) and thinnest_lobe(corners) is none
 }

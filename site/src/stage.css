@@ -52,6 +52,9 @@
   vector-effect: non-scaling-stroke;
 }
 
+.neck, .neck-ring { --mark: var(--foreground) }
+.neck-ring { fill: none; stroke: var(--mark); stroke-width: 2px; vector-effect: non-scaling-stroke }
+
 .alarm { fill: var(--mark); font-size: 13px; font-weight: 600; text-anchor: end }
 .roller.stuck { fill: #d9573f }
 

@@ -1,5 +1,6 @@
 // The toy: its box, the cam and roller inside, and the controls for its crank.
 import icons { Icon }
+import vectors { Vec2 }
 import ./checks { Check }
 import ./crank
 import ./figures
@@ -141,7 +142,18 @@ view Wheel() {
     <path class="handle" stroke-width={@axle * 1.3} d="M 0 0 V {-@handle}"/>
     <circle class="walnut" r={@axle}/>
     <circle class="knob" cy={-@handle} r={@axle * 0.95}/>
+    if workshop.offer is :refused(:thin_lobe(neck)) {
+      <NeckMark from={workshop.outline[neck.earlier]} to={workshop.outline[neck.later]}/>
+    }
   </g>
+}
+
+// The thinnest necks are too short to see as a line, so there's a ring round it too.
+view NeckMark(from: Vec2<F64>, to: Vec2<F64>) {
+  live middle = (from + to) / 2.0
+
+  <circle class="neck-ring" cx={@middle.x} cy={@middle.y} r={18.0 / @scale}/>
+  <path class="mark neck" d={paths.through([from, to])}/>
 }
 
 view Follower() {

@@ -2,7 +2,7 @@
 // only this file can make one.
 import ./cam { Cam }
 import ./checks { Check }
-import ./necks { has_no_neck }
+import ./necks { Neck, has_no_neck, narrowest_neck }
 import ./polygon { Corner, Micrometers, is_simple, never_meets_itself }
 import ./stretch { steps_per_turn }
 
@@ -10,7 +10,7 @@ pub type Template { pub readonly corners: List<Corner> }
   claim @corners.size == steps_per_turn and never_meets_itself(@corners)
   claim has_no_neck(@corners)
 
-pub type Refusal = sharp_peak | thin_wall | crossing
+pub type Refusal = sharp_peak | thin_wall | crossing | thin_lobe(Neck)
 pub type Offer = offered(Template) | refused(Refusal)
 
 // A cam that would jam can still be cut, since its maker may know better than the limit does.
@@ -22,11 +22,16 @@ pub fn offer(cam: Cam) -> Offer {
   if not Check.peak.passes(cam) { return :refused(:sharp_peak) }
   if not Check.wall.passes(cam) { return :refused(:thin_wall) }
   corners = corners_of(cam)
-  if is_simple(corners) { :offered(Template { corners }) } else { :refused(:crossing) }
+  if not is_simple(corners) { return :refused(:crossing) }
+  if narrowest_neck(corners) is some(neck) { return :refused(:thin_lobe(neck)) }
+  :offered(Template { corners })
 }
 
 pub spec fn can_be_cut(cam: Cam) -> Bool {
-  Check.peak.passes(cam) and Check.wall.passes(cam) and never_meets_itself(corners_of(cam))
+  Check.peak.passes(cam)
+    and Check.wall.passes(cam)
+    and never_meets_itself(corners_of(cam))
+    and has_no_neck(corners_of(cam))
 }
 
 pub fn corners_of(cam: Cam) -> List<Corner> {

@@ -1,6 +1,7 @@
 import ./cam { BaseRadius, Rig }
-import ./helpers { motion_of, motion_through, necked_lobe, two_pecks }
+import ./helpers { motion_of, motion_through, narrow_lobe, necked_lobe, two_pecks }
 import ./motion { Point }
+import ./textbook { thinnest_lobe }
 
 test "the template has the base radius at 0°, and a peck's full height at 50°" {
   :offered(template) = offer(Cam(two_pecks(), Rig {}, 20)) else panic("it was refused")
@@ -26,8 +27,29 @@ test "a lobe whose flanks cross at its neck is refused, though its peak and its 
 
   // The lobe points straight down, so the flank that lifts the roller belongs left of the middle.
   expect corners_of(cam)[320..360].any(corner => corner.x > 0)
-  :offered(template) = offer(cam.resized(9)) else panic("it was refused")
-  expect template.corners[320..360].all(corner => corner.x < 0)
+  expect corners_of(cam.resized(9))[320..360].all(corner => corner.x < 0)
+  for base in 9..=14 { expect offer(cam.resized(base)) is :refused(:thin_lobe(_)) }
+  expect offer(cam.resized(15)) is :offered(_)
+}
+
+test "a narrow lobe is refused until it's 4 mm across" {
+  cam = Cam(narrow_lobe(), Rig { roller: 7, axle: 3 }, 12)
+  expect offer(cam) is :offered(_) and thinnest_lobe(corners_of(cam)) is none
+  expect thinnest_lobe(corners_of(cam.resized(6)))?.to_fixed(3) == "0.002"
+  expect thinnest_lobe(corners_of(cam.resized(11)))?.to_fixed(1) == "3.4"
+  for base in [6, 11] {
+    expect offer(cam.resized(base)) == :refused(:thin_lobe(Neck { earlier: 319, later: 401 }))
+  }
+}
+
+test "a sharp peak or a thin wall is the reason that's given, though a lobe is too thin as well" {
+  (rig, reason) = each(
+    (Rig { roller: 12, axle: 3 }, Refusal.sharp_peak),
+    (Rig { roller: 7, axle: 12 }, Refusal.thin_wall),
+  )
+
+  cam = Cam(narrow_lobe(), rig, 9)
+  expect narrowest_neck(corners_of(cam)) is not none and offer(cam) == :refused(reason)
 }
 
 test "a cam that the axle's hole would break is refused" {

@@ -2,6 +2,7 @@
 // cubic and the usual formulas for a roller on a rod, and it calls none of the code that it checks.
 import ./cam { Rig }
 import ./motion { Point }
+import ./polygon { Corner }
 
 // The rod at one half degree, in millimeters and radians. A point has one of these for each side.
 pub data Station { step: Int, lift: F64, rise: F64, bend: F64 }
@@ -93,3 +94,24 @@ pub fn judge(stations: [Station], rig: Rig, base: Int) -> Judgment {
 
   judgment
 }
+
+// The width of the thinnest lobe in millimeters, if one is too thin by README.md's rule.
+pub fn thinnest_lobe(corners: [Corner]) -> F64? {
+  edges = List.filled_by(corners.size, i => distance(corners[i], corners[(i + 1) % corners.size]))
+  whole = edges.sum()
+  var widths = List<F64>()
+  for from in 0..corners.size {
+    var along = 0.0
+    for to in from + 1..corners.size {
+      along += edges[to - 1]
+      across = distance(corners[from], corners[to])
+      if across < 4000.0 and along >= 20_000.0 and whole - along >= 20_000.0 {
+        widths.push(across / 1000.0)
+      }
+    }
+  }
+
+  widths.min()
+}
+
+fn distance(a: Corner, b: Corner) -> F64 { F64((a.x - b.x).pow(2) + (a.y - b.y).pow(2)).sqrt() }

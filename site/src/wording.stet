@@ -21,9 +21,10 @@ pub table trouble(check: Check) -> Str {
 }
 
 pub table refusal(reason: Refusal) -> Str {
-  :sharp_peak => "a peak is too sharp"
-  :thin_wall  => "the axle leaves too little wood"
-  :crossing   => "the outline crosses itself"
+  :sharp_peak   => "a peak is too sharp"
+  :thin_wall    => "the axle leaves too little wood"
+  :crossing     => "the outline crosses itself"
+  :thin_lobe(_) => "a lobe is too thin"
 }
 
 pub fn limit(check: Check, rig: Rig) -> Text {
