@@ -32,6 +32,11 @@ test "a point levels with the neighbor after it too, whether it's dragged or new
   expect dragged(hills, at(130.0, 11.6), at(130.0, 11.6)).points[2].height == 11.5
 }
 
+test "a point that's dragged sideways isn't pulled to its neighbor's height" {
+  low = motion_of([(0, 0.0), (100, 0.4), (200, 10.0)])
+  expect dragged(low, at(100.0, 0.4), at(120.0, 0.4)).points[1] == Point { angle: 120, height: 0.4 }
+}
+
 test "the dot at 360° is the first point" {
   expect dragged(two_pecks(), at(360.0, 0.0), at(300.0, 4.0)).points[0]
     == Point { angle: 0, height: 4.0 }

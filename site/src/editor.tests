@@ -1,6 +1,8 @@
 import test_tabs { css }
+import ./design { Design, example }
+import ./helpers { motion_of }
 import ./page_helpers {
-  drawn_points, enter, on_graph, open_still, point, point_count, point_to, pull,
+  drawn_points, enter, on_graph, open_still, open_with, point, point_count, point_to, pull,
 }
 
 with test_tabs
@@ -14,6 +16,29 @@ test "dragging a dot reshapes the curve and the wheel as it goes, and stops when
   point_to(tab, 100.0, 5.0)
   expect point(tab, 4) == "20.0 mm at 180°" and tab.value("Height") == "20.0"
   expect tab.is_focused(css("#point-3"))
+}
+
+test "dragging a dot sideways changes its timing, and keeps the height that was typed" {
+  tab = open_still()
+  enter(tab, "Height", "12.3")
+  pull(tab, (55.0, 12.3), (65.0, 12.3))
+  tab.pointer_up()
+  expect point(tab, 2) == "12.3 mm at 65°"
+
+  pull(tab, (65.0, 12.3), (65.0, 13.3))
+  expect point(tab, 2) == "13.5 mm at 65°"
+  point_to(tab, 65.0, 12.3)
+  tab.pointer_up()
+  expect point(tab, 2) == "12.3 mm at 65°"
+}
+
+test "dragging a pause sideways changes nothing, and leaves nothing to undo" {
+  motion = motion_of([(0, 0.0), (80, 12.3), (140, 12.3), (220, 0.0)])
+  tab = open_with(Design { ..example(:bird), motion })
+  pull(tab, (110.0, 12.3), (120.0, 12.3))
+  tab.pointer_up()
+  expect point(tab, 2) == "12.3 mm at 80°" and point(tab, 3) == "12.3 mm at 140°"
+  expect tab.is_disabled("Undo")
 }
 
 test "dragging the end of the turn moves its start too" {
