@@ -62,6 +62,13 @@ fn point_near(motion: Motion, pointer: Pointer) -> Size? {
 
 // The motion with what's held moved as far as the pointer has.
 pub fn Drag.follow(edit self, pointer: Pointer) -> Motion {
+  claim identical(self, Drag { ..old self, has_moved: @has_moved })
+
+  // The graph is 30 mm tall, so this is a quarter of a millimeter on it.
+  claim if (pointer.y - @pressed_at.y).abs() * 30.0 <= 0.25 * pointer.height {
+    has_same_heights(result, @original)
+  }
+
   if (pointer.x - @pressed_at.x).hypot(pointer.y - @pressed_at.y) >= slack { @has_moved = true }
   var moved = @original
   if not @has_moved { return moved }
@@ -77,6 +84,11 @@ pub fn Drag.follow(edit self, pointer: Pointer) -> Motion {
   }
 
   moved
+}
+
+spec fn has_same_heights(a: Motion, b: Motion) -> Bool {
+  a.points.size == b.points.size
+    and (every i in 0..a.points.size { a.points[i].height == b.points[i].height })
 }
 
 // The nearest of `levels` if it's close, and otherwise the nearest half millimeter on the graph.

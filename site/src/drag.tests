@@ -53,6 +53,25 @@ test "a press anywhere else adds a point, if there's room" {
   expect Drag.start(two_pecks(), at(52.0, 25.0)) is none
 }
 
+test "whatever is held, and wherever it has been, a level pointer leaves every height alone" (
+  heights: [Height; 3],
+  degrees: u16,
+  detour: i8,
+) {
+  motion = motion_of([(0, heights[0]), (90, heights[1]), (180, heights[1]), (270, heights[2])])
+
+  // These hold the first point at each end, a pause's end, the pause, a lone point and a new one.
+  (angle, level) = each((0.0, 0), (360.0, 0), (90.0, 1), (135.0, 1), (270.0, 2), (225.0, 0))
+  press = at(angle, in_millimeters(heights[level]))
+  var drag = Drag.start(motion, press) else panic("nothing was held")
+  before = drag.follow(press).points.map(point => point.height)
+  _ = drag.follow(Pointer { ..press, y: press.y + F64(detour) })
+  for wobble in [0.0, -2.4, 2.4] {
+    moved = drag.follow(Pointer { ..press, x: F64(degrees % 360) * 2.0, y: press.y + wobble })
+    expect moved.points.map(point => point.height) == before
+  }
+}
+
 test "a drag can go anywhere without a panic" (
   points: List<Point>,
   x: u16,
