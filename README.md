@@ -27,6 +27,7 @@ from it has been cut in wood yet.
 2. Drag the dots on the graph, or press anywhere to add one. Two level dots make a pause, which
    can be dragged whole. The arrow keys move a dot, in larger steps with Shift, and Delete removes
    it. Enter goes to its fields and buttons. Escape cancels a drag, and Ctrl+Z undoes a change.
+   A dragged height snaps to a half millimeter or a neighbor's height, unless the drag is level.
 3. Set the roller and the axle. If anything is marked, reshape it or take the suggested size.
    Press a check to turn the crank to its worst place, or drag round the axle to crank by hand.
 4. Press **Cutting template** to print at true size, or to download an SVG. A large cam is spread
@@ -111,8 +112,13 @@ then the closest. Each edge's length is rounded up to a nanometer, so a way roun
 The proofs about an outline assume that working out its corners doesn't panic, as it would for one
 that's a meter from the axle. That's only tested, on generated designs.
 
-Everything on the screen is only tested: dragging, typing, the keys, the drawings and their marks, the
-wording, undo, saving, links and the downloaded file. So is printing. test/printing.py prints
+**A level drag never changes a height.** It's proved that whenever the pointer is within 0.25 mm on
+the graph, up or down, of where it was pressed, every dot has the height that it had as the drag
+began, wherever the pointer has been in between. What a press takes hold of or adds, the angle that
+a dot moves to and the snapping are only tested.
+
+Everything else on the screen is only tested: dragging, typing, the keys, the drawings and their marks,
+the wording, undo, saving, links and the downloaded file. So is printing. test/printing.py prints
 templates of one, two and four sheets to PDF on A4, Letter and A2, and expects one sheet on each
 page, at its true size.
 

@@ -10,6 +10,9 @@ const slack = 3.0
 // A height that's this many millimeters from a neighbor's becomes the same, which makes a pause.
 const magnet = 0.6
 
+// While the pointer is within this many millimeters of the press, up or down, the drag is level.
+const level_reach = 0.25
+
 // The pointer's distance from the graph's top left corner, and the graph's size, in pixels.
 pub data Pointer { x: F64, y: F64, width: F64, height: F64 }
 
@@ -78,9 +81,17 @@ pub fn Drag.follow(edit self, pointer: Pointer) -> Motion {
   height = in_millimeters(held.height) + pointer.millimeters() - @pressed_at.millimeters()
   neighbors = [@original.previous(@index), @original.next(@index)]
   levels = neighbors.map(neighbor => @original.points[neighbor].height)
+
+  // This doesn't divide, so rounding can't tip a pointer that's right on the limit over it.
+  is_level =
+    (pointer.y - @pressed_at.y).abs() * in_millimeters(tallest) <= level_reach * pointer.height
   match @grip {
-    :point => moved.move(@index, angle.round().to_int_clamped(0, 360), snapped(height, levels))
-    :pause => moved.move_pause(@index, snapped(height, []))
+    :point => moved.move(
+      @index,
+      angle.round().to_int_clamped(0, 360),
+      if is_level { held.height } else { snapped(height, levels) },
+    )
+    :pause => if not is_level { moved.move_pause(@index, snapped(height, [])) }
   }
 
   moved

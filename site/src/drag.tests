@@ -37,6 +37,21 @@ test "a point that's dragged sideways isn't pulled to its neighbor's height" {
   expect dragged(low, at(100.0, 0.4), at(120.0, 0.4)).points[1] == Point { angle: 120, height: 0.4 }
 }
 
+test "a height is kept up to a quarter of a millimeter either way, and snaps beyond that" {
+  plateau = motion_of([(0, 0.0), (30, 12.3), (60, 0.0), (80, 12.3), (140, 12.3)])
+  (angle, index) = each((30.0, 1), (110.0, 3))
+  press = at(angle, 12.3)
+  heights = [2.6, 2.5, -2.5, -2.6].map(down => {
+    dragged(plateau, press, Pointer {
+      ..press,
+      x: press.x + 20.0,
+      y: press.y + down,
+    }).points[index].height
+  })
+
+  expect heights == [12.0, 12.3, 12.3, 12.5]
+}
+
 test "the dot at 360° is the first point" {
   expect dragged(two_pecks(), at(360.0, 0.0), at(300.0, 4.0)).points[0]
     == Point { angle: 0, height: 4.0 }
