@@ -7,6 +7,8 @@ import ./page_helpers { enter, open_still, open_with, point, point_count, point_
 
 with test_tabs
 
+const unreadable = "Your saved design couldn't be read, so this is the bird."
+
 test "a whole drag is one step to undo and redo, and a click is none" {
   tab = open_still()
   pull(tab, (55.0, 12.0), (55.0, 12.0))
@@ -160,6 +162,23 @@ test "a saved design that breaks the rules isn't used" {
     tab.reload()
     expect point(tab, 2) == "12.0 mm at 55°"
   }
+}
+
+test "a damaged design is reported at each visit, until she changes something" {
+  tab = open_still()
+  expect not tab.is_visible(unreadable)
+  tab.store(:local, "design", `{"toy":"bird"`)
+  for _ in 0..2 {
+    tab.reload()
+    wait(1m)
+    expect tab.is_visible(unreadable) and point(tab, 2) == "12.0 mm at 55°"
+  }
+
+  enter(tab, "Height", "9")
+  wait(1s)
+  expect not tab.is_visible(unreadable)
+  tab.reload()
+  expect not tab.is_visible(unreadable) and point(tab, 2) == "9.0 mm at 55°"
 }
 
 test "the page goes on working when nothing can be saved" {
