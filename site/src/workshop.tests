@@ -1,3 +1,4 @@
+import codec
 import json
 import test_tabs { BrowserTab, css, role, wait }
 import ./cam { Rig }
@@ -179,6 +180,47 @@ test "a damaged design is reported at each visit, until she changes something" {
   expect not tab.is_visible(unreadable)
   tab.reload()
   expect not tab.is_visible(unreadable) and point(tab, 2) == "9.0 mm at 55°"
+}
+
+type Arrival = visit | link | other_tab
+
+test "whatever is wrong with what's saved, and however she comes to it, she's told and it's kept" {
+  set_time_limit(120s)
+  good = json.encode(example(:hammer))
+  rules_broken = [("hammer", "duck"), (":240", ":273"), (":32", ":0")].map(
+    ((from, to)) => good.replace(from, to)
+  )
+  arrival = each(Arrival.all)
+  saved_text: Text = each(rules_broken + ["", "null", "\{}", good[..good.size - 1], good])
+  tab = open_still()
+  tab.store(:local, "design", saved_text)
+  match arrival {
+    :visit => tab.reload()
+    :link => tab.visit("/#{codec.base64_url(good)}")
+    :other_tab => wait(1s)
+  }
+
+  expect tab.is_visible(unreadable) == (saved_text != good)
+  expect tab.stored(:local, "design") == saved_text
+}
+
+test "nothing that leaves the design as it is touches what couldn't be read" {
+  tab = open_still()
+  tab.store(:local, "design", "damaged")
+  tab.reload()
+  pull(tab, (290.0, 0.5), (300.0, 0.5))
+  tab.pointer_up()
+  pull(tab, (55.0, 12.0), (65.0, 20.0))
+  tab.press("escape")
+  tab.pointer_up()
+  tab.press("ctrl+z")
+  enter(tab, "Height", "12")
+  tab.type("Crank angle", "90")
+  for button in ["Bird", "Copy link", "Cutting template", "Download SVG", "Close"] {
+    tab.click(button)
+  }
+
+  expect tab.stored(:local, "design") == "damaged" and tab.is_visible(unreadable)
 }
 
 test "the page goes on working when nothing can be saved" {
