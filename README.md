@@ -37,6 +37,9 @@ One design is kept in the browser, and **Copy link** puts it in a link. Once you
 or a link asks before it takes its place. All of a browser's tabs share that design. Undo doesn't
 outlast a reload or a change in another tab.
 
+If the saved design can't be read, the page shows the bird and says why, at each visit. What's saved
+stays untouched until you change something, so a link asks first then too.
+
 ## The checks
 
 The roller is on a rod straight above the axle, and the cam turns clockwise. The base radius is the

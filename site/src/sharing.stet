@@ -29,7 +29,13 @@ task open_link {
   fragment = router.fragment()
   if fragment.is_empty() { return }
   if design_in(fragment) is some(shared) {
-    await workshop.replace_design(shared, "Open the design from this link?", "Open it")
+    // A link would otherwise replace a damaged design before she'd been told of it.
+    await workshop.replace_design(
+      shared,
+      "Open the design from this link?",
+      "Open it",
+      must_ask: workshop.is_unreadable,
+    )
   } else {
     toasts.show("That link is damaged, so your own design is still here.", kind: :error)
   }

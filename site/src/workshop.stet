@@ -20,6 +20,7 @@ var draft: Design? = none
 var typing: (Field, Text)? = none
 
 pub live design = @draft else @saved.value
+pub live is_unreadable = @saved.is_unreadable
 pub live has_draft = @draft is not none
 pub live can_undo = @history.can_undo()
 pub live can_redo = @history.can_redo()
@@ -30,6 +31,16 @@ pub live findings = checks.inspect(@cam)
 pub live failures = checks.failures(@findings)
 pub live suggestion = sizing.smallest_workable(@cam)
 pub live offer = template.offer(@cam)
+
+// A toast with a button goes when its task stops, so this one doesn't outlast the bird. A line in
+// the page would move the graph as it went, perhaps in the middle of a drag.
+task report_unreadable {
+  // If a change couldn't be saved, the damage is still there but the bird isn't.
+  run while @is_unreadable and @saved.value == example(:bird)
+
+  message = "Your saved design couldn't be read, so this is the bird."
+  _ = await toasts.show_with_button(message, "OK", kind: :warning, duration: 0s)
+}
 
 pub fn try_out(make_change: fn(edit Design)) {
   finish_typing()
@@ -81,9 +92,9 @@ pub fn take_suggestion() {
 
 // Only one design is saved, and Undo doesn't outlast the tab, so her own work isn't replaced
 // unasked.
-pub fn replace_design(other: Design, question: Str, accept: Str) {
+pub fn replace_design(other: Design, question: Str, accept: Str, must_ask: Bool = false) {
   finish_typing()
-  if @design != other and @design != example(@design.toy) {
+  if @design != other and (must_ask or @design != example(@design.toy)) {
     detail = "It will replace the design that you've been working on."
     if not await dialog.confirm(question, detail: detail, accept: accept, decline: "Keep mine") {
       return

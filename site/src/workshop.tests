@@ -202,6 +202,11 @@ test "whatever is wrong with what's saved, and however she comes to it, she's to
 
   expect tab.is_visible(unreadable) == (saved_text != good)
   expect tab.stored(:local, "design") == saved_text
+  if arrival == :link and saved_text != good {
+    tab.click("Open it")
+    wait(1s)
+    expect tab.stored(:local, "design") == good and not tab.is_visible(unreadable)
+  }
 }
 
 test "nothing that leaves the design as it is touches what couldn't be read" {
@@ -221,6 +226,22 @@ test "nothing that leaves the design as it is touches what couldn't be read" {
   }
 
   expect tab.stored(:local, "design") == "damaged" and tab.is_visible(unreadable)
+}
+
+test "the report of damage isn't printed, and goes with the bird even if nothing can be saved" {
+  tab = open_still()
+  tab.store(:local, "design", "damaged")
+  tab.reload()
+  tab.click("Cutting template")
+  expect tab.is_visible(unreadable)
+  tab.set_printing(true)
+  expect not tab.is_visible(unreadable)
+  tab.set_printing(false)
+  tab.click("Close")
+  tab.set_storage_full(true)
+  tab.click("Boat")
+  wait(1s)
+  expect point(tab, 2) == "16.0 mm at 60°" and not tab.is_visible(unreadable)
 }
 
 test "the page goes on working when nothing can be saved" {
