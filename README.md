@@ -33,6 +33,9 @@ from it has been cut in wood yet.
 4. Press **Cutting template** to print at true size, or to download an SVG. A large cam is spread
    over several sheets of A4 or Letter.
 
+In the SVG, red is cut and blue is engraved. Its description, which isn't drawn, says so, and has the
+printed sheet's sizes, its warnings and any "Never crank it backward."
+
 One design is kept in the browser, and **Copy link** puts it in a link. Once you've changed it, a toy
 or a link asks before it takes its place. All of a browser's tabs share that design. Undo doesn't
 outlast a reload or a change in another tab.
@@ -114,6 +117,9 @@ then the closest. Each edge's length is rounded up to a nanometer, so a way roun
 
 The proofs about an outline assume that working out its corners doesn't panic, as it would for one
 that's a meter from the axle. That's only tested, on generated designs.
+
+**The SVG gives every warning that the printed sheet gives, and no other.** Both take their words from
+one function. That they agree is only tested, with each mix of warnings that a template can have.
 
 **A level drag never changes a height.** It's proved that whenever the pointer is within 0.25 mm on
 the graph, up or down, of where it was pressed, every dot has the height that it had as the drag

@@ -40,7 +40,7 @@ pub view TemplateDialog() {
 }
 
 pub fn download(template: Template) {
-  drawing = paper.cutting_file(template, workshop.design.rig.axle_radius())
+  drawing = paper.cutting_file(template, workshop.design)
   Files.download(File([drawing], "cam-{workshop.design.base}mm.svg", type: "image/svg+xml"))
 }
 

@@ -212,3 +212,42 @@ test "the template says which way the cam turns, and which parts it's cut for" {
   tab.click("Cutting template")
   expect tab.has_text(css(".sheet"), "Never crank it backward.")
 }
+
+// Opens the template, downloads its file, and gives the lines of the file's description.
+fn described(tab: BrowserTab) -> List<Text> {
+  tab.click("Cutting template")
+  tab.click("Download SVG")
+  file = tab.downloads().last()?.text() else panic("nothing was downloaded")
+  rest = file.cut_text("<desc>").1 else panic("it has no description")
+  rest.cut_text("</desc>").0.lines().map(line => "{line}")
+}
+
+test "the file's description gives the sizes, the warning and what the colors mean" {
+  expect described(open_with(Design { ..example(:bird), base: 18 })) == [
+    "Base radius 18 mm · Roller diameter 12 mm · Axle diameter 6 mm · Travel 12.0 mm",
+    "Warning: Would jam at 16°–32°, 78°–94°, 126°–142° and 188°–204°",
+    "The cam turns as the arrow shows, with the roller straight above the axle.",
+    "Red is cut and blue is engraved.",
+  ]
+}
+
+test "the file gives every warning that the sheet gives, and no other" {
+  (bird, hammer) = (example(:bird), example(:hammer))
+  lobe = Design { toy: :bird, motion: narrow_lobe(), rig: Rig { roller: 7, axle: 3 }, base: 12 }
+
+  // A template can have a jam, a tight hollow, both or neither.
+  (design, count) = each(
+    (bird, 0),
+    (hammer, 0),
+    (Design { ..bird, base: 18 }, 1),
+    (Design { ..hammer, base: 31 }, 1),
+    (lobe, 2),
+    (Design { ..lobe, rig: Rig { ..lobe.rig, is_one_way: true } }, 2),
+  )
+
+  tab = open_with(design)
+  lines = described(tab)
+  expect lines[..lines.size - 1] == tab.texts(css(".details, .caution, .turning"))
+  expect lines.count(line => line.contains("Warning")) == count
+  expect lines.any(line => line.contains("Never crank it backward.")) == design.rig.is_one_way
+}

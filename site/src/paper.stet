@@ -1,6 +1,9 @@
 // Lays a template out at its true size, on paper or in a file.
+import codec
+import ./design { Design }
 import ./polygon { Corner }
 import ./template { Template }
+import ./wording { Caption, caption }
 
 // The part of a sheet that's drawn on, in millimeters. It fits both A4 and Letter.
 pub const frame_width = 180
@@ -62,12 +65,14 @@ pub fn path_of(template: Template) -> Text {
 fn millimeters(micrometers: Int) -> Text { (F64(micrometers) / 1000.0).to_fixed(3) }
 
 // A file for a laser cutter or a router, with the cuts in red and a line toward 0° in blue.
-pub fn cutting_file(template: Template, axle_radius: F64) -> Text {
+pub fn cutting_file(template: Template, design: Design) -> Text {
+  axle_radius = design.rig.axle_radius()
   Area { across, down } = blank_for(template)
   (width, height) = (across.length + 2 * margin, down.length + 2 * margin)
   view_box = "{across.start - margin} {down.start - margin} {width} {height}"
   """
     <svg xmlns="http://www.w3.org/2000/svg" width="{width}mm" height="{height}mm" viewBox="{view_box}">
+      <desc>{description(design)}</desc>
       <g fill="none" stroke-width="0.1">
         <path stroke="red" d="{path_of(template)}"/>
         <circle stroke="red" r="{axle_radius}"/>
@@ -75,4 +80,11 @@ pub fn cutting_file(template: Template, axle_radius: F64) -> Text {
       </g>
     </svg>
     """
+}
+
+// The file often goes to someone who hasn't seen the printout.
+fn description(design: Design) -> Text {
+  Caption { sizes, warnings, turning } = caption(design)
+  lines = [sizes] + warnings + [turning, "Red is cut and blue is engraved."]
+  codec.escape_markup(lines.join("\n"), ascii_set("&<>"))
 }

@@ -22,7 +22,8 @@ test "a cam that's too wide for one sheet takes two, and the largest takes four"
 }
 
 test "the file is measured in millimeters, and has the outline and the axle's hole" {
-  file = cutting_file(disc(20), 3.5)
+  design = Design { toy: :bird, motion: motion_of([(0, 0.0)]), rig: Rig { axle: 7 }, base: 20 }
+  file = cutting_file(disc(20), design)
   expect file.contains(`width="58mm" height="58mm" viewBox="-29 -29 58 58"`)
   expect file.contains(`d="M 0.000,-20.000 -0.175,-19.999 `) and file.contains(`0.175,-19.999 Z"`)
   expect file.contains(`<circle stroke="red" r="3.5"/>`)
@@ -61,7 +62,7 @@ test "a lopsided cam's file is at true size, with 8 mm round the outline on each
   (xs, ys) = (template.corners.map(corner => corner.x), template.corners.map(corner => corner.y))
   expect (xs.min(), xs.max()) == (some(-40_000), some(20_000))
   expect (ys.min(), ys.max()) == (some(-21_021), some(21_021))
-  file = cutting_file(template, 3.0)
+  file = cutting_file(template, Design { toy: :bird, motion: lobe, rig: Rig {}, base: 20 })
   expect file.contains(`width="78mm" height="60mm" viewBox="-49 -30 78 60"`)
   expect file.contains(`<path stroke="blue" d="M 0 -4 v -2.5"/>`)
 }

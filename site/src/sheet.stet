@@ -1,7 +1,7 @@
 // The printed pages of a template. They're drawn in millimeters, and print at their true size.
 import ./paper { frame_height, frame_width }
 import ./template { Template }
-import ./wording
+import ./wording { Caption }
 import ./workshop
 
 const page_width = frame_width + 2
@@ -29,6 +29,8 @@ pub view Sheets(template: Template) {
 }
 
 view Sheet(template: Template, left: Int, top: Int, place: Str) {
+  live caption = wording.caption(workshop.design)
+
   <svg
     class="sheet"
     width="{page_width}mm"
@@ -37,7 +39,7 @@ view Sheet(template: Template, left: Int, top: Int, place: Str) {
     role="img"
     aria-label="Cutting template {place}"
   >
-    <Heading place={place}/>
+    <Heading caption={@caption} place={place}/>
     <svg
       class="window"
       y={frame_top}
@@ -48,21 +50,16 @@ view Sheet(template: Template, left: Int, top: Int, place: Str) {
       <Drawing template={template}/>
     </svg>
     <rect class="guide" y={frame_top} width={frame_width} height={frame_height}/>
-    <Ruler/>
+    <Ruler turning={@caption.turning}/>
   </svg>
 }
 
-view Heading(place: Str) {
-  live design = workshop.design
-
+view Heading(caption: Caption, place: Str) {
   <text class="title" y="6">"Cam template"</text>
   <text class="place" x={frame_width} y="6" text-anchor="end">{place}</text>
-  <text class="details" y="12">
-    "Base radius {@design.base} mm · Roller diameter {@design.rig.roller} mm · "
-    "Axle diameter {@design.rig.axle} mm · Travel {@design.motion.travel().to_fixed(1)} mm"
-  </text>
-  for i, finding in workshop.failures {
-    <text class="caution" y={17.0 + 4.5 * F64(i)}>"Warning: {wording.warning(finding)}"</text>
+  <text class="details" y="12">{caption.sizes}</text>
+  for i, warning in caption.warnings key i {
+    <text class="caution" y={17.0 + 4.5 * F64(i)}>{warning}</text>
   }
 }
 
@@ -86,16 +83,13 @@ view Drawing(template: Template) {
   <path class="arrowhead" d="M {@arrow} 1.5 l -1 -2.2 h 2 Z"/>
 }
 
-view Ruler() {
+view Ruler(turning: Str) {
   <g transform="translate(0 {frame_bottom + 10})">
     <path class="line gauge" d="M 0 0 H 100"/>
     for at in 0..=100 by 10 {
       <path class="line" d="M {at} 0 v {if at % 50 == 0 { -4 } else { -2 }}"/>
     }
     <text y="5.5">"This line has to measure 100 mm. If it doesn't, print again at 100%."</text>
-    <text y="10.5">
-      "The cam turns as the arrow shows, with the roller straight above the axle."
-      if workshop.design.rig.is_one_way { " Never crank it backward." }
-    </text>
+    <text class="turning" y="10.5">{turning}</text>
   </g>
 }

@@ -1,6 +1,7 @@
-// How the checks' findings are put into words.
+// How a design and the checks' findings are put into words.
 import ./cam { Rig }
-import ./checks { Check, Finding, Zone }
+import ./checks { Check, Finding, Zone, failures, inspect }
+import ./design { Design }
 import ./stretch { steps_per_degree }
 import ./template { Refusal }
 
@@ -68,4 +69,24 @@ pub fn warning(finding: Finding) -> Text {
 fn span(zone: Zone) -> Text {
   (from, to) = (zone.first / steps_per_degree, zone.last.ceil_div(steps_per_degree))
   if from == to { "{from}°" } else { "{from}°–{to}°" }
+}
+
+// What a template says of its cam. The printed sheet and the file both take it from here.
+pub data Caption { sizes: Text, warnings: List<Text>, turning: Text }
+
+pub fn caption(design: Design) -> Caption {
+  Design { motion, rig, base, .. } = design
+  sizes = [
+    "Base radius {base} mm",
+    "Roller diameter {rig.roller} mm",
+    "Axle diameter {rig.axle} mm",
+    "Travel {motion.travel().to_fixed(1)} mm",
+  ]
+
+  turning = "The cam turns as the arrow shows, with the roller straight above the axle."
+  Caption {
+    sizes: sizes.join(" · "),
+    warnings: failures(inspect(design.cam())).map(finding => "Warning: {warning(finding)}"),
+    turning: if rig.is_one_way { "{turning} Never crank it backward." } else { turning },
+  }
 }
