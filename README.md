@@ -34,7 +34,9 @@ from it has been cut in wood yet.
    over several sheets of A4 or Letter.
 
 In the SVG, red is cut and blue is engraved. Its description, which isn't drawn, says so, and has the
-printed sheet's sizes, its warnings and any "Never crank it backward."
+printed sheet's sizes, its warnings and any "Never crank it backward." A blue line marks 0°, and a
+blue arrow shows that the cam turns clockwise. Both are within 4 mm of the hole, so they're on the
+wood of every cam.
 
 One design is kept in the browser, and **Copy link** puts it in a link. Once you've changed it, a toy
 or a link asks before it takes its place. All of a browser's tabs share that design. Undo doesn't

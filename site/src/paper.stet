@@ -1,6 +1,9 @@
 // Lays a template out at its true size, on paper or in a file.
 import codec
+import math { pi }
+import vectors { Vec2, vec2 }
 import ./design { Design }
+import ./paths
 import ./polygon { Corner }
 import ./template { Template }
 import ./wording { Caption, caption }
@@ -64,7 +67,8 @@ pub fn path_of(template: Template) -> Text {
 
 fn millimeters(micrometers: Int) -> Text { (F64(micrometers) / 1000.0).to_fixed(3) }
 
-// A file for a laser cutter or a router, with the cuts in red and a line toward 0° in blue.
+// A file for a laser cutter or a router, with the cuts in red. A line toward 0° and an arrow for
+// the way that it turns are in blue.
 pub fn cutting_file(template: Template, design: Design) -> Text {
   axle_radius = design.rig.axle_radius()
   Area { across, down } = blank_for(template)
@@ -77,10 +81,24 @@ pub fn cutting_file(template: Template, design: Design) -> Text {
         <path stroke="red" d="{path_of(template)}"/>
         <circle stroke="red" r="{axle_radius}"/>
         <path stroke="blue" d="M 0 {-axle_radius - 1.0} v -2.5"/>
+        <path stroke="blue" d="{arrow_round(axle_radius)}"/>
       </g>
     </svg>
     """
 }
+
+// It runs clockwise under the hole, from its right to its left, so it's far from the line toward
+// 0°. It keeps to the middle of the 4 mm of wood that every cam has there.
+fn arrow_round(axle_radius: F64) -> Text {
+  radius = axle_radius + 2.0
+  shaft = List.filled_by(37, i => at_bearing(radius, F64(i) / 36.0 * pi))
+  barbs = pi - 1.5 / radius
+  head = [at_bearing(radius - 0.9, barbs), at_bearing(radius, pi), at_bearing(radius + 0.9, barbs)]
+  "{paths.through(shaft)} {paths.through(head)}"
+}
+
+// The angle is in radians, clockwise from the right.
+fn at_bearing(radius: F64, angle: F64) -> Vec2<F64> { vec2(angle.cos(), angle.sin()) * radius }
 
 // The file often goes to someone who hasn't seen the printout.
 fn description(design: Design) -> Text {

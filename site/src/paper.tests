@@ -1,6 +1,8 @@
-import ./cam { BaseRadius, Cam, Rig }
+import html
+import ./cam { AxleDiameter, BaseRadius, Cam, Rig }
 import ./design { Toy, example }
 import ./helpers { motion_of }
+import ./page_helpers { points_in }
 import ./polygon { Micrometers }
 import ./template { offer }
 
@@ -65,4 +67,42 @@ test "a lopsided cam's file is at true size, with 8 mm round the outline on each
   file = cutting_file(template, Design { toy: :bird, motion: lobe, rig: Rig {}, base: 20 })
   expect file.contains(`width="78mm" height="60mm" viewBox="-49 -30 78 60"`)
   expect file.contains(`<path stroke="blue" d="M 0 -4 v -2.5"/>`)
+}
+
+// Each thing that a file draws, as its kind, its color and its path or radius.
+fn shapes_in(file: Str) -> List<(Text, Text, Text)> {
+  html.tokens(file).filter_map(token => {
+    :start(tag) = token else return none
+    if tag.name is "svg" | "desc" | "g" { return none }
+    ("{tag.name}", "{tag.get("stroke") else ""}", "{tag.get("d") else tag.get("r") else ""}")
+  })
+}
+
+test "only the outline and the hole are red, and all else that's drawn is blue" {
+  template = template_for(:hammer)
+  shapes = shapes_in(cutting_file(template, example(:hammer)))
+  expect shapes[0] == ("path", "red", path_of(template)) and shapes[1] == ("circle", "red", "3")
+  expect shapes.size == 4 and shapes[2..].all(((_, color, _)) => color == "blue")
+}
+
+test "round any axle, the arrow is on the wood, is clear of the 0° mark and points clockwise" {
+  axle: AxleDiameter = each(3..13)
+  rig = Rig { roller: 4, axle }
+  design = Design { toy: :bird, motion: motion_of([(0, 0.0)]), rig, base: axle.ceil_div(2) + 4 }
+  :offered(template) = offer(design.cam()) else panic("refused")
+  arrow = points_in(shapes_in(cutting_file(template, design))[3].2).map(((x, y)) => vec2(x, y))
+
+  // The mark is above the hole, and y points down.
+  hole = F64(axle) / 2.0
+  expect arrow.all(point => hole + 1.0 < point.length() < hole + 3.0 and point.y >= 0.0)
+
+  (shaft, head) = (arrow[..arrow.size - 3], arrow[arrow.size - 3..])
+  for i in 1..shaft.size { expect is_short_clockwise_step(shaft[i - 1], shaft[i]) }
+  expect shaft.last() == head[1]
+  expect is_short_clockwise_step(head[0], head[1]) and is_short_clockwise_step(head[2], head[1])
+  expect head[0].length() < head[1].length() < head[2].length()
+}
+
+fn is_short_clockwise_step(from: Vec2<F64>, to: Vec2<F64>) -> Bool {
+  from.x * to.y > from.y * to.x and (to - from).length() < 2.0
 }
