@@ -19,9 +19,13 @@ pub spec fn never_meets_itself(corners: [Corner]) -> Bool {
 pub fn is_simple(corners: [Corner]) -> Bool {
   claim result == never_meets_itself(corners)
 
+  // This runs at each move of a drag, and most pairs of edges are told apart by x alone.
+  lefts = List.filled_by(corners.size, i => min(edge(corners, i).from.x, edge(corners, i).to.x))
+  rights = List.filled_by(corners.size, i => max(edge(corners, i).from.x, edge(corners, i).to.x))
   for later in 0..corners.size {
-    last = edge(corners, later)
+    (last, left, right) = (edge(corners, later), lefts[later], rights[later])
     for earlier in 0..later {
+      if rights[earlier] < left or right < lefts[earlier] { continue }
       if are_neighbors(earlier, later, corners.size) { continue }
       if not are_apart(edge(corners, earlier), last) { return false }
     }
