@@ -61,8 +61,8 @@ Each check is made at every half degree. The brief gives no limits, so these are
 There's also no template if the outline crosses itself, or if a lobe is too thin. That's when two
 corners of the printed outline are less than 4 mm apart in a straight line, though they're at least
 20 mm apart along it, whichever way round you go. The verdict gives the first reason that applies,
-out of the peak, the axle, a crossing and a thin lobe. When that's a thin lobe, the turning cam has a
-ringed mark across the closest such pair.
+out of the peak, the axle, a crossing and a thin lobe. When that's a thin lobe, the turning cam has
+a ringed mark across the closest such pair.
 
 The checks are about shape alone, and know nothing of friction, weight or speed.
 
@@ -115,23 +115,25 @@ that template's corners, and the hole that was checked, is only tested.
 **A cam whose lobe is too thin is never offered as a template, or suggested.** It's proved that no
 template has such a pair of corners, and that the search finds a pair just when there is one, and
 then the closest. Each edge's length is rounded up to a nanometer, so a way round that's short of
-20 mm by less than a micrometer may count as 20. Drawing the mark is only tested.
+20 mm by less than a micrometer may count as 20. The straight distance between two corners is only
+tested, against textbook.tests. The order of the reasons and the mark are only tested too.
 
 The proofs about an outline assume that working out its corners doesn't panic, as it would for one
 that's a meter from the axle. That's only tested, on generated designs.
 
-**The SVG gives every warning that the printed sheet gives, and no other.** Both take their words from
-one function. That they agree is only tested, with each mix of warnings that a template can have.
+**The SVG gives every warning that the printed sheet gives, and no other.** Both take their words
+from one function. That they agree is only tested, with each mix of warnings that a template can
+have.
 
 **A level drag never changes a height.** It's proved that whenever the pointer is within 0.25 mm on
 the graph, up or down, of where it was pressed, every dot has the height that it had as the drag
 began, wherever the pointer has been in between. What a press takes hold of or adds, the angle that
 a dot moves to and the snapping are only tested.
 
-Everything else on the screen is only tested: dragging, typing, the keys, the drawings and their marks,
-the wording, undo, saving, links and the downloaded file. So is printing. test/printing.py prints
-templates of one, two and four sheets to PDF on A4, Letter and A2, and expects one sheet on each
-page, at its true size.
+Everything else on the screen is only tested: dragging, typing, the keys, the drawings and their
+marks, the wording, undo, saving, links and the downloaded file. So is printing. test/printing.py
+prints templates of one, two and four sheets to PDF on A4, Letter and A2, and expects one sheet on
+each page, at its true size.
 
 ## The code
 

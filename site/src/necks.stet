@@ -31,15 +31,9 @@ spec fn way_to(corners: [Corner], count: Int) -> Int {
 pub fn narrowest_neck(corners: [Corner]) -> Neck? {
   claim (result is none) == has_no_neck(corners)
   claim if result is some(neck) {
+    square = squared_gap(corners[neck.earlier], corners[neck.later])
     is_neck(corners, neck.earlier, neck.later)
-      and (every earlier in 0..corners.size {
-        none_narrower(
-          corners,
-          earlier,
-          corners.size,
-          squared_gap(corners[neck.earlier], corners[neck.later]),
-        )
-      })
+      and (every from in 0..corners.size { none_narrower(corners, from, corners.size, square) })
   }
 
   (ways, stride) = (ways_to(corners), longest_stride(corners))
