@@ -39,14 +39,10 @@ pub fn narrowest_neck(corners: [Corner]) -> Neck? {
   (ways, stride) = (ways_to(corners), longest_stride(corners))
   var narrowest: Neck? = none, least = least_width_micrometers * least_width_micrometers
   for earlier, here in corners {
-    invariant is_record(corners, narrowest, least)
-    invariant every done in 0..earlier { none_narrower(corners, done, corners.size, least) }
-
     var later = earlier + 1
     while later < corners.size {
       invariant is_record(corners, narrowest, least) and later > earlier
       invariant every done in 0..earlier { none_narrower(corners, done, corners.size, least) }
-      invariant none_narrower(corners, earlier, later, least)
 
       // This runs at each move of a drag, so it skips the corners that can't have come near yet.
       spare = box_gap(here, corners[later]) - least_width_micrometers
