@@ -2,7 +2,8 @@
 
 Draw the rise and fall that you want from a hand-cranked toy, and get the cam that produces it. The
 page turns the cam under its roller, marks where it would jam, finds the smallest size that works,
-and prints a template to cut. It runs in the browser, with no server.
+and prints a template to cut. Up to four cams can share the axle, each timed against the others. It
+runs in the browser, with no server.
 
 It's written in Stet, whose pages are experimental. It has only been tried in Chromium, and no cam
 from it has been cut in wood yet.
@@ -30,13 +31,17 @@ from it has been cut in wood yet.
    A dragged height snaps to a half millimeter or a neighbor's height, unless the drag is level.
 3. Set the roller and the axle. If anything is marked, reshape it or take the suggested size.
    Press a check to turn the crank to its worst place, or drag round the axle to crank by hand.
-4. Press **Cutting template** to print at true size, or to download an SVG. A large cam is spread
+4. For another moving part, press **Add cam**, and set its **Delay**.
+5. Press **Cutting template** to print at true size, or to download an SVG. A large cam is spread
    over several sheets of A4 or Letter.
 
-In the SVG, red is cut and blue is engraved. Its description, which isn't drawn, says so, and has the
-printed sheet's sizes, its warnings and any "Never crank it backward." A blue line marks 0°, and a
-blue arrow shows that the cam turns clockwise. Both are within 4 mm of the hole, so they're on the
-wood of every cam.
+A template shows its cam as it stands with the crank at 0°, and has a 0° mark straight above the
+hole. With several cams, it has the cam's number too. Both are within 4 mm of the hole, so they're on
+the wood of every cam. Glue the cams on with their marks in line.
+
+In the SVG, red is cut and blue is engraved. Its description, which isn't drawn, says so, and has
+each printed sheet's sizes, delay and warnings, and any "Never crank it backward." The mark and the
+number are blue lines, and so is an arrow beside the hole, which shows that the cam turns clockwise.
 
 One design is kept in the browser, and **Copy link** puts it in a link. Once you've changed it, a toy
 or a link asks before it takes its place. All of a browser's tabs share that design. Undo doesn't
@@ -44,6 +49,31 @@ outlast a reload or a change in another tab.
 
 If the saved design can't be read, the page shows the bird and says why, at each visit. What's saved
 stays untouched until you change something, so a link asks first then too.
+
+## Several cams
+
+A design has one to four cams, numbered along the axle. Each has its own figure, motion, roller, base
+radius and delay. They share the axle, the slope limit and "Only cranked forward". The graph, the
+checks, the suggestion and the sizes are the selected cam's, and each cam's tab shows whether it has
+warnings or can't be cut.
+
+- **Add cam** puts a copy of the selected cam last, and selects it. **Remove cam** takes the selected
+  one away, unless it's alone, and selects the one that takes its number, or else the last.
+- With several cams, a toy replaces only the selected cam's figure, motion, roller and base radius,
+  and asks first if those have been changed. With one cam it replaces everything, even the delay.
+- Undo and Redo select the cam that they alter or bring back, or the first such if they undo a link.
+  For a shared setting they leave the selection alone. Selecting isn't a step, and isn't saved.
+- There's a template only if every cam can be cut. Otherwise the page names the first that can't.
+- Each cam starts a new sheet, headed like "Cam 2 of 3". A lone cam's is headed "Cam template". One
+  SVG holds them all in a row, at least 5 mm apart.
+- A save or a link from before there were several cams opens as one cam with no delay.
+
+**The delay** is a whole number of degrees from 0 to 359, and a typed one wraps round. At crank angle
+A, the rod is where it would have been at A minus the delay. Every angle that's shown or typed is the
+crank's, so the first dot stands at the delay. The others can go past either end of the graph, and
+come in at the other. A typed angle wraps round too, and one that's out of a dot's reach puts it at
+the limit that's nearer round the turn. With no delay, the first dot is at both ends and nothing can
+pass it, so a typed angle is just held between the dot's neighbors.
 
 ## The checks
 
