@@ -3,7 +3,7 @@
 import math { tau }
 import vectors { Vec2, vec2 }
 import ./motion { Motion, nanometers, rests_at_lowest, rests_through_pause, stays_in_range }
-import ./stretch { steps_per_turn }
+import ./stretch { steps_per_degree, steps_per_turn }
 
 pub const smallest_base = 1
 pub const largest_base = 150
@@ -32,6 +32,14 @@ data Sample { lift: F64, rise: F64, bend_before: F64, bend_after: F64 }
 
 pub type Step = Int where 0 <= it < steps_per_turn
 
+// How many degrees the motion runs behind the crank.
+pub type Delay = Int where 0 <= it < 360
+
+// The step that a motion has got to when the crank is at `step`.
+pub fn motion_step(step: Int, delay: Delay) -> Step {
+  (step - delay * steps_per_degree).floor_mod(steps_per_turn)
+}
+
 const step_radians = tau / F64(steps_per_turn)
 
 fn sample(motion: Motion, step: Step, floor: Int) -> Sample {
@@ -47,17 +55,21 @@ fn sample(motion: Motion, step: Step, floor: Int) -> Sample {
 
 fn millimeters(length: Int) -> F64 { F64(length) / 1e6 }
 
+// The delay is built into the samples, so every step that a cam takes or gives is the crank's.
 pub type Cam { samples: Frozen<List<Sample>>, pub readonly rig: Rig, pub readonly base: BaseRadius }
   claim @samples.size == steps_per_turn
 
-pub fn Cam.new(motion: Motion, rig: Rig, base: BaseRadius) -> Cam {
+pub fn Cam.new(motion: Motion, rig: Rig, base: BaseRadius, delay: Delay = 0) -> Cam {
   claim result.rig == rig and result.base == base
   claim every step: Step {
-    identical(result.samples[step], sample(motion, step, nanometers(motion.lowest())))
+    identical(
+      result.samples[step],
+      sample(motion, motion_step(step, delay), nanometers(motion.lowest())),
+    )
   }
 
   floor = nanometers(motion.lowest())
-  samples = List.filled_by(steps_per_turn, step => sample(motion, step, floor))
+  samples = List.filled_by(steps_per_turn, step => sample(motion, motion_step(step, delay), floor))
   Cam { samples: Frozen.of(samples), rig, base }
 }
 
@@ -109,15 +121,20 @@ pub fn Cam.curvatures(self, step: Step) -> (F64, F64) {
 // The lemmas below carry the motion's rules over to the cam, which the outline, the checks and the
 // animation are all made from.
 
-// Each lift is the curve's height at that step, measured from the motion's lowest point.
-pub proof fn lifts_as_drawn(motion: Motion, rig: Rig, base: BaseRadius, step: Step) {
-  spec above_lowest = motion.leaving(step).height - motion.lowest().units * 100_000
-  claim Cam(motion, rig, base).lift(step) == F64(above_lowest) / 1e6
+// Where the crank is when a motion gets to `step`.
+spec fn crank_step(step: Int, delay: Delay) -> Int { (step + 2 * delay) % 720 }
+
+// At crank angle A, the lift is the curve's height at A minus the delay, measured from the motion's
+// lowest point.
+pub proof fn lifts_as_drawn(motion: Motion, rig: Rig, base: BaseRadius, delay: Delay, step: Step) {
+  spec earlier = (step + 720 - 2 * delay) % 720
+  spec above_lowest = motion.leaving(earlier).height - motion.lowest().units * 100_000
+  claim Cam(motion, rig, base, delay: delay).lift(step) == F64(above_lowest) / 1e6
 }
 
-// Step 0 is also the end of the turn, so it's made from both ends of the curve.
-pub proof fn closes(motion: Motion, rig: Rig, base: BaseRadius) {
-  spec first = Cam(motion, rig, base).samples[0]
+// The motion starts and ends at the delay, so that step is made from both ends of the curve.
+pub proof fn closes(motion: Motion, rig: Rig, base: BaseRadius, delay: Delay) {
+  spec first = Cam(motion, rig, base, delay: delay).samples[2 * delay]
   spec end = motion.arriving(steps_per_turn)
   claim first.lift == millimeters(end.height - nanometers(motion.lowest()))
   claim first.rise == millimeters(end.speed) / step_radians
@@ -125,52 +142,66 @@ pub proof fn closes(motion: Motion, rig: Rig, base: BaseRadius) {
 }
 
 // From one end of a pause to the other, the lift is the very same number, with no slope.
-pub proof fn pauses_level(motion: Motion, rig: Rig, base: BaseRadius, index: Size, step: Int) {
+pub proof fn pauses_level(
+  motion: Motion,
+  rig: Rig,
+  base: BaseRadius,
+  delay: Delay,
+  index: Size,
+  step: Int,
+) {
   require index < motion.points.size
   require motion.points[index].height == motion.points[motion.next(index)].height
   require motion.start_step(index) <= step <= motion.end_step(index)
 
-  spec cam = Cam(motion, rig, base)
-  claim cam.lift(step % steps_per_turn) == cam.lift(motion.start_step(index))
-  claim cam.gradient(step % steps_per_turn) == 0.0
+  spec cam = Cam(motion, rig, base, delay: delay)
+  spec here = crank_step(step, delay)
+  claim cam.lift(here) == cam.lift(crank_step(motion.start_step(index), delay))
+  claim cam.gradient(here) == 0.0
 
   rests_through_pause(motion, index, step)
   rests_through_pause(motion, index, motion.start_step(index))
-  lifts_as_drawn(motion, rig, base, step % steps_per_turn)
-  has_no_slope(motion, rig, base, step % steps_per_turn)
+  lifts_as_drawn(motion, rig, base, delay, here)
+  has_no_slope(motion, rig, base, delay, here)
 }
 
 // No lift is below zero, so the roller never comes inside the base radius.
-pub proof fn stays_outside_base(motion: Motion, rig: Rig, base: BaseRadius, step: Step) {
-  claim Cam(motion, rig, base).lift(step) >= 0.0
+pub proof fn stays_outside_base(
+  motion: Motion,
+  rig: Rig,
+  base: BaseRadius,
+  delay: Delay,
+  step: Step,
+) {
+  claim Cam(motion, rig, base, delay: delay).lift(step) >= 0.0
 
-  stays_in_range(motion, step)
+  stays_in_range(motion, motion_step(step, delay))
 }
 
 // At a lowest point, the roller rests right on the base radius.
-pub proof fn rests_on_base(motion: Motion, rig: Rig, base: BaseRadius, index: Size) {
+pub proof fn rests_on_base(motion: Motion, rig: Rig, base: BaseRadius, delay: Delay, index: Size) {
   require index < motion.points.size
   require every point in motion.points { motion.points[index].height <= point.height }
 
-  spec cam = Cam(motion, rig, base)
-  spec step = motion.start_step(index)
+  spec cam = Cam(motion, rig, base, delay: delay)
+  spec step = crank_step(motion.start_step(index), delay)
   claim cam.lift(step) == 0.0
   claim (cam.reach(step) - F64(rig.roller) / 2.0 - F64(base)).abs() <= 1e-9
   claim cam.gradient(step) == 0.0
 
   rests_at_lowest(motion, index)
-  lifts_as_drawn(motion, rig, base, step)
-  has_no_slope(motion, rig, base, step)
-  zero_stays_zero(motion.leaving(step).height - nanometers(motion.lowest()))
+  lifts_as_drawn(motion, rig, base, delay, step)
+  has_no_slope(motion, rig, base, delay, step)
+  zero_stays_zero(motion.leaving(motion.start_step(index)).height - nanometers(motion.lowest()))
 }
 
-proof fn has_no_slope(motion: Motion, rig: Rig, base: BaseRadius, step: Step) {
-  require motion.leaving(step).speed == 0
-  claim Cam(motion, rig, base).gradient(step) == 0.0
+proof fn has_no_slope(motion: Motion, rig: Rig, base: BaseRadius, delay: Delay, step: Step) {
+  require motion.leaving(motion_step(step, delay)).speed == 0
+  claim Cam(motion, rig, base, delay: delay).gradient(step) == 0.0
 
-  stays_outside_base(motion, rig, base, step)
-  zero_stays_zero(motion.leaving(step).speed)
-  is_level(Cam(motion, rig, base), step)
+  stays_outside_base(motion, rig, base, delay, step)
+  zero_stays_zero(motion.leaving(motion_step(step, delay)).speed)
+  is_level(Cam(motion, rig, base, delay: delay), step)
 }
 
 proof fn is_level(cam: Cam, step: Step) {

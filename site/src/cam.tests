@@ -12,6 +12,12 @@ test "the cam turns clockwise, so what comes up at 90° starts on the left" {
   expect (outline[180] - vec2(-30.0, 0.0)).length() < 1e-9
 }
 
+test "a delay of 90° brings that lobe up at 180°, so it starts at the bottom" {
+  outline = Cam(motion_of([(0, 0.0), (90, 10.0)]), Rig {}, 20, delay: 90).outline()
+  expect (outline[180] - vec2(-20.0, 0.0)).length() < 1e-9
+  expect (outline[360] - vec2(0.0, 30.0)).length() < 1e-9
+}
+
 test "a roller that's lowered onto the outline rests at the height that was asked for" {
   roller: RollerDiameter = each(4, 12, 24)
   outline = Cam(two_pecks(), Rig { roller }, 30).outline()

@@ -1,5 +1,6 @@
 // What can be wrong with a cam at a sampled angle, and where it is.
-import ./cam { Cam, Rig, Step }
+import ./cam { BaseRadius, Cam, Delay, Rig, Step }
+import ./motion { Motion }
 import ./stretch { steps_per_turn }
 
 const sharpest_peak = 1.0
@@ -22,6 +23,19 @@ pub fn Check.reading(self, cam: Cam, step: Step) -> F64 {
     :peak => radius_of(cam.curvatures(step).1) - cam.rig.roller_radius()
     :wall => cam.contact(step).length() - cam.rig.axle_radius()
   }
+}
+
+// A delay moves each reading round the turn, and doesn't change it.
+pub proof fn delay_changes_no_reading(
+  check: Check,
+  motion: Motion,
+  rig: Rig,
+  base: BaseRadius,
+  delay: Delay,
+  step: Step,
+) {
+  spec delayed = check.reading(Cam(motion, rig, base, delay: delay), (step + 2 * delay) % 720)
+  claim identical(delayed, check.reading(Cam(motion, rig, base), step))
 }
 
 fn radius_of(curvature: F64) -> F64 {

@@ -1,6 +1,5 @@
-import ./cam { BaseRadius }
 import ./helpers { motion_of, motion_through, two_pecks }
-import ./motion { Motion, Point }
+import ./motion { Point }
 import ./textbook { shape_at, stations_of, wall_error }
 
 fn failing(cam: Cam) -> List<Check> { Check.all.filter(check => not check.passes(cam)) }
@@ -52,13 +51,14 @@ test "every reading at every step agrees with the textbook" (
   points: List<Point>,
   rig: Rig,
   base: BaseRadius,
+  delay: Delay,
 ) {
   motion = motion_through(points)
-  cam = Cam(motion, rig, base)
+  cam = Cam(motion, rig, base, delay: delay)
   radius = F64(rig.roller) / 2.0
   var inward = List.filled(720, 0.0), outward = List.filled(720, 0.0)
   var errors = List.filled(720, 0.0)
-  for station in stations_of(motion.points) {
+  for station in stations_of(motion.points, delay) {
     (step, shape) = (station.step, shape_at(station, rig, base))
     expect cam.reach(step).is_near(shape.reach, 0.001)
     expect Check.slope.reading(cam, step).is_near(shape.slope, shape.slope_error())

@@ -1,5 +1,5 @@
 import vectors { vec2 }
-import ./cam { Rig }
+import ./cam { Delay, Rig }
 import ./checks { Zone }
 import ./design { Toy, example }
 import ./helpers { motion_of, motion_through, resting_height, two_pecks }
@@ -51,16 +51,17 @@ test "no size can lift 30 mm in 5°" {
 test "at the suggested size, the wood gives the wanted motion and stays within the slope limit" (
   heights: [Height; 5],
   rig: Rig,
+  delay: Delay,
 ) {
   angles = [0, 45, 130, 190, 290]
   motion = motion_through(List.filled_by(5, i => Point { angle: angles[i], height: heights[i] }))
   base = suggestion(motion, rig) else return
-  wood =
-    corners_of(Cam(motion, rig, base)).map(corner => vec2(F64(corner.x), F64(corner.y)) / 1000.0)
+  corners = corners_of(Cam(motion, rig, base, delay: delay))
+  wood = corners.map(corner => vec2(F64(corner.x), F64(corner.y)) / 1000.0)
   floor = F64(base) + rig.roller_radius() - in_millimeters(motion.lowest())
   for degrees in 0..360 by 3 {
     here = resting_height(wood, F64(degrees), rig.roller_radius())
-    expect here.is_near(floor + motion.height_at(degrees * 2), 0.01)
+    expect here.is_near(floor + motion.height_at((degrees + 360 - delay) % 360 * 2), 0.01)
 
     rise = resting_height(wood, F64(degrees + 1), rig.roller_radius()) - here
     slope = (rise / (1.0).to_radians()).atan2(here + rise / 2.0).to_degrees()
@@ -72,15 +73,17 @@ test "the textbook passes the suggested size, and no smaller one" (
   heights: [Height; 4],
   gaps: [u8; 3],
   rig: Rig,
+  delay: Delay,
 ) {
   var points: List<Point> = [Point { angle: 0, height: heights[0] }]
   for i, gap in gaps {
     points.push(Point { angle: points[i].angle + 20 + Int(gap % 90), height: heights[i + 1] })
   }
 
-  cam = Cam(motion_through(points), rig, 50)
-  stations = stations_of(points)
+  cam = Cam(motion_through(points), rig, 50, delay: delay)
+  stations = stations_of(points, delay)
   found = smallest_workable(cam)
+  expect found == suggestion(motion_through(points), rig)
   if found is some(base) {
     expect judge(stations, rig, base) != :fails_a_check and holds_together(cam.resized(base))
   }

@@ -1,4 +1,4 @@
-import ./cam { BaseRadius, Rig }
+import ./cam { BaseRadius, Delay, Rig }
 import ./helpers { motion_of, motion_through, narrow_lobe, necked_lobe, two_pecks }
 import ./motion { Point }
 import ./textbook { thinnest_lobe }
@@ -42,6 +42,13 @@ test "a narrow lobe is refused until it's 4 mm across" {
   }
 }
 
+test "a crossing or a thin lobe is found at any delay, even where it lies across 0°" {
+  delay: Delay = each(1, 45, 160, 180, 200, 359)
+  cam = Cam(necked_lobe(), Rig { roller: 9, axle: 3 }, 8, delay: delay)
+  expect offer(cam) == :refused(:crossing)
+  expect offer(cam.resized(14)) is :refused(:thin_lobe(_)) and offer(cam.resized(15)) is :offered(_)
+}
+
 test "a sharp peak or a thin wall is the reason that's given, though a lobe is too thin as well" {
   (rig, reason) = each(
     (Rig { roller: 12, axle: 3 }, Refusal.sharp_peak),
@@ -60,8 +67,9 @@ test "any design is either offered or refused, without a panic" (
   points: List<Point>,
   rig: Rig,
   base: BaseRadius,
+  delay: Delay,
 ) {
-  if offer(Cam(motion_through(points), rig, base)) is :offered(template) {
+  if offer(Cam(motion_through(points), rig, base, delay: delay)) is :offered(template) {
     expect template.corners.all(
       corner => F64(corner.x).hypot(F64(corner.y)) > F64(base) * 1000.0 - 1.0
     )

@@ -4,10 +4,11 @@ import ./cam { Rig }
 import ./motion { Point }
 import ./polygon { Corner }
 
-// The rod at one half degree, in millimeters and radians. A point has one of these for each side.
+// The rod at one half degree of the crank, in millimeters and radians. A point has one of these for
+// each side.
 pub data Station { step: Int, lift: F64, rise: F64, bend: F64 }
 
-pub fn stations_of(points: [Point]) -> List<Station> {
+pub fn stations_of(points: [Point], delay: Int) -> List<Station> {
   count = points.size
   angles = points.map(point => Int(point.angle)) + [360]
   heights = points.map(point => F64(point.height.units) / 10.0)
@@ -24,7 +25,7 @@ pub fn stations_of(points: [Point]) -> List<Station> {
     for step in 2 * angles[i]..=2 * angles[i + 1] {
       x = (F64(step) / 2.0 - F64(angles[i])).to_radians()
       stations.push(Station {
-        step: step % 720,
+        step: (step + 2 * delay) % 720,
         lift: heights[i] - lowest + x * (start + x * (square + x * cube)),
         rise: start + x * (2.0 * square + 3.0 * x * cube),
         bend: 2.0 * square + 6.0 * x * cube,
