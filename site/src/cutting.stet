@@ -41,11 +41,11 @@ pub view TemplateDialog() {
 
 pub fn download(template: Template) {
   drawing = paper.cutting_file(template, workshop.design)
-  Files.download(File([drawing], "cam-{workshop.design.base}mm.svg", type: "image/svg+xml"))
+  Files.download(File([drawing], "cam-{workshop.plan.base}mm.svg", type: "image/svg+xml"))
 }
 
 view Instructions(template: Template) {
-  live rig = workshop.design.rig
+  live rig = workshop.cam.rig
   live blank = paper.blank_for(template)
   live sheets = paper.sheets_for(template)
   live is_one_sheet =

@@ -1,8 +1,8 @@
 import test_tabs { BrowserTab, css, role }
 import vectors { Vec2, vec2 }
 import ./cam { Rig }
-import ./design { Design, example }
-import ./helpers { motion_of, narrow_lobe, necked_lobe }
+import ./design { example }
+import ./helpers { at_base, one_cam, motion_of, narrow_lobe, necked_lobe }
 import ./page_helpers { drawn_points, enter, number_in, open_still, open_with }
 
 with test_tabs
@@ -56,12 +56,7 @@ test "a self-crossing outline can't be opened as a template, or printed from the
 }
 
 test "a lobe that crosses itself at the neck has no template, and the page says why" {
-  tab = open_with(Design {
-    toy: :bird,
-    motion: necked_lobe(),
-    rig: Rig { roller: 9, axle: 3 },
-    base: 8,
-  })
+  tab = open_with(one_cam(necked_lobe(), Rig { roller: 9, axle: 3 }, 8))
 
   expect tab.texts(css(".check-peak strong")) == ["1.3 mm"]
   expect tab.is_visible("There's no template, since the outline crosses itself.")
@@ -77,7 +72,7 @@ test "a lobe that crosses itself at the neck has no template, and the page says 
 
 test "a lobe that would fall off has no template, and the page says why" {
   rig = Rig { roller: 7, axle: 3 }
-  tab = open_with(Design { toy: :bird, motion: narrow_lobe(), rig, base: 6 })
+  tab = open_with(one_cam(narrow_lobe(), rig, 6))
   for base in ["6", "11"] {
     enter(tab, "Base radius", base)
     expect tab.is_disabled("Cutting template")
@@ -90,7 +85,7 @@ test "a lobe that would fall off has no template, and the page says why" {
 }
 
 test "a cam with too little wood round its axle has no template, and the page says why" {
-  tab = open_with(Design { toy: :bird, motion: motion_of([(0, 0.0)]), rig: Rig {}, base: 6 })
+  tab = open_with(one_cam(motion_of([(0, 0.0)]), Rig {}, 6))
   expect tab.is_visible("There's no template, since the axle leaves too little wood.")
   expect tab.is_disabled("Cutting template")
   tab.click("Use 7 mm")
@@ -106,7 +101,7 @@ test "a cam that would jam is offered with its warning on the sheet" {
 }
 
 test "a tight hollow is warned of on the sheet, alone or beside a jam" {
-  tab = open_with(Design { ..example(:hammer), base: 31 })
+  tab = open_with(at_base(:hammer, 31))
   tab.click("Cutting template")
   expect tab.texts(css(".caution")) == ["Warning: Too tight for the roller at 305°"]
   expect tab.texts(css(".alert")) == ["Too tight for the roller at 305°."]
@@ -140,7 +135,7 @@ test "a large cam is spread over sheets that meet edge to edge" {
 }
 
 test "a cam that's too wide for one sheet, but not too tall, takes two side by side" {
-  tab = open_with(Design { toy: :bird, motion: motion_of([(0, 0.0)]), rig: Rig {}, base: 82 })
+  tab = open_with(one_cam(motion_of([(0, 0.0)]), Rig {}, 82))
   tab.click("Cutting template")
   expect tab.texts(css(".place")) == ["Row 1, column 1", "Row 1, column 2"]
   expect tab.attribute(css(".sheet:first-child .window"), "viewBox") == "-180 -95 180 190"
@@ -150,7 +145,7 @@ test "a cam that's too wide for one sheet, but not too tall, takes two side by s
 
 test "a cam that's too tall for one sheet, but not too wide, takes one above another" {
   lobe = motion_of([(0, 0.0), (120, 0.0), (180, 30.0), (240, 0.0)])
-  tab = open_with(Design { toy: :bird, motion: lobe, rig: Rig {}, base: 78 })
+  tab = open_with(one_cam(lobe, Rig {}, 78))
   tab.click("Cutting template")
   expect tab.texts(css(".place")) == ["Row 1, column 1", "Row 2, column 1"]
   expect tab.has_text(css("dialog ol"), "tape them edge to edge")
@@ -169,7 +164,7 @@ fn middle_of(tab: BrowserTab, selector: Str) -> Vec2<F64> {
 test "the printout is the right way round, with its marks in their places" {
   // This lobe reaches 40 mm to the left, and the rest of the cam is 20 mm out.
   lobe = motion_of([(0, 0.0), (90, 20.0), (180, 0.0)])
-  tab = open_with(Design { toy: :bird, motion: lobe, rig: Rig {}, base: 20 })
+  tab = open_with(one_cam(lobe, Rig {}, 20))
   tab.click("Cutting template")
   expect not tab.has_text(css("dialog ol"), "tape them edge to edge")
   tab.set_printing(true)
@@ -186,7 +181,7 @@ test "the printout is the right way round, with its marks in their places" {
 
 // test/printing.py checks how the sheets break into pages.
 test "a sheet fits A4 and Letter inside 12 mm margins, and nothing is cut off it" {
-  tab = open_with(Design { ..example(:hammer), base: 31 })
+  tab = open_with(at_base(:hammer, 31))
   tab.click("Cutting template")
   tab.set_printing(true)
   pixels = 96.0 / 25.4
@@ -223,7 +218,7 @@ fn described(tab: BrowserTab) -> List<Text> {
 }
 
 test "the file's description gives the sizes, the warning and what the colors mean" {
-  expect described(open_with(Design { ..example(:bird), base: 18 })) == [
+  expect described(open_with(at_base(:bird, 18))) == [
     "Base radius 18 mm · Roller diameter 12 mm · Axle diameter 6 mm · Travel 12.0 mm",
     "Warning: Would jam at 16°–32°, 78°–94°, 126°–142° and 188°–204°",
     "The cam turns as the arrow shows, with the roller straight above the axle.",
@@ -233,21 +228,21 @@ test "the file's description gives the sizes, the warning and what the colors me
 
 test "the file gives every warning that the sheet gives, and no other" {
   (bird, hammer) = (example(:bird), example(:hammer))
-  lobe = Design { toy: :bird, motion: narrow_lobe(), rig: Rig { roller: 7, axle: 3 }, base: 12 }
+  lobe = one_cam(narrow_lobe(), Rig { roller: 7, axle: 3 }, 12)
 
   // A template can have a jam, a tight hollow, both or neither.
   (design, count) = each(
     (bird, 0),
     (hammer, 0),
-    (Design { ..bird, base: 18 }, 1),
-    (Design { ..hammer, base: 31 }, 1),
+    (at_base(:bird, 18), 1),
+    (at_base(:hammer, 31), 1),
     (lobe, 2),
-    (Design { ..lobe, rig: Rig { ..lobe.rig, is_one_way: true } }, 2),
+    (one_cam(narrow_lobe(), Rig { roller: 7, axle: 3, is_one_way: true }, 12), 2),
   )
 
   tab = open_with(design)
   lines = described(tab)
   expect lines[..lines.size - 1] == tab.texts(css(".details, .caution, .turning"))
   expect lines.count(line => line.contains("Warning")) == count
-  expect lines.any(line => line.contains("Never crank it backward.")) == design.rig.is_one_way
+  expect lines.any(line => line.contains("Never crank it backward.")) == design.common.is_one_way
 }

@@ -1,7 +1,9 @@
 // Everything that the maker has chosen, and the examples that she can start from.
 import json { Json }
-import ./cam { BaseRadius, Cam, Rig }
+import ./cam { AxleDiameter, BaseRadius, Cam, Delay, Rig, RollerDiameter, SlopeLimit }
 import ./motion { Height, Motion, Point }
+
+pub const most_cams = 4
 
 pub table Toy | title: Str | habit: Str {
   bird        | "Bird"     | "Two pecks, a pause"
@@ -10,38 +12,73 @@ pub table Toy | title: Str | habit: Str {
   hammer      | "Hammer"   | "Slow lift, fast drop"
 }
 
-pub data Design { toy: Toy, motion: Motion, rig: Rig, base: BaseRadius }
-pub Design is Json
+// What one cam has to itself. Its motion's angles are counted from the delay.
+pub data Plan { toy: Toy, motion: Motion, roller: RollerDiameter, base: BaseRadius, delay: Delay }
 
-pub fn Design.cam(self) -> Cam { Cam(@motion, @rig, @base) }
+// What all the cams share.
+pub data Common { axle: AxleDiameter = 6, slope_limit: SlopeLimit = 30, is_one_way: Bool = false }
+
+pub fn Plan.cam(self, common: Common) -> Cam {
+  Common { axle, slope_limit, is_one_way } = common
+  Cam(@motion, Rig { roller: @roller, axle, slope_limit, is_one_way }, @base, delay: @delay)
+}
+
+// The cams are in their order along the axle.
+pub data Design { cams: List<Plan>, common: Common } where 1 <= cams.size <= most_cams
+
+pub Design is Json {
+  is_saved = true
+  version = 2
+  fn upgrade(take old: DesignV1) -> Design {
+    Rig { roller, axle, slope_limit, is_one_way } = old.rig
+    Design {
+      cams: [Plan { toy: old.toy, motion: old.motion, roller, base: old.base, delay: 0 }],
+      common: Common { axle, slope_limit, is_one_way },
+    }
+  }
+}
+
+// This is what saves and links held when a design had just one cam.
+data DesignV1 { toy: Toy, motion: Motion, rig: Rig, base: BaseRadius }
+pub DesignV1 is Json
+
+pub fn Design.cam(self, index: Size) -> Cam { @cams[index].cam(@common) }
 
 pub fn example(toy: Toy) -> Design {
+  Design { cams: [plan_for(toy)], common: Common { is_one_way: toy == :hammer } }
+}
+
+fn plan_for(toy: Toy) -> Plan {
   match toy {
-    :bird => Design {
+    :bird => Plan {
       toy,
       motion: through([(0, 0.0), (55, 12.0), (110, 0.0), (165, 12.0), (220, 0.0)]),
-      rig: Rig {},
+      roller: 12,
       base: 22,
+      delay: 0,
     }
-    :rabbit => Design {
+    :rabbit => Plan {
       toy,
       motion: through([
         (0, 0.0), (50, 0.0), (125, 20.0), (200, 0.0), (240, 0.0), (290, 8.0), (340, 0.0),
       ]),
-      rig: Rig {},
+      roller: 12,
       base: 26,
+      delay: 0,
     }
-    :boat => Design {
+    :boat => Plan {
       toy,
       motion: through([(0, 6.0), (60, 16.0), (150, 2.0), (225, 11.0), (305, 0.0)]),
-      rig: Rig {},
+      roller: 12,
       base: 18,
+      delay: 0,
     }
-    :hammer => Design {
+    :hammer => Plan {
       toy,
       motion: through([(0, 0.0), (240, 16.0), (275, 16.0), (305, 0.0)]),
-      rig: Rig { roller: 8, is_one_way: true },
+      roller: 8,
       base: 32,
+      delay: 0,
     }
   }
 }

@@ -32,7 +32,7 @@ pub view Editor() {
 }
 
 view Dots() {
-  live points = workshop.design.motion.points
+  live points = workshop.plan.motion.points
 
   for index, point in @points key index {
     <button

@@ -17,7 +17,7 @@ pub view Examples() {
         <button
           class="plain"
           aria-label={toy.title}
-          aria-current={toy == workshop.design.toy}
+          aria-current={toy == workshop.plan.toy}
           on.click={start_from(toy)}
         >
           <Thumbnail toy={toy}/>
@@ -30,10 +30,10 @@ pub view Examples() {
 
 view Thumbnail(toy: Toy) {
   live sample = example(toy)
-  live reach = F64(@sample.base) + @sample.motion.travel()
+  live reach = F64(@sample.cams[0].base) + @sample.cams[0].motion.travel()
 
   <svg viewBox="{-@reach} {-@reach} {2.0 * @reach} {2.0 * @reach}" aria-hidden="true">
-    <path d="{paths.through(@sample.cam().outline())} Z"/>
+    <path d="{paths.through(@sample.cam(0).outline())} Z"/>
     <circle r={@reach / 10.0}/>
   </svg>
 }

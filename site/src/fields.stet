@@ -10,23 +10,23 @@ pub table Setting | label: Str        | hint: Str                 | unit: Str | 
   slope_limit     | "Slope limit"     | "30° is usual"            | "°"       | 15            | 45
 }
 
-pub fn Setting.value_in(self, design: Design) -> Int {
+pub fn Setting.value_in(self, design: Design, cam: Size) -> Int {
   match self {
-    :base => design.base
-    :roller => design.rig.roller
-    :axle => design.rig.axle
-    :slope_limit => design.rig.slope_limit
+    :base => design.cams[cam].base
+    :roller => design.cams[cam].roller
+    :axle => design.common.axle
+    :slope_limit => design.common.slope_limit
   }
 }
 
-// Sets it as near to `wanted` as its range allows.
-pub fn Setting.set_in(self, edit design: Design, wanted: Int) {
+// Sets it as near to `wanted` as its range allows. `cam` is the index of the cam that it's for.
+pub fn Setting.set_in(self, edit design: Design, cam: Size, wanted: Int) {
   number = wanted.clamp(@least, @most)
   match self {
-    :base => design.base = number
-    :roller => design.rig.roller = number
-    :axle => design.rig.axle = number
-    :slope_limit => design.rig.slope_limit = number
+    :base => design.cams[cam].base = number
+    :roller => design.cams[cam].roller = number
+    :axle => design.common.axle = number
+    :slope_limit => design.common.slope_limit = number
   }
 }
 
@@ -58,12 +58,12 @@ pub fn Field.parse(self, text: Str) -> F64? {
 }
 
 // Sets it as near to `number` as it can go.
-pub fn Field.set_in(self, edit design: Design, number: F64) {
+pub fn Field.set_in(self, edit design: Design, cam: Size, number: F64) {
   whole = number.round().to_int_clamped()
-  edit motion = design.motion
+  edit motion = design.cams[cam].motion
   match self {
     :angle(index) => motion.move(index, whole, motion.points[index].height)
     :height(index) => motion.move(index, motion.points[index].angle, nearest_height(number))
-    :setting(setting) => setting.set_in(edit design, whole)
+    :setting(setting) => setting.set_in(edit design, cam, whole)
   }
 }

@@ -1,4 +1,6 @@
 import vectors { Vec2 }
+import ./cam { BaseRadius, Rig }
+import ./design { Common, Design, Plan, Toy, example }
 import ./motion { Height, Motion, Point }
 import ./polygon { Corner, Micrometers }
 
@@ -8,6 +10,20 @@ pub fn shape(pairs: [(Micrometers, Micrometers)]) -> List<Corner> {
 
 pub fn motion_of(pairs: [(Int, Height)]) -> Motion {
   Motion.of(pairs.map(((angle, height)) => Point { angle, height })) else panic("badly spaced")
+}
+
+pub fn one_cam(motion: Motion, rig: Rig, base: BaseRadius, toy: Toy = :bird) -> Design {
+  Rig { roller, axle, slope_limit, is_one_way } = rig
+  Design {
+    cams: [Plan { toy, motion, roller, base, delay: 0 }],
+    common: Common { axle, slope_limit, is_one_way },
+  }
+}
+
+pub fn at_base(toy: Toy, base: BaseRadius) -> Design {
+  var resized = example(toy)
+  resized.cams[0].base = base
+  resized
 }
 
 // Two pecks of 10 mm, each 50° up and 50° down, and then a pause.

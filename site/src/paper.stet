@@ -70,7 +70,7 @@ fn millimeters(micrometers: Int) -> Text { (F64(micrometers) / 1000.0).to_fixed(
 // A file for a laser cutter or a router, with the cuts in red. A line toward 0° and an arrow for
 // the way that it turns are in blue.
 pub fn cutting_file(template: Template, design: Design) -> Text {
-  axle_radius = design.rig.axle_radius()
+  axle_radius = F64(design.common.axle) / 2.0
   Area { across, down } = blank_for(template)
   (width, height) = (across.length + 2 * margin, down.length + 2 * margin)
   view_box = "{across.start - margin} {down.start - margin} {width} {height}"
@@ -102,7 +102,7 @@ fn at_bearing(radius: F64, angle: F64) -> Vec2<F64> { vec2(angle.cos(), angle.si
 
 // The file often goes to someone who hasn't seen the printout.
 fn description(design: Design) -> Text {
-  Caption { sizes, warnings, turning } = caption(design)
+  Caption { sizes, warnings, turning } = caption(design, 0)
   lines = [sizes] + warnings + [turning, "Red is cut and blue is engraved."]
   codec.escape_markup(lines.join("\n"), ascii_set("&<>"))
 }

@@ -1,7 +1,7 @@
 import html
 import ./cam { AxleDiameter, BaseRadius, Cam, Rig }
 import ./design { Toy, example }
-import ./helpers { motion_of }
+import ./helpers { one_cam, motion_of }
 import ./page_helpers { points_in }
 import ./polygon { Micrometers }
 import ./template { offer }
@@ -24,7 +24,7 @@ test "a cam that's too wide for one sheet takes two, and the largest takes four"
 }
 
 test "the file is measured in millimeters, and has the outline and the axle's hole" {
-  design = Design { toy: :bird, motion: motion_of([(0, 0.0)]), rig: Rig { axle: 7 }, base: 20 }
+  design = one_cam(motion_of([(0, 0.0)]), Rig { axle: 7 }, 20)
   file = cutting_file(disc(20), design)
   expect file.contains(`width="58mm" height="58mm" viewBox="-29 -29 58 58"`)
   expect file.contains(`d="M 0.000,-20.000 -0.175,-19.999 `) and file.contains(`0.175,-19.999 Z"`)
@@ -32,7 +32,7 @@ test "the file is measured in millimeters, and has the outline and the axle's ho
 }
 
 fn template_for(toy: Toy) -> Template {
-  :offered(template) = offer(example(toy).cam()) else panic("refused")
+  :offered(template) = offer(example(toy).cam(0)) else panic("refused")
   template
 }
 
@@ -64,7 +64,7 @@ test "a lopsided cam's file is at true size, with 8 mm round the outline on each
   (xs, ys) = (template.corners.map(corner => corner.x), template.corners.map(corner => corner.y))
   expect (xs.min(), xs.max()) == (some(-40_000), some(20_000))
   expect (ys.min(), ys.max()) == (some(-21_021), some(21_021))
-  file = cutting_file(template, Design { toy: :bird, motion: lobe, rig: Rig {}, base: 20 })
+  file = cutting_file(template, one_cam(lobe, Rig {}, 20))
   expect file.contains(`width="78mm" height="60mm" viewBox="-49 -30 78 60"`)
   expect file.contains(`<path stroke="blue" d="M 0 -4 v -2.5"/>`)
 }
@@ -88,8 +88,8 @@ test "only the outline and the hole are red, and all else that's drawn is blue" 
 test "round any axle, the arrow is on the wood, is clear of the 0° mark and points clockwise" {
   axle: AxleDiameter = each(3..13)
   rig = Rig { roller: 4, axle }
-  design = Design { toy: :bird, motion: motion_of([(0, 0.0)]), rig, base: axle.ceil_div(2) + 4 }
-  :offered(template) = offer(design.cam()) else panic("refused")
+  design = one_cam(motion_of([(0, 0.0)]), rig, axle.ceil_div(2) + 4)
+  :offered(template) = offer(design.cam(0)) else panic("refused")
   arrow = points_in(shapes_in(cutting_file(template, design))[3].2).map(((x, y)) => vec2(x, y))
 
   // The mark is above the hole, and y points down.

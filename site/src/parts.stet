@@ -12,8 +12,8 @@ pub view Parts() {
         type="checkbox"
         role="switch"
         aria-label="Only cranked forward"
-        checked={workshop.design.rig.is_one_way}
-        on.change={workshop.change(it => it.rig.is_one_way = checked)}
+        checked={workshop.common.is_one_way}
+        on.change={workshop.change(it => it.common.is_one_way = checked)}
       />
       <span>"Only cranked forward" <small>", so a fall may be steep"</small></span>
     </label>
@@ -22,7 +22,7 @@ pub view Parts() {
 
 // A slider and a field for one number. What the slider tries out is kept when it's let go.
 view Row(setting: Setting) {
-  live number = setting.value_in(workshop.design)
+  live number = setting.value_in(workshop.design, workshop.selected)
 
   <div class="setting">
     <span>{setting.label} <small>{setting.hint}</small></span>
@@ -32,7 +32,7 @@ view Row(setting: Setting) {
       min={setting.least}
       max={setting.most}
       value={@number}
-      on.input={workshop.try_out(it => setting.set_in(edit it, value))}
+      on.input={workshop.try_out(it => setting.set_in(edit it, workshop.selected, value))}
       on.change={workshop.keep_draft()}
       // No change is reported for a touch that's interrupted.
       on.pointercancel={workshop.drop_draft()}

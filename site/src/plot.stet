@@ -21,7 +21,7 @@ fn curve_of(motion: Motion, first: Int, last: Int) -> Text {
 }
 
 pub view Plot() {
-  live curve = curve_of(workshop.design.motion, 0, steps_per_turn)
+  live curve = curve_of(workshop.plan.motion, 0, steps_per_turn)
 
   <svg viewBox="0 0 360 {top}" preserveAspectRatio="none" aria-hidden="true">
     <g transform="translate(0 {top}) scale(1 -1)">
@@ -52,7 +52,7 @@ view Ticks() {
 }
 
 view Pauses() {
-  for pause in workshop.design.motion.pauses() key pause.from {
+  for pause in workshop.plan.motion.pauses() key pause.from {
     <path class="pause" d="M {pause.from} {in_millimeters(pause.height)} H {pause.to}"/>
   }
 }
@@ -63,14 +63,14 @@ view Warnings() {
       for i, zone in finding.zones key i {
         (from, to) = (crank.degrees_at(zone.first), crank.degrees_at(zone.last))
         <rect class="band" x={from} width={to - from} height={top}/>
-        <path class="mark" d={curve_of(workshop.design.motion, zone.first, zone.last)}/>
+        <path class="mark" d={curve_of(workshop.plan.motion, zone.first, zone.last)}/>
       }
     </g>
   }
 }
 
 view PauseLabels() {
-  for pause in workshop.design.motion.pauses() key pause.from {
+  for pause in workshop.plan.motion.pauses() key pause.from {
     if pause.to - pause.from >= 45 {
       <span
         class="pause-label"
@@ -85,6 +85,6 @@ view PauseLabels() {
 
 view Playhead() {
   <div class="playhead" style.left="{across(crank.degrees)}%">
-    <span style.bottom="{up(workshop.design.motion.height_at(crank.step))}%"></span>
+    <span style.bottom="{up(workshop.plan.motion.height_at(crank.step))}%"></span>
   </div>
 }

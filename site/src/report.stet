@@ -37,14 +37,14 @@ view Verdict() {
         </span>
       }
     </p>
-    if workshop.suggestion is some(base) and base != workshop.design.base {
+    if workshop.suggestion is some(base) and base != workshop.plan.base {
       <button on.click={workshop.take_suggestion()}>"Use {base} mm"</button>
     }
   </div>
 }
 
 view Row(finding: Finding) {
-  live rig = workshop.design.rig
+  live rig = workshop.cam.rig
   live has_failed = finding.has_failed()
 
   <li class="check-{finding.check.name}" class.failed={@has_failed}>

@@ -1,7 +1,7 @@
 import test_tabs { css }
 import ./cam { Rig }
 import ./design { Design }
-import ./helpers { motion_of, narrow_lobe }
+import ./helpers { one_cam, motion_of, narrow_lobe }
 import ./page_helpers { drawn_points, enter, number_in, open_still, open_with, point_to, pull }
 
 with test_tabs
@@ -46,7 +46,7 @@ test "a sudden drop has a hollow that's too tight, and a peak that crosses itsel
 // A quick drop on a small cam, which fails all four checks.
 fn ruined() -> Design {
   motion = motion_of([(0, 0.0), (200, 12.0), (235, 0.0)])
-  Design { toy: :hammer, motion, rig: Rig { roller: 16, axle: 12 }, base: 9 }
+  one_cam(motion, Rig { roller: 16, axle: 12 }, 9, toy: :hammer)
 }
 
 test "each of the four checks is listed, and marked at its own steps on the graph and the wheel" {
@@ -84,7 +84,7 @@ test "pressing any check turns the crank to its worst place, where the toy names
 
 test "a thin lobe is marked across its neck on the turning wheel, until it's thick enough" {
   rig = Rig { roller: 7, axle: 3 }
-  tab = open_with(Design { toy: :bird, motion: narrow_lobe(), rig, base: 6 })
+  tab = open_with(one_cam(narrow_lobe(), rig, 6))
   for base in ["6", "11"] {
     enter(tab, "Base radius", base)
     wood = drawn_points(tab, ".wood")

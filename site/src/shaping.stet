@@ -13,7 +13,7 @@ var chosen: Size = 1
 data Hold { drag: Drag, pointer_id: Int }
 var hold: Hold? = none
 
-live motion = workshop.design.motion
+live motion = workshop.plan.motion
 
 // The chosen point may have gone since, as when another design is opened.
 pub live selected: Size = min(@chosen, @motion.points.size - 1)
@@ -41,7 +41,7 @@ pub fn press(event: PointerEvent) {
     return
   }
 
-  workshop.try_out(it => it.motion = drag.follow(pointer_of(event)))
+  workshop.try_out_on_cam(it => it.motion = drag.follow(pointer_of(event)))
   focus_on(drag.index)
   @hold = Hold { drag, pointer_id: event.id }
 }
@@ -51,7 +51,7 @@ pub fn follow(event: PointerEvent) {
   if not workshop.has_draft { @hold = none }
   if edit @hold is some(held) and held.pointer_id == event.id {
     moved = held.drag.follow(pointer_of(event))
-    workshop.try_out(it => it.motion = moved)
+    workshop.try_out_on_cam(it => it.motion = moved)
   }
 }
 
@@ -64,7 +64,7 @@ pub fn release(event: PointerEvent, is_kept: Bool) {
 // Moves the selected point as near to this as it can go.
 fn place(angle: Int, height: Millimeters) {
   index = @selected
-  workshop.change(it => it.motion.move(index, angle, height.clamp(0.0, tallest)))
+  workshop.change_cam(it => it.motion.move(index, angle, height.clamp(0.0, tallest)))
 }
 
 pub fn press_key(event: KeyEvent) {
@@ -102,7 +102,7 @@ pub fn add_pause() {
 fn add(new_point: Point) {
   var added = @motion
   index = added.add(new_point) else return
-  workshop.change(it => it.motion = added)
+  workshop.change_cam(it => it.motion = added)
   focus_on(index)
 }
 
@@ -110,6 +110,6 @@ pub fn remove_point() {
   workshop.finish_typing()
   index = @selected
   if index == 0 { return }
-  workshop.change(it => it.motion.remove(index))
+  workshop.change_cam(it => it.motion.remove(index))
   focus_on(index - 1)
 }

@@ -1,5 +1,9 @@
-import test_tabs { BrowserTab, open_tab }
-import ./page_helpers { enter, point }
+import sha256
+import test_tabs { BrowserTab, css, open_tab }
+import ./cam { Rig }
+import ./design { example }
+import ./helpers { at_base, one_cam }
+import ./page_helpers { enter, open_still, open_with, point }
 
 with test_tabs
 
@@ -40,4 +44,53 @@ test "a damaged link leaves the design alone, and says so" {
   tab = open_in("/#eyJ0b3kiOiJyYWJ", "mine")
   expect tab.is_visible("That link is damaged, so your own design is still here.")
   expect point(tab, 2) == "12.0 mm at 55°"
+}
+
+const from_before_several_cams = `{"toy":"bird","motion":{"points":[{"angle":0,"height":0.0},{"angle":55,"height":12.0},{"angle":110,"height":0.0},{"angle":165,"height":12.0},{"angle":220,"height":0.0}]},"rig":{"roller":12,"axle":6,"slope_limit":30,"is_one_way":false},"base":18}`
+
+test "a save or a link from before there were several cams opens as it did" {
+  tab = open_still()
+  is_link = each(false, true)
+  if is_link {
+    tab.visit("/#{codec.base64_url(from_before_several_cams)}")
+  } else {
+    tab.store(:local, "design", from_before_several_cams)
+    tab.reload()
+  }
+
+  expect tab.count(css(".toast")) == 0
+  expect tab.texts(css(".trouble")) == ["Would jam at 16°–32°, 78°–94°, 126°–142° and 188°–204°"]
+  tab.click("Cutting template")
+  tab.click("Download SVG")
+  file = tab.downloads()[0].text()
+  expect file.contains(`<circle stroke="red" r="3"/>`)
+
+  // This is the hash of the red outline in the file that the page gave then.
+  outline = (file.cut_text(`<path stroke="red" d="`).1 else "").cut('"').0
+  expect codec.hex(sha256.sha256(outline)).starts_with("aef1fee7a4983e8032f05185")
+}
+
+test "an old link keeps each of its settings" {
+  settings = `"roller":9,"axle":7,"slope_limit":41,"is_one_way":true},"base":33}`
+  old_text = from_before_several_cams.cut_text(`"roller"`).0.replace("bird", "boat") + settings
+  rig = Rig { roller: 9, axle: 7, slope_limit: 41, is_one_way: true }
+  expect design_in(codec.base64_url(old_text))
+    == one_cam(example(:bird).cams[0].motion, rig, 33, toy: :boat)
+}
+
+// A link to this many birds, each with this delay.
+fn link_to(count: Size, delay: Int) -> Text {
+  whole = json.encode(example(:bird))
+  cam = (whole.cut_text(`"cams":[`).1 else "").cut_text(`],"common"`).0
+  delayed = cam.replace(`"delay":0`, "\"delay\":{delay}")
+  codec.base64_url(whole.replace(cam, List.filled(count, delayed).join(",")))
+}
+
+test "a link with no cams, with five or with a delay that's out of range is damaged" {
+  expect design_in(link_to(4, 359))?.cams.map(cam => Int(cam.delay)) == [359, 359, 359, 359]
+  (count, delay) = each((0, 0), (5, 0), (1, 360), (1, -1))
+  tab = open_with(at_base(:hammer, 40))
+  tab.visit("/#{link_to(count, delay)}")
+  expect tab.is_visible("That link is damaged, so your own design is still here.")
+  expect tab.stored(:local, "design") == json.encode(at_base(:hammer, 40))
 }

@@ -29,7 +29,7 @@ pub view Sheets(template: Template) {
 }
 
 view Sheet(template: Template, left: Int, top: Int, place: Str) {
-  live caption = wording.caption(workshop.design)
+  live caption = wording.caption(workshop.design, workshop.selected)
 
   <svg
     class="sheet"
@@ -64,8 +64,8 @@ view Heading(caption: Caption, place: Str) {
 }
 
 view Drawing(template: Template) {
-  live rig = workshop.design.rig
-  live base = F64(workshop.design.base)
+  live rig = workshop.cam.rig
+  live base = F64(workshop.plan.base)
   live rim = F64(template.corners[0].y) / 1000.0
   live arrow = (@base + @rig.axle_radius()) / 2.0
 

@@ -35,7 +35,7 @@ test "a still rod needs only the wall round the axle" {
 }
 
 test "no toy is held back by a thin lobe" {
-  expect Toy.all.filter_map(toy => smallest_workable(example(toy).cam())) == [22, 26, 10, 32]
+  expect Toy.all.filter_map(toy => smallest_workable(example(toy).cam(0))) == [22, 26, 10, 32]
 }
 
 test "the smallest round cam works, though its outline is under 40 mm long" {

@@ -15,13 +15,13 @@ const height = 460.0
 const axle_depth = 324.0
 const lid = -152.0
 
-live travel = workshop.design.motion.travel()
-live widest = F64(workshop.design.base) + @travel
+live travel = workshop.plan.motion.travel()
+live widest = F64(workshop.plan.base) + @travel
 
 // The picture's units to a millimeter. The cam has to clear the floor, the roller the lid, and the
 // figure the top of the picture.
 live scale = min(
-  min(108.0 / @widest, 132.0 / (@widest + F64(workshop.design.rig.roller))),
+  min(108.0 / @widest, 132.0 / (@widest + F64(workshop.cam.rig.roller))),
   44.0 / max(@travel, 11.0),
 )
 
@@ -94,7 +94,7 @@ view Scene() {
     <Box/>
     <g transform="translate(0 {lid})">
       <figures.Figure
-        toy={workshop.design.toy}
+        toy={workshop.plan.toy}
         lift={workshop.cam.lift(crank.step) * @scale}
         travel={@travel * @scale}
       />
@@ -121,8 +121,8 @@ view Ruler() {
 // This is drawn in millimeters.
 view Wheel() {
   live edge = paths.through(workshop.outline) + " Z"
-  live axle = workshop.design.rig.axle_radius()
-  live handle = F64(workshop.design.base) * 0.62
+  live axle = workshop.cam.rig.axle_radius()
+  live handle = F64(workshop.plan.base) * 0.62
 
   <pattern id="grain" width="90" height="7" x="-38" patternUnits="userSpaceOnUse">
     <rect class="maple" width="90" height="7"/>
@@ -138,7 +138,7 @@ view Wheel() {
         />
       }
     }
-    <circle class="base-circle" r={workshop.design.base}/>
+    <circle class="base-circle" r={workshop.plan.base}/>
     <path class="handle" stroke-width={@axle * 1.3} d="M 0 0 V {-@handle}"/>
     <circle class="walnut" r={@axle}/>
     <circle class="knob" cy={-@handle} r={@axle * 0.95}/>
@@ -157,7 +157,7 @@ view NeckMark(from: Vec2<F64>, to: Vec2<F64>) {
 }
 
 view Follower() {
-  live radius = workshop.design.rig.roller_radius() * @scale
+  live radius = workshop.cam.rig.roller_radius() * @scale
   live center = -workshop.cam.reach(crank.step) * @scale
   live top = lid - figures.rod_height - workshop.cam.lift(crank.step) * @scale
 

@@ -1,7 +1,7 @@
 // How a design and the checks' findings are put into words.
 import ./cam { Rig }
 import ./checks { Check, Finding, Zone, failures, inspect }
-import ./design { Design }
+import ./design { Design, Plan }
 import ./stretch { steps_per_degree }
 import ./template { Refusal }
 
@@ -74,19 +74,19 @@ fn span(zone: Zone) -> Text {
 // What a template says of its cam. The printed sheet and the file both take it from here.
 pub data Caption { sizes: Text, warnings: List<Text>, turning: Text }
 
-pub fn caption(design: Design) -> Caption {
-  Design { motion, rig, base, .. } = design
+pub fn caption(design: Design, index: Size) -> Caption {
+  Plan { motion, roller, base, .. } = design.cams[index]
   sizes = [
     "Base radius {base} mm",
-    "Roller diameter {rig.roller} mm",
-    "Axle diameter {rig.axle} mm",
+    "Roller diameter {roller} mm",
+    "Axle diameter {design.common.axle} mm",
     "Travel {motion.travel().to_fixed(1)} mm",
   ]
 
   turning = "The cam turns as the arrow shows, with the roller straight above the axle."
   Caption {
     sizes: sizes.join(" · "),
-    warnings: failures(inspect(design.cam())).map(finding => "Warning: {warning(finding)}"),
-    turning: if rig.is_one_way { "{turning} Never crank it backward." } else { turning },
+    warnings: failures(inspect(design.cam(index))).map(finding => "Warning: {warning(finding)}"),
+    turning: if design.common.is_one_way { "{turning} Never crank it backward." } else { turning },
   }
 }

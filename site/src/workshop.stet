@@ -4,7 +4,7 @@ import extra/undo
 import widgets/dialog
 import widgets/toasts
 import ./checks
-import ./design { Design, example }
+import ./design { Design, Plan, example }
 import ./fields { Field }
 import ./sizing
 import ./template
@@ -25,7 +25,12 @@ pub live has_draft = @draft is not none
 pub live can_undo = @history.can_undo()
 pub live can_redo = @history.can_redo()
 
-pub live cam = @design.cam()
+// The cam that's being worked on.
+pub live selected: Size = 0
+pub live plan = @design.cams[@selected]
+pub live common = @design.common
+
+pub live cam = @plan.cam(@common)
 pub live outline = @cam.outline()
 pub live findings = checks.inspect(@cam)
 pub live failures = checks.failures(@findings)
@@ -63,6 +68,16 @@ pub fn change(make_change: fn(edit Design)) {
   keep_draft()
 }
 
+pub fn try_out_on_cam(make_change: fn(edit Plan)) {
+  index = @selected
+  try_out(it => make_change(edit it.cams[index]))
+}
+
+pub fn change_cam(make_change: fn(edit Plan)) {
+  try_out_on_cam(make_change)
+  keep_draft()
+}
+
 pub fn typed_in(field: Field) -> Text? {
   (typed_field, text) = try @typing
   if typed_field == field { text } else { none }
@@ -82,19 +97,20 @@ pub fn finish_typing() {
     return
   }
 
-  change(it => field.set_in(edit it, number))
+  index = @selected
+  change(it => field.set_in(edit it, index, number))
 }
 
 pub fn take_suggestion() {
   finish_typing()
-  if @suggestion is some(base) { change(it => it.base = base) }
+  if @suggestion is some(base) { change_cam(it => it.base = base) }
 }
 
 // Only one design is saved, and Undo doesn't outlast the tab, so her own work isn't replaced
 // unasked.
 pub fn replace_design(other: Design, question: Str, accept: Str, must_ask: Bool = false) {
   finish_typing()
-  if @design != other and (must_ask or @design != example(@design.toy)) {
+  if @design != other and (must_ask or @design != example(@plan.toy)) {
     detail = "It will replace the design that you've been working on."
     if not await dialog.confirm(question, detail: detail, accept: accept, decline: "Keep mine") {
       return

@@ -3,7 +3,7 @@ import json
 import test_tabs { BrowserTab, css, role, wait }
 import ./cam { Rig }
 import ./fields { Setting }
-import ./helpers { motion_of }
+import ./helpers { one_cam, motion_of }
 import ./page_helpers { enter, open_still, open_with, point, point_count, point_to, pull }
 
 with test_tabs
@@ -63,7 +63,7 @@ test "starting from another toy can be turned down, or undone" {
 test "no single press costs her more than one point or one size" {
   set_time_limit(120s)
   motion = motion_of([(0, 1.1), (100, 7.7), (230, 4.4)])
-  hers = Design { toy: :bird, motion, rig: Rig { roller: 15, axle: 7 }, base: 41 }
+  hers = one_cam(motion, Rig { roller: 15, axle: 7 }, 41)
   tab = open_with(hers)
   tab.resize(1280, 1000)
   for box in tab.bounding_boxes(css("button:enabled")) {
@@ -73,8 +73,9 @@ test "no single press costs her more than one point or one size" {
     tab.pointer_down()
     tab.pointer_up()
     kept = json.decode<Design>(tab.stored(:local, "design") else "")
-    lost_points = motion.points.count(point => not kept.motion.points.has(point))
-    lost_sizes = [kept.rig != hers.rig, kept.base != hers.base].count(is_lost => is_lost)
+    lost_points = motion.points.count(point => not kept.cams[0].motion.points.has(point))
+    (left, had) = (kept.cam(0), hers.cam(0))
+    lost_sizes = [left.rig != had.rig, left.base != had.base].count(is_lost => is_lost)
     expect lost_points + lost_sizes <= 1
   }
 }
