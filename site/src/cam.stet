@@ -2,7 +2,7 @@
 // turns clockwise. Lengths are in millimeters, from the axle, with y pointing down as it's drawn.
 import math { tau }
 import vectors { Vec2, vec2 }
-import ./motion { Motion, nanometers, rests_at_lowest, rests_through_pause, stays_in_range }
+import ./motion { Angle, Motion, nanometers, rests_at_lowest, rests_through_pause, stays_in_range }
 import ./stretch { steps_per_degree, steps_per_turn }
 
 pub const smallest_base = 1
@@ -39,6 +39,9 @@ pub type Delay = Int where 0 <= it < 360
 pub fn motion_step(step: Int, delay: Delay) -> Step {
   (step - delay * steps_per_degree).floor_mod(steps_per_turn)
 }
+
+// Where the crank is when a motion gets to `angle`.
+pub fn crank_angle(angle: Angle, delay: Delay) -> Angle { (angle + delay) % 360 }
 
 const step_radians = tau / F64(steps_per_turn)
 

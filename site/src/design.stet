@@ -1,6 +1,6 @@
 // Everything that the maker has chosen, and the examples that she can start from.
 import json { Json }
-import ./cam { AxleDiameter, BaseRadius, Cam, Delay, Rig, RollerDiameter, SlopeLimit }
+import ./cam { AxleDiameter, BaseRadius, Cam, Delay, Rig, RollerDiameter, SlopeLimit, motion_step }
 import ./motion { Height, Motion, Point }
 
 pub const most_cams = 4
@@ -22,6 +22,9 @@ pub fn Plan.cam(self, common: Common) -> Cam {
   Common { axle, slope_limit, is_one_way } = common
   Cam(@motion, Rig { roller: @roller, axle, slope_limit, is_one_way }, @base, delay: @delay)
 }
+
+// The height that the graph shows when the crank is at `step`, in millimeters.
+pub fn Plan.height_at(self, step: Int) -> F64 { @motion.height_at(motion_step(step, @delay)) }
 
 // The cams are in their order along the axle.
 pub data Design { cams: List<Plan>, common: Common } where 1 <= cams.size <= most_cams

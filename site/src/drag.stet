@@ -1,4 +1,5 @@
 // What a press on the graph takes hold of, and where a drag puts it.
+import ./cam { Delay, crank_angle, motion_step }
 import ./motion { Height, Millimeters, Motion, Point, in_millimeters, tallest }
 import ./stretch { steps_per_degree }
 
@@ -36,13 +37,13 @@ pub type Drag {
 }
 
 // Takes hold of a point or a pause, or else adds a point. It's none if there's no room for one.
-pub fn Drag.start(motion: Motion, pointer: Pointer) -> Drag? {
-  if point_near(motion, pointer) is some(index) {
+pub fn Drag.start(motion: Motion, pointer: Pointer, delay: Delay = 0) -> Drag? {
+  if point_near(motion, pointer, delay) is some(index) {
     return Drag { grip: :point, index, original: motion, pressed_at: pointer }
   }
 
-  angle = pointer.degrees().round().to_int_clamped(0, 359)
-  under = motion.index_at(angle * steps_per_degree)
+  step = motion_step(pointer.degrees().round().to_int_clamped(0, 359) * steps_per_degree, delay)
+  under = motion.index_at(step)
   level = motion.points[under].height
   if motion.is_pause(under) and pointer.pixels_from(pointer.degrees(), level) <= pause_reach {
     return Drag { grip: :pause, index: under, original: motion, pressed_at: pointer }
@@ -50,20 +51,25 @@ pub fn Drag.start(motion: Motion, pointer: Pointer) -> Drag? {
 
   var added = motion
   height = snapped(pointer.millimeters(), [level, motion.points[motion.next(under)].height])
-  index = try added.add(Point { angle, height })
+  index = try added.add(Point { angle: step / steps_per_degree, height })
   Drag { grip: :point, index, original: added, pressed_at: pointer }
 }
 
-fn point_near(motion: Motion, pointer: Pointer) -> Size? {
-  var distances = motion.points.map(point => pointer.pixels_from(F64(point.angle), point.height))
+fn point_near(motion: Motion, pointer: Pointer, delay: Delay) -> Size? {
+  distances = motion.points.map(point => {
+    angle = crank_angle(point.angle, delay)
+    distance = pointer.pixels_from(F64(angle), point.height)
 
-  // The first point is drawn at both ends of the graph.
-  distances[0] = min(distances[0], pointer.pixels_from(360.0, motion.points[0].height))
+    // A point at 0° is drawn at both ends of the graph.
+    if angle == 0 { min(distance, pointer.pixels_from(360.0, point.height)) } else { distance }
+  })
+
   nearest = try distances.min()
   if nearest <= point_reach { distances.find(nearest) } else { none }
 }
 
-// The motion with what's held moved as far as the pointer has.
+// The motion with what's held moved as far as the pointer has. That's the same at any delay, so a
+// point that leaves by one end of the graph comes in at the other.
 pub fn Drag.follow(edit self, pointer: Pointer) -> Motion {
   claim identical(self, Drag { ..old self, has_moved: @has_moved })
 

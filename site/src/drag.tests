@@ -5,8 +5,8 @@ fn at(degrees: F64, millimeters: F64) -> Pointer {
   Pointer { x: degrees * 2.0, y: 300.0 - millimeters * 10.0, width: 720.0, height: 300.0 }
 }
 
-fn dragged(motion: Motion, from: Pointer, to: Pointer) -> Motion {
-  var drag = Drag.start(motion, from) else panic("nothing was held")
+fn dragged(motion: Motion, from: Pointer, to: Pointer, delay: Delay = 0) -> Motion {
+  var drag = Drag.start(motion, from, delay: delay) else panic("nothing was held")
   drag.follow(to)
 }
 
@@ -68,6 +68,20 @@ test "a press anywhere else adds a point, if there's room" {
   expect Drag.start(two_pecks(), at(52.0, 25.0)) is none
 }
 
+test "at any delay, a drag does what it would have done that much earlier" (delay: Delay) {
+  // These hold the first point, another, a pause and a new point.
+  (angle, height) = each((0, 0.0), (150, 10.0), (280, 0.5), (280, 6.1))
+  (across, up) = each((20.0, 0.0), (-200.0, 3.0), (200.0, 3.0))
+  (early, late) = (F64(angle), F64((angle + delay) % 360))
+  expect dragged(two_pecks(), at(late, height), at(late + across, height + up), delay: delay)
+    == dragged(two_pecks(), at(early, height), at(early + across, height + up))
+}
+
+test "the dot at 360° is whichever point the delay has brought to 0°" {
+  moved = dragged(two_pecks(), at(360.0, 10.0), at(350.0, 10.0), delay: 210)
+  expect moved.points[3] == Point { angle: 140, height: 10.0 }
+}
+
 test "whatever is held, and wherever it has been, a level pointer leaves every height alone" (
   heights: [Height; 3],
   degrees: u16,
@@ -93,10 +107,11 @@ test "a drag can go anywhere without a panic" (
   y: u8,
   dx: i16,
   dy: i16,
+  delay: Delay,
 ) {
   motion = motion_through(points)
   press = Pointer { x: F64(x % 760) - 20.0, y: F64(y) - 20.0, width: 720.0, height: 215.0 }
-  var drag = Drag.start(motion, press) else return
+  var drag = Drag.start(motion, press, delay: delay) else return
   moved = drag.follow(Pointer { ..press, x: F64(dx), y: F64(dy) })
   expect motion.points.size <= moved.points.size <= motion.points.size + 1
 }

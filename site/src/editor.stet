@@ -1,5 +1,6 @@
 // Where the motion is drawn and changed.
 import icons { Icon }
+import ./cam { crank_angle }
 import ./entry { Entry }
 import ./motion { in_millimeters }
 import ./plot { Plot, across, up }
@@ -32,27 +33,28 @@ pub view Editor() {
 }
 
 view Dots() {
-  live points = workshop.plan.motion.points
-
-  for index, point in @points key index {
+  for index, point in workshop.plan.motion.points key index {
+    angle = crank_angle(point.angle, workshop.plan.delay)
     <button
       id="point-{index}"
       class="dot plain"
       class.selected={index == shaping.selected}
-      style.left="{across(F64(point.angle))}%"
+      style.left="{across(F64(angle))}%"
       style.bottom="{up(in_millimeters(point.height))}%"
-      aria-label="Point {index + 1}: {point.height} mm at {point.angle}°"
+      aria-label="Point {index + 1}: {point.height} mm at {angle}°"
       aria-describedby="dot-keys"
       on.focus={shaping.select(index)}
       on.keydown={shaping.press_key(event)}
     ></button>
+    if angle == 0 {
+      <span
+        class="dot twin"
+        class.selected={index == shaping.selected}
+        style.bottom="{up(in_millimeters(point.height))}%"
+        title="The turn ends where it starts"
+      ></span>
+    }
   }
-  <span
-    class="dot twin"
-    class.selected={shaping.selected == 0}
-    style.bottom="{up(in_millimeters(@points[0].height))}%"
-    title="The turn ends where it starts"
-  ></span>
 }
 
 view PointFields() {
@@ -64,7 +66,7 @@ view PointFields() {
       "Angle"
       <Entry
         field={:angle(shaping.selected)}
-        shown="{shaping.point.angle}"
+        shown="{crank_angle(shaping.point.angle, workshop.plan.delay)}"
         is_disabled={@is_first}
       />
     </label>

@@ -2,7 +2,7 @@ import test_tabs { css }
 import ./cam { Rig }
 import ./helpers { one_cam, motion_of }
 import ./page_helpers {
-  drawn_points, enter, on_graph, open_still, open_with, point, point_count, point_to, pull,
+  dots, drawn_points, enter, on_graph, open_still, open_with, point, point_count, point_to, pull,
 }
 
 with test_tabs
@@ -193,4 +193,38 @@ test "a half-typed height doesn't go to another point when Undo takes its own aw
   tab.fire_event("Undo", "click")
   tab.focus("Copy link")
   expect point(tab, 3) == "12.0 mm at 82°" and point(tab, 4) == "0.0 mm at 110°"
+}
+
+test "the first dot stands at the delay, and the others follow it round" {
+  tab = open_still()
+  enter(tab, "Delay", "180")
+  expect dots(tab)
+    == ["0.0 mm at 180°", "12.0 mm at 235°", "0.0 mm at 290°", "12.0 mm at 345°", "0.0 mm at 40°"]
+  expect tab.attribute(css(".pause"), "d") == "M 40 0 H 180" and tab.count(css(".twin")) == 0
+  pull(tab, (180.0, 0.5), (200.0, 0.5))
+  tab.pointer_up()
+  tab.press("right")
+  expect point(tab, 1) == "0.0 mm at 180°"
+  expect tab.value("Angle") == "180" and tab.is_disabled("Angle")
+}
+
+test "a dot is dragged, keyed or typed past either end, and stops 5° from its neighbors" {
+  tab = open_still()
+  enter(tab, "Delay", "180")
+  pull(tab, (345.0, 12.0), (365.0, 12.0))
+  tab.pointer_up()
+  expect point(tab, 4) == "12.0 mm at 5°" and tab.value("Angle") == "5"
+  (plot, dot) = (tab.bounding_box(css(".plot")), tab.bounding_box(css("#point-3")))
+  expect (dot.x + dot.width / 2.0).is_near(plot.x + plot.width * 5.0 / 360.0, 1.0)
+  tab.press("shift+left")
+  expect point(tab, 4) == "12.0 mm at 355°"
+  for _ in 0..5 { tab.press("right") }
+  expect point(tab, 4) == "12.0 mm at 0°" and tab.count(css(".twin.selected")) == 1
+  pull(tab, (0.5, 12.0), (-9.5, 12.0))
+  tab.pointer_up()
+  expect point(tab, 4) == "12.0 mm at 350°"
+  for (typed, angle) in [(38, 35), (340, 340), (370, 10), (-20, 340), (100, 35), (250, 295)] {
+    enter(tab, "Angle", "{typed}")
+    expect point(tab, 4) == "12.0 mm at {angle}°"
+  }
 }

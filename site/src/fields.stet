@@ -1,11 +1,12 @@
 // The numbers in a design that can be typed, and what typing one does.
 import ./cam { largest_base, smallest_base }
-import ./design { Design }
+import ./design { Design, Plan }
 import ./motion { nearest_height }
 
 pub table Setting | label: Str        | hint: Str                 | unit: Str | least: Int    | most: Int {
   base            | "Base radius"     | "Axle to the lowest edge" | "mm"      | smallest_base | largest_base
   roller          | "Roller diameter" | "It rides on the cam"     | "mm"      | 4             | 40
+  delay           | "Delay"           | "Behind the crank"        | "°"       | 0             | 359
   axle            | "Axle diameter"   | "The hole to drill"       | "mm"      | 3             | 12
   slope_limit     | "Slope limit"     | "30° is usual"            | "°"       | 15            | 45
 }
@@ -14,17 +15,20 @@ pub fn Setting.value_in(self, design: Design, cam: Size) -> Int {
   match self {
     :base => design.cams[cam].base
     :roller => design.cams[cam].roller
+    :delay => design.cams[cam].delay
     :axle => design.common.axle
     :slope_limit => design.common.slope_limit
   }
 }
 
-// Sets it as near to `wanted` as its range allows. `cam` is the index of the cam that it's for.
+// Sets it as near to `wanted` as its range allows, though a delay wraps round. `cam` is the index
+// of the cam that it's for.
 pub fn Setting.set_in(self, edit design: Design, cam: Size, wanted: Int) {
   number = wanted.clamp(@least, @most)
   match self {
     :base => design.cams[cam].base = number
     :roller => design.cams[cam].roller = number
+    :delay => design.cams[cam].delay = wanted.floor_mod(360)
     :axle => design.common.axle = number
     :slope_limit => design.common.slope_limit = number
   }
@@ -62,8 +66,19 @@ pub fn Field.set_in(self, edit design: Design, cam: Size, number: F64) {
   whole = number.round().to_int_clamped()
   edit motion = design.cams[cam].motion
   match self {
-    :angle(index) => motion.move(index, whole, motion.points[index].height)
+    :angle(index) => move_to_crank_angle(edit design.cams[cam], index, whole)
     :height(index) => motion.move(index, motion.points[index].angle, nearest_height(number))
     :setting(setting) => setting.set_in(edit design, cam, whole)
   }
+}
+
+// With no delay, the first point is at both ends of the graph, so nothing can go round past them.
+fn move_to_crank_angle(edit plan: Plan, index: Size, angle: Int) {
+  // The turn is cut opposite the point's leeway, so an angle that's outside it goes to the nearer
+  // end.
+  (earliest, latest) = plan.motion.leeway(index)
+  cut = (earliest + latest).ceil_div(2) - 180
+  round_the_turn = cut + (angle.floor_mod(360) - plan.delay - cut).floor_mod(360)
+  wanted = if plan.delay == 0 { angle } else { round_the_turn }
+  plan.motion.move(index, wanted, plan.motion.points[index].height)
 }

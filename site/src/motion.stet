@@ -135,15 +135,25 @@ pub fn Motion.travel(self) -> F64 { in_millimeters(@highest() - @lowest()) }
 
 pub data Pause { from: Int, to: Int, height: Height }
 
-// The level parts of the curve, with those that adjoin given as one.
-pub fn Motion.pauses(self) -> List<Pause> {
-  var found = List<Pause>()
+// The level parts of the curve once it's delayed, from 0° up. Those that adjoin are given as one,
+// and one that goes through 360° as two.
+pub fn Motion.pauses(self, delay: Angle = 0) -> List<Pause> {
+  var pieces = List<Pause>()
   for index, point in @points {
     if not @is_pause(index) { continue }
-    if found.last()?.to == point.angle {
-      found[found.size - 1].to = @end_angle(index)
+    (from, to, height) = (point.angle + delay, @end_angle(index) + delay, point.height)
+    if from < 360 { pieces.push(Pause { from, to: min(to, 360), height }) }
+    if to > 360 {
+      pieces.push(Pause { from: max(from - 360, 0), to: to - 360, height })
+    }
+  }
+
+  var found = List<Pause>()
+  for piece in pieces.sorted_by(piece => piece.from) {
+    if found.last()?.to == piece.from {
+      found[found.size - 1].to = piece.to
     } else {
-      found.push(Pause { from: point.angle, to: @end_angle(index), height: point.height })
+      found.push(piece)
     }
   }
 

@@ -119,3 +119,15 @@ test "every way of making pauses from five points is listed rightly, and dragged
 fn are_joined(is_level: [Bool], from: Int, to: Int) -> Bool {
   (is_level + is_level)[from..from + (to - from).floor_mod(is_level.size)].all(level => level)
 }
+
+test "delayed pauses are joined across the first point, and split only at 360°" {
+  motion = motion_of([(0, 2.0), (50, 2.0), (125, 20.0), (200, 0.0), (240, 0.0), (340, 2.0)])
+  expect motion.pauses(delay: 140) == [
+    Pause { from: 0, to: 20, height: 0.0 },
+    Pause { from: 120, to: 190, height: 2.0 },
+    Pause { from: 340, to: 360, height: 0.0 },
+  ]
+
+  expect motion.pauses(delay: 120).last() == Pause { from: 320, to: 360, height: 0.0 }
+  expect motion_of([(0, 3.0)]).pauses(delay: 77) == [Pause { from: 0, to: 360, height: 3.0 }]
+}

@@ -60,6 +60,10 @@ pub fn point(tab: BrowserTab, number: Int) -> Text {
 
 pub fn point_count(tab: BrowserTab) -> Int { tab.count(css("button.dot")) }
 
+pub fn dots(tab: BrowserTab) -> List<Text> {
+  List.filled_by(point_count(tab), i => point(tab, i + 1))
+}
+
 pub fn enter(tab: BrowserTab, field: Str, text: Str) {
   tab.type(field, text)
   tab.press("enter")

@@ -83,6 +83,20 @@ test "each setting reaches both ends of its range" {
   }
 }
 
+test "a delay wraps round, has to be whole, and changes no reading" {
+  tab = open_still()
+  expect tab.value("Delay") == "0"
+  readings = tab.texts(css("li strong")) + verdict(tab)
+  for (typed, delay) in [("-30", "330"), ("360", "0"), ("725", "5"), ("7.5", "5"), ("inf", "5")] {
+    enter(tab, "Delay", typed)
+    expect tab.value("Delay") == delay and tab.texts(css("li strong")) + verdict(tab) == readings
+  }
+
+  tab.type("Delay slider", "359")
+  tab.reload()
+  expect tab.value("Delay") == "359"
+}
+
 test "a size that isn't a whole number is refused, and its field shows the size that's in use" {
   tab = open_still()
   enter(tab, "Roller diameter", each("9.5", "9,5", "", "big"))

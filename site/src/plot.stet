@@ -1,12 +1,15 @@
 // The graph of the rod's height against the crank's angle.
 import vectors { vec2 }
 import ./crank
-import ./motion { Motion, in_millimeters, tallest }
+import ./design { Plan }
+import ./motion { in_millimeters, tallest }
 import ./paths
 import ./stretch { steps_per_turn }
 import ./workshop
 
 const top = in_millimeters(tallest)
+
+live pauses = workshop.plan.motion.pauses(delay: workshop.plan.delay)
 
 // The drawing is in degrees and millimeters, and is stretched to fit. Words and dots would be
 // stretched with it, so they're laid over it, at these percentages.
@@ -14,14 +17,14 @@ pub fn across(degrees: F64) -> F64 { degrees / 360.0 * 100.0 }
 pub fn up(millimeters: F64) -> F64 { millimeters / top * 100.0 }
 
 // The part of the curve between two steps.
-fn curve_of(motion: Motion, first: Int, last: Int) -> Text {
+fn curve_of(plan: Plan, first: Int, last: Int) -> Text {
   paths.through(List.filled_by(last - first + 1, count => {
-    vec2(crank.degrees_at(first + count), motion.height_at(first + count))
+    vec2(crank.degrees_at(first + count), plan.height_at(first + count))
   }))
 }
 
 pub view Plot() {
-  live curve = curve_of(workshop.plan.motion, 0, steps_per_turn)
+  live curve = curve_of(workshop.plan, 0, steps_per_turn)
 
   <svg viewBox="0 0 360 {top}" preserveAspectRatio="none" aria-hidden="true">
     <g transform="translate(0 {top}) scale(1 -1)">
@@ -52,7 +55,7 @@ view Ticks() {
 }
 
 view Pauses() {
-  for pause in workshop.plan.motion.pauses() key pause.from {
+  for pause in @pauses key pause.from {
     <path class="pause" d="M {pause.from} {in_millimeters(pause.height)} H {pause.to}"/>
   }
 }
@@ -63,14 +66,14 @@ view Warnings() {
       for i, zone in finding.zones key i {
         (from, to) = (crank.degrees_at(zone.first), crank.degrees_at(zone.last))
         <rect class="band" x={from} width={to - from} height={top}/>
-        <path class="mark" d={curve_of(workshop.plan.motion, zone.first, zone.last)}/>
+        <path class="mark" d={curve_of(workshop.plan, zone.first, zone.last)}/>
       }
     </g>
   }
 }
 
 view PauseLabels() {
-  for pause in workshop.plan.motion.pauses() key pause.from {
+  for pause in @pauses key pause.from {
     if pause.to - pause.from >= 45 {
       <span
         class="pause-label"
@@ -85,6 +88,6 @@ view PauseLabels() {
 
 view Playhead() {
   <div class="playhead" style.left="{across(crank.degrees)}%">
-    <span style.bottom="{up(workshop.plan.motion.height_at(crank.step))}%"></span>
+    <span style.bottom="{up(workshop.plan.height_at(crank.step))}%"></span>
   </div>
 }

@@ -35,6 +35,20 @@ test "pressing a warning turns the crank to it, and the toy says what's wrong th
   expect tab.texts(css(".alarm")) == ["Would jam"] and tab.count(css(".roller.stuck")) == 1
 }
 
+test "with a delay, a warning is marked and found at the crank's angles" {
+  tab = open_still()
+  enter(tab, "Height", "20")
+  enter(tab, "Delay", "340")
+  expect tab.texts(css(".trouble")) == ["Would jam at 0°–19°, 51°–81° and 349°–360°"]
+  expect drawn_points(tab, ".plot .mark:last-child") == drawn_points(tab, ".curve")[698..720]
+  expect drawn_points(tab, ".scene .mark:has(+ circle)") == drawn_points(tab, ".wood")[698..720]
+  expect tab.count(css(".roller.stuck")) == 1
+  tab.type("Crank angle", "30")
+  expect tab.count(css(".roller.stuck")) == 0
+  tab.click(css("li.check-slope button"))
+  expect tab.texts(css(".alarm")) == ["Would jam"]
+}
+
 test "a sudden drop has a hollow that's too tight, and a peak that crosses itself" {
   tab = open_still()
   enter(tab, "Angle", "105")

@@ -36,7 +36,7 @@ fn pointer_of(event: PointerEvent) -> Pointer {
 pub fn press(event: PointerEvent) {
   if event.button != 0 or (@hold is not none and workshop.has_draft) { return }
   workshop.finish_typing()
-  var drag = Drag.start(@motion, pointer_of(event)) else {
+  var drag = Drag.start(@motion, pointer_of(event), delay: workshop.plan.delay) else {
     toasts.show("Points have to be at least {least_gap}° apart.")
     return
   }

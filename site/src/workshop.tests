@@ -4,7 +4,7 @@ import test_tabs { BrowserTab, css, role, wait }
 import ./cam { Rig }
 import ./fields { Setting }
 import ./helpers { one_cam, motion_of }
-import ./page_helpers { enter, open_still, open_with, point, point_count, point_to, pull }
+import ./page_helpers { dots, enter, open_still, open_with, point, point_count, point_to, pull }
 
 with test_tabs
 
@@ -138,8 +138,7 @@ test "however a drag ends, the design that's shown is the one that's saved" {
 }
 
 fn design_shown(tab: BrowserTab) -> List<Text> {
-  points = List.filled_by(point_count(tab), i => point(tab, i + 1))
-  points + Setting.all.flat_map(setting => [
+  dots(tab) + Setting.all.flat_map(setting => [
     tab.value(setting.label),
     tab.value("{setting.label} slider"),
   ])
