@@ -14,8 +14,9 @@ test "the template has the design's outline and hole, and the file has the same"
   outline = drawn_points(tab, ".edge")
   expect outline.size == 720 and outline[0] == (0.0, -22.0) and outline[110] == (-27.851, -19.502)
   expect number_in(tab, ".hole", "r") == 4.0
-  expect tab.texts(css(".details"))
-    == ["Base radius 22 mm · Roller diameter 12 mm · Axle diameter 8 mm · Travel 12.0 mm"]
+  expect tab.texts(css(".details")) == [
+    "Base radius 22 mm · Roller diameter 12 mm · Axle diameter 8 mm · Travel 12.0 mm · Delay 0°",
+  ]
   expect tab.count(css(".caution, .alert")) == 0
 
   tab.click("Download SVG")
@@ -172,7 +173,7 @@ test "the printout is the right way round, with its marks in their places" {
   for (selector, wanted) in [
     (".edge", vec2(-10.0, 0.0)),
     ("rect.guide", vec2(-10.0, 0.0)),
-    (".zero", vec2(0.0, -21.75)),
+    (".zero", vec2(0.0, -5.25)),
     (".arrowhead", vec2(11.5, 0.4)),
   ] {
     expect (printed_at(tab, selector) - wanted).length() < 0.1
@@ -219,11 +220,36 @@ fn described(tab: BrowserTab) -> List<Text> {
 
 test "the file's description gives the sizes, the warning and what the colors mean" {
   expect described(open_with(at_base(:bird, 18))) == [
-    "Base radius 18 mm · Roller diameter 12 mm · Axle diameter 6 mm · Travel 12.0 mm",
+    "Base radius 18 mm · Roller diameter 12 mm · Axle diameter 6 mm · Travel 12.0 mm · Delay 0°",
     "Warning: Would jam at 16°–32°, 78°–94°, 126°–142° and 188°–204°",
     "The cam turns as the arrow shows, with the roller straight above the axle.",
     "Red is cut and blue is engraved.",
   ]
+}
+
+test "the page, the sheet and the file all warn at the crank's angles" {
+  tab = open_with(at_base(:bird, 18))
+  for (typed, delay, warning) in [
+    ("90", 90, "Would jam at 106°–122°, 168°–184°, 216°–232° and 278°–294°"),
+    ("-90", 270, "Would jam at 0°–4°, 36°–52°, 98°–114° and 2 more places"),
+  ] {
+    enter(tab, "Delay", typed)
+    expect tab.value("Delay") == "{delay}" and tab.texts(css(".trouble")) == [warning]
+    expect tab.texts(css(".check-slope strong")) == ["32.6°"] and tab.is_visible("Use 22 mm")
+    lines = described(tab)
+    expect lines[0].ends_with(" · Delay {delay}°") and lines[1] == "Warning: {warning}"
+    expect tab.texts(css(".details, .caution")) == lines[..2]
+    tab.click("Close")
+  }
+}
+
+test "the printed mark stays straight above the hole, on the wood, whatever the delay" {
+  tab = open_with(one_cam(motion_of([(0, 0.0), (180, 2.0)]), Rig { axle: 12 }, 10))
+  enter(tab, "Delay", each("0", "135"))
+  tab.click("Cutting template")
+  tab.set_printing(true)
+  expect (printed_at(tab, ".zero") - vec2(0.0, -8.25)).length() < 0.1
+  expect tab.attribute(css(".zero"), "d") == "M 0 -7 v -2.5"
 }
 
 test "the file gives every warning that the sheet gives, and no other" {

@@ -80,12 +80,15 @@ pub fn cutting_file(template: Template, design: Design) -> Text {
       <g fill="none" stroke-width="0.1">
         <path stroke="red" d="{path_of(template)}"/>
         <circle stroke="red" r="{axle_radius}"/>
-        <path stroke="blue" d="M 0 {-axle_radius - 1.0} v -2.5"/>
+        <path stroke="blue" d="{zero_mark(axle_radius)}"/>
         <path stroke="blue" d="{arrow_round(axle_radius)}"/>
       </g>
     </svg>
     """
 }
+
+// A line straight above the hole, in the 4 mm of wood that every cam has there.
+pub fn zero_mark(axle_radius: F64) -> Text { "M 0 {-axle_radius - 1.0} v -2.5" }
 
 // It runs clockwise under the hole, from its right to its left, so it's far from the line toward
 // 0°. It keeps to the middle of the 4 mm of wood that every cam has there.

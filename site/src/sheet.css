@@ -6,6 +6,8 @@ text { font-size: 3.3px }
 .caution { fill: #b3261e; font-weight: bold }
 .cut { fill: none; stroke: black; stroke-width: 0.3 }
 .line { fill: none; stroke: black; stroke-width: 0.18 }
+.engraved { fill: none; stroke: black; stroke-width: 0.35; stroke-linejoin: round }
+.zero { stroke-width: 0.6 }
 .guide { fill: none; stroke: #b5b5b5; stroke-width: 0.15 }
 
 @media screen {

@@ -5,7 +5,7 @@ import ./wording { Caption }
 import ./workshop
 
 const page_width = frame_width + 2
-const page_height = 240
+const page_height = 242
 const frame_top = 24
 const frame_bottom = frame_top + frame_height
 
@@ -66,7 +66,6 @@ view Heading(caption: Caption, place: Str) {
 view Drawing(template: Template) {
   live rig = workshop.cam.rig
   live base = F64(workshop.plan.base)
-  live rim = F64(template.corners[0].y) / 1000.0
   live arrow = (@base + @rig.axle_radius()) / 2.0
 
   // The spokes run on from sheet to sheet, which helps in lining them up.
@@ -77,8 +76,7 @@ view Drawing(template: Template) {
   <path class="cut edge" d={paper.path_of(template)}/>
   <circle class="cut hole" r={@rig.axle_radius()}/>
   <path class="line" d="M -1.5 0 H 1.5 M 0 -1.5 V 1.5"/>
-  <path class="zero" d="M 0 {@rim - 0.5} l -1.2 -2.5 h 2.4 Z"/>
-  <text x="2" y={@rim - 3.0}>"0°"</text>
+  <path class="engraved zero" d={paper.zero_mark(@rig.axle_radius())}/>
   <path class="line arrow" d="M 0 {-@arrow} A {@arrow} {@arrow} 0 0 1 {@arrow} 0"/>
   <path class="arrowhead" d="M {@arrow} 1.5 l -1 -2.2 h 2 Z"/>
 }
@@ -91,5 +89,6 @@ view Ruler(turning: Str) {
     }
     <text y="5.5">"This line has to measure 100 mm. If it doesn't, print again at 100%."</text>
     <text class="turning" y="10.5">{turning}</text>
+    <text class="marking" y="15.5">"The short, heavy line above the hole is the 0° mark."</text>
   </g>
 }

@@ -75,12 +75,13 @@ fn span(zone: Zone) -> Text {
 pub data Caption { sizes: Text, warnings: List<Text>, turning: Text }
 
 pub fn caption(design: Design, index: Size) -> Caption {
-  Plan { motion, roller, base, .. } = design.cams[index]
+  Plan { motion, roller, base, delay, .. } = design.cams[index]
   sizes = [
     "Base radius {base} mm",
     "Roller diameter {roller} mm",
     "Axle diameter {design.common.axle} mm",
     "Travel {motion.travel().to_fixed(1)} mm",
+    "Delay {delay}°",
   ]
 
   turning = "The cam turns as the arrow shows, with the roller straight above the axle."
