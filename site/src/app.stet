@@ -12,7 +12,7 @@ import ./sharing
 import ./stage { Stage }
 import ./workshop
 
-// A file can only be handed over by the function that takes a Template, which is fit to cut.
+// A file can only be handed over by the function that takes a Kit, whose cams are fit to cut.
 claim never uses Files.download except [cutting.download]
 
 type Shortcut = undo | redo | cancel

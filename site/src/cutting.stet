@@ -2,13 +2,16 @@
 import browser
 import icons { Icon }
 import widgets/dialog
+import ./kit { Kit, kit_for }
 import ./paper
 import ./sheet { Sheets }
-import ./template { Template }
 import ./wording
 import ./workshop
 
 var is_open = false
+
+// This is only worked out while the dialog is open.
+live kit = kit_for(workshop.design)
 
 // The design can change under the dialog, from another tab.
 task close_when_refused {
@@ -29,25 +32,26 @@ pub view TemplateButton() {
 }
 
 pub view TemplateDialog() {
-  if @is_open and workshop.offer is :offered(template) {
+  if @is_open and @kit is some(kit) {
     <dialog.Dialog class="cutting" aria-labelledby="cutting-title" on.close={@is_open = false}>
       <div class="layout">
-        <Sheets template={template}/>
-        <Instructions template={template}/>
+        <Sheets template={kit.templates[0]}/>
+        <Instructions kit={kit}/>
       </div>
     </dialog.Dialog>
   }
 }
 
-pub fn download(template: Template) {
-  drawing = paper.cutting_file(template, workshop.design)
-  Files.download(File([drawing], "cam-{workshop.plan.base}mm.svg", type: "image/svg+xml"))
+pub fn download(kit: Kit) {
+  bases = kit.design.cams.map(plan => "{plan.base}").join("-")
+  name = "{if kit.design.has_several() { "cams" } else { "cam" }}-{bases}mm.svg"
+  Files.download(File([paper.cutting_file(kit)], name, type: "image/svg+xml"))
 }
 
-view Instructions(template: Template) {
+view Instructions(kit: Kit) {
   live rig = workshop.cam.rig
-  live blank = paper.blank_for(template)
-  live sheets = paper.sheets_for(template)
+  live blank = paper.blank_for(kit.templates[0])
+  live sheets = paper.sheets_for(kit.templates[0])
   live is_one_sheet =
     @sheets.across.length == paper.frame_width and @sheets.down.length == paper.frame_height
 
@@ -74,7 +78,7 @@ view Instructions(template: Template) {
       <button class="primary" autofocus on.click={Window.print()}>
         <Icon name={icons.printer}/>"Print"
       </button>
-      <button on.click={download(template)}><Icon name={icons.download}/>"Download SVG"</button>
+      <button on.click={download(kit)}><Icon name={icons.download}/>"Download SVG"</button>
       <button class="ghost" on.click={@is_open = false}>"Close"</button>
     </div>
     <small class="muted">

@@ -2,7 +2,7 @@ import test_tabs { BrowserTab, css, role }
 import vectors { Vec2, vec2 }
 import ./cam { Rig }
 import ./design { example }
-import ./helpers { at_base, one_cam, motion_of, narrow_lobe, necked_lobe }
+import ./helpers { several, at_base, one_cam, motion_of, narrow_lobe, necked_lobe }
 import ./page_helpers { drawn_points, enter, number_in, open_still, open_with }
 
 with test_tabs
@@ -271,4 +271,21 @@ test "the file gives every warning that the sheet gives, and no other" {
   expect lines[..lines.size - 1] == tab.texts(css(".details, .caution, .turning"))
   expect lines.count(line => line.contains("Warning")) == count
   expect lines.any(line => line.contains("Never crank it backward.")) == design.common.is_one_way
+}
+
+test "the file's description gives each cam's own sizes, delay and warnings" {
+  tab = open_with(several([(:bird, 0), (:hammer, 90)]))
+  expect described(tab) == [
+    "Cam 1 of 2",
+    "Base radius 22 mm · Roller diameter 12 mm · Axle diameter 6 mm · Travel 12.0 mm · Delay 0°",
+    "The cam turns as the arrow shows, with the roller straight above the axle.",
+    "Cam 2 of 2",
+    "Base radius 32 mm · Roller diameter 8 mm · Axle diameter 6 mm · Travel 16.0 mm · Delay 90°",
+    "Warning: Would jam at 11°–31°",
+    "The cam turns as the arrow shows, with the roller straight above the axle.",
+    "Glue the cams onto the axle in order, all facing the same way, with their 0° marks in line.",
+    "Red is cut and blue is engraved.",
+  ]
+
+  expect tab.downloads().map(file => file.name) == ["cams-22-32mm.svg"]
 }

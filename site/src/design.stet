@@ -18,6 +18,8 @@ pub data Plan { toy: Toy, motion: Motion, roller: RollerDiameter, base: BaseRadi
 // What all the cams share.
 pub data Common { axle: AxleDiameter = 6, slope_limit: SlopeLimit = 30, is_one_way: Bool = false }
 
+pub fn Common.axle_radius(self) -> F64 { F64(@axle) / 2.0 }
+
 pub fn Plan.cam(self, common: Common) -> Cam {
   Common { axle, slope_limit, is_one_way } = common
   Cam(@motion, Rig { roller: @roller, axle, slope_limit, is_one_way }, @base, delay: @delay)
@@ -44,6 +46,8 @@ pub Design is Json {
 // This is what saves and links held when a design had just one cam.
 data DesignV1 { toy: Toy, motion: Motion, rig: Rig, base: BaseRadius }
 pub DesignV1 is Json
+
+pub fn Design.has_several(self) -> Bool { @cams.size > 1 }
 
 pub fn Design.cam(self, index: Size) -> Cam { @cams[index].cam(@common) }
 

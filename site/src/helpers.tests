@@ -1,5 +1,5 @@
 import vectors { Vec2 }
-import ./cam { BaseRadius, Rig }
+import ./cam { BaseRadius, Delay, Rig }
 import ./design { Common, Design, Plan, Toy, example }
 import ./motion { Height, Motion, Point }
 import ./polygon { Corner, Micrometers }
@@ -24,6 +24,18 @@ pub fn at_base(toy: Toy, base: BaseRadius) -> Design {
   var resized = example(toy)
   resized.cams[0].base = base
   resized
+}
+
+// These toys' cams as they come, each with its delay.
+pub fn several(cams: [(Toy, Delay)], is_one_way: Bool = false) -> Design {
+  Design {
+    cams: cams.map(((toy, delay)) => Plan { ..example(toy).cams[0], delay }),
+    common: Common { is_one_way },
+  }
+}
+
+pub fn all_four() -> Design {
+  several([(:bird, 0), (:rabbit, 90), (:boat, 180), (:hammer, 270)], is_one_way: true)
 }
 
 // Two pecks of 10 mm, each 50° up and 50° down, and then a pause.

@@ -1,12 +1,11 @@
 // Lays a template out at its true size, on paper or in a file.
 import codec
-import math { pi }
-import vectors { Vec2, vec2 }
 import ./design { Design }
-import ./paths
+import ./kit { Kit }
+import ./marks
 import ./polygon { Corner }
 import ./template { Template }
-import ./wording { Caption, caption }
+import ./wording { Caption, caption, gluing }
 
 // The part of a sheet that's drawn on, in millimeters. It fits both A4 and Letter.
 pub const frame_width = 180
@@ -16,6 +15,8 @@ const margin = 8
 
 // A stretch of one axis, in whole millimeters from the axle.
 pub data Span { start: Int, length: Int }
+
+fn Span.end(self) -> Int { @start + @length }
 
 spec fn holds(span: Span, micrometers: Int) -> Bool {
   span.start * 1000 < micrometers < (span.start + span.length) * 1000
@@ -67,45 +68,77 @@ pub fn path_of(template: Template) -> Text {
 
 fn millimeters(micrometers: Int) -> Text { (F64(micrometers) / 1000.0).to_fixed(3) }
 
-// A file for a laser cutter or a router, with the cuts in red. A line toward 0° and an arrow for
-// the way that it turns are in blue.
-pub fn cutting_file(template: Template, design: Design) -> Text {
-  axle_radius = F64(design.common.axle) / 2.0
-  Area { across, down } = blank_for(template)
-  (width, height) = (across.length + 2 * margin, down.length + 2 * margin)
-  view_box = "{across.start - margin} {down.start - margin} {width} {height}"
+// How far along a row each cam's axle is, in whole millimeters from the first.
+fn places_in_row(templates: [Template]) -> List<Int> {
+  claim result.size == templates.size
+
+  // Each outline is at least 5 mm to the right of all the earlier ones.
+  claim every later in 0..templates.size {
+    every earlier in 0..later {
+      every a in templates[earlier].corners {
+        every b in templates[later].corners {
+          result[earlier] * 1000 + a.x + 5_000 <= result[later] * 1000 + b.x
+        }
+      }
+    }
+  }
+
+  var places = List<Int>(), right = 0
+  for index, template in templates {
+    across = blank_for(template).across
+    place = if index == 0 { 0 } else { right + margin - across.start }
+    places.push(place)
+    right = place + across.end()
+  }
+
+  places
+}
+
+// A file for a laser cutter or a router, with the cams in a row and the cuts in red.
+pub fn cutting_file(kit: Kit) -> Text {
+  (blanks, places) = (kit.templates.map(blank_for), places_in_row(kit.templates))
+  last = blanks.size - 1
+  var top = 0, bottom = 0
+  for blank in blanks {
+    (top, bottom) = (min(top, blank.down.start), max(bottom, blank.down.end()))
+  }
+
+  (left, right) = (blanks[0].across.start, places[last] + blanks[last].across.end())
+  (width, height) = (right - left + 2 * margin, bottom - top + 2 * margin)
+  view_box = "{left - margin} {top - margin} {width} {height}"
+  groups = List.filled_by(places.size, index => group_for(kit, index, places[index]))
   """
     <svg xmlns="http://www.w3.org/2000/svg" width="{width}mm" height="{height}mm" viewBox="{view_box}">
-      <desc>{description(design)}</desc>
-      <g fill="none" stroke-width="0.1">
-        <path stroke="red" d="{path_of(template)}"/>
-        <circle stroke="red" r="{axle_radius}"/>
-        <path stroke="blue" d="{zero_mark(axle_radius)}"/>
-        <path stroke="blue" d="{arrow_round(axle_radius)}"/>
-      </g>
+      <desc>{description(kit.design)}</desc>
+    {groups.join("\n")}
     </svg>
     """
 }
 
-// A line straight above the hole, in the 4 mm of wood that every cam has there.
-pub fn zero_mark(axle_radius: F64) -> Text { "M 0 {-axle_radius - 1.0} v -2.5" }
-
-// It runs clockwise under the hole, from its right to its left, so it's far from the line toward
-// 0°. It keeps to the middle of the 4 mm of wood that every cam has there.
-fn arrow_round(axle_radius: F64) -> Text {
-  radius = axle_radius + 2.0
-  shaft = List.filled_by(37, i => at_bearing(radius, F64(i) / 36.0 * pi))
-  barbs = pi - 1.5 / radius
-  head = [at_bearing(radius - 0.9, barbs), at_bearing(radius, pi), at_bearing(radius + 0.9, barbs)]
-  "{paths.through(shaft)} {paths.through(head)}"
+fn group_for(kit: Kit, index: Size, place: Int) -> Text {
+  axle_radius = kit.design.common.axle_radius()
+  var engraved: List<Text> = [marks.zero_mark(axle_radius), marks.arrow_round(axle_radius)]
+  if kit.design.has_several() { engraved.push(marks.number(index, axle_radius)) }
+  blue = engraved.map(path => "    <path stroke=\"blue\" d=\"{path}\"/>")
+  """
+      <g fill="none" stroke-width="0.1" transform="translate({place} 0)">
+        <path stroke="red" d="{path_of(kit.templates[index])}"/>
+        <circle stroke="red" r="{axle_radius}"/>
+    {blue.join("\n")}
+      </g>
+    """
 }
-
-// The angle is in radians, clockwise from the right.
-fn at_bearing(radius: F64, angle: F64) -> Vec2<F64> { vec2(angle.cos(), angle.sin()) * radius }
 
 // The file often goes to someone who hasn't seen the printout.
 fn description(design: Design) -> Text {
-  Caption { sizes, warnings, turning } = caption(design, 0)
-  lines = [sizes] + warnings + [turning, "Red is cut and blue is engraved."]
+  var lines = List<Text>()
+  for index in 0..design.cams.size {
+    Caption { title, sizes, warnings, turning } = caption(design, index)
+    if design.has_several() { lines.push(title) }
+    lines += [sizes] + warnings + [turning]
+  }
+
+  if design.has_several() { lines.push(gluing) }
+  lines.push("Red is cut and blue is engraved.")
   codec.escape_markup(lines.join("\n"), ascii_set("&<>"))
 }

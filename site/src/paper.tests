@@ -1,15 +1,21 @@
 import html
-import ./cam { AxleDiameter, BaseRadius, Cam, Rig }
-import ./design { Toy, example }
-import ./helpers { one_cam, motion_of }
+import vectors { Vec2, vec2 }
+import ./cam { AxleDiameter, BaseRadius, Cam, Delay, Rig }
+import ./design { Common, Plan, Toy, example }
+import ./helpers { all_four, motion_of, motion_through, one_cam, resting_height, several }
+import ./kit { kit_for }
+import ./motion { Height, Point }
 import ./page_helpers { points_in }
 import ./polygon { Micrometers }
 import ./template { offer }
+import ./textbook { stations_of }
 
 fn disc(radius: BaseRadius) -> Template {
   :offered(template) = offer(Cam(motion_of([(0, 0.0)]), Rig {}, radius)) else panic("refused")
   template
 }
+
+fn file_for(design: Design) -> Text { cutting_file(kit_for(design) else panic("refused")) }
 
 test "a small cam is in the middle of one sheet" {
   expect blank_for(disc(20)).across == Span { start: -21, length: 42 }
@@ -25,7 +31,7 @@ test "a cam that's too wide for one sheet takes two, and the largest takes four"
 
 test "the file is measured in millimeters, and has the outline and the axle's hole" {
   design = one_cam(motion_of([(0, 0.0)]), Rig { axle: 7 }, 20)
-  file = cutting_file(disc(20), design)
+  file = file_for(design)
   expect file.contains(`width="58mm" height="58mm" viewBox="-29 -29 58 58"`)
   expect file.contains(`d="M 0.000,-20.000 -0.175,-19.999 `) and file.contains(`0.175,-19.999 Z"`)
   expect file.contains(`<circle stroke="red" r="3.5"/>`)
@@ -64,7 +70,7 @@ test "a lopsided cam's file is at true size, with 8 mm round the outline on each
   (xs, ys) = (template.corners.map(corner => corner.x), template.corners.map(corner => corner.y))
   expect (xs.min(), xs.max()) == (some(-40_000), some(20_000))
   expect (ys.min(), ys.max()) == (some(-21_021), some(21_021))
-  file = cutting_file(template, one_cam(lobe, Rig {}, 20))
+  file = file_for(one_cam(lobe, Rig {}, 20))
   expect file.contains(`width="78mm" height="60mm" viewBox="-49 -30 78 60"`)
   expect file.contains(`<path stroke="blue" d="M 0 -4 v -2.5"/>`)
 }
@@ -80,7 +86,7 @@ fn shapes_in(file: Str) -> List<(Text, Text, Text)> {
 
 test "only the outline and the hole are red, and all else that's drawn is blue" {
   template = template_for(:hammer)
-  shapes = shapes_in(cutting_file(template, example(:hammer)))
+  shapes = shapes_in(file_for(example(:hammer)))
   expect shapes[0] == ("path", "red", path_of(template)) and shapes[1] == ("circle", "red", "3")
   expect shapes.size == 4 and shapes[2..].all(((_, color, _)) => color == "blue")
 }
@@ -89,8 +95,7 @@ test "round any axle, the arrow is on the wood, is clear of the 0° mark and poi
   axle: AxleDiameter = each(3..13)
   rig = Rig { roller: 4, axle }
   design = one_cam(motion_of([(0, 0.0)]), rig, axle.ceil_div(2) + 4)
-  :offered(template) = offer(design.cam(0)) else panic("refused")
-  arrow = points_in(shapes_in(cutting_file(template, design))[3].2).map(((x, y)) => vec2(x, y))
+  arrow = points_in(shapes_in(file_for(design))[3].2).map(((x, y)) => vec2(x, y))
 
   // The mark is above the hole, and y points down.
   hole = F64(axle) / 2.0
@@ -105,4 +110,100 @@ test "round any axle, the arrow is on the wood, is clear of the 0° mark and poi
 
 fn is_short_clockwise_step(from: Vec2<F64>, to: Vec2<F64>) -> Bool {
   from.x * to.y > from.y * to.x and (to - from).length() < 2.0
+}
+
+fn vectors_in(path: Str) -> List<Vec2<F64>> { points_in(path).map(((x, y)) => vec2(x, y)) }
+
+// Each cam's outline in a file, from its own axle.
+fn outlines_in(file: Str) -> List<List<Vec2<F64>>> {
+  shapes_in(file)
+    .filter(((kind, color, _)) => kind == "path" and color == "red")
+    .map(((_, _, path)) => vectors_in(path))
+}
+
+fn numbers_in(file: Str, tag_name: Str, attribute: Str) -> List<List<F64>> {
+  html.tokens(file).filter_map(token => {
+    :start(tag) = token else return none
+    if tag.name != tag_name { return none }
+    words = (tag.get(attribute) else "").replace("translate(", "").replace(")", "")
+    words.words().list().filter_map(word => word.to_float())
+  })
+}
+
+test "each cam is drawn as it stands with the crank at 0°" {
+  outlines = outlines_in(file_for(several([(:bird, 0), (:bird, 180)])))
+  expect outlines.map(outline => resting_height(outline, 0.0, 6.0).to_fixed(2))
+    == ["28.00", "37.81"]
+}
+
+test "with the marks in line, each cam in the file lifts its roller as the textbook says" (
+  heights: [[Height; 3]; 2],
+  delays: [Delay; 2],
+) {
+  cams = List.filled_by(2, i => {
+    points = List.filled_by(3, j => Point { angle: j * (100 + 20 * i), height: heights[i][j] })
+    Plan {
+      toy: :bird,
+      motion: motion_through(points),
+      roller: 10 + i,
+      base: 50 + i,
+      delay: delays[i],
+    }
+  })
+
+  for i, outline in outlines_in(file_for(Design { cams, common: Common {} })) {
+    radius = F64(10 + i) / 2.0
+    for station in stations_of(cams[i].motion.points, delays[i]) {
+      if station.step % 7 != 0 { continue }
+      center = resting_height(outline, F64(station.step) / 2.0, radius)
+      expect center.is_near(F64(50 + i) + radius + station.lift, 0.01)
+    }
+  }
+}
+
+test "one file has every cam's outline and hole, in order, apart and inside its edges" {
+  var design = all_four()
+  design.cams[each(0..4)].base = each(40, 150)
+  file = file_for(design)
+  reds = shapes_in(file).filter(((_, color, _)) => color == "red")
+  expect reds.size == 8 and reds.count(shape => shape == ("circle", "red", "3")) == 4
+  [x, y, width, height] = numbers_in(file, "svg", "viewbox")[0] else panic("no view box")
+  expect file.contains("width=\"{width}mm\" height=\"{height}mm\"")
+
+  var right = x
+  for i, outline in outlines_in(file) {
+    expect outline[0].length().is_near(design.cam(i).contact(0).length(), 0.001)
+    [place, down] = numbers_in(file, "g", "transform")[i] else panic("it has no place")
+    expect down == 0.0
+    expect outline.all(point => right + 5.0 <= place + point.x and y < point.y < y + height)
+    right = outline.map(point => place + point.x).max() else panic("no outline")
+  }
+
+  expect right < x + width
+}
+
+// The points along a stroke, each no more than a tenth of a millimeter from the next.
+fn traced(corners: [Vec2<F64>]) -> List<Vec2<F64>> {
+  List.filled_by(corners.size - 1, i => i).flat_map(i => {
+    List.filled_by(31, part => corners[i] + (corners[i + 1] - corners[i]) * (F64(part) / 30.0))
+  })
+}
+
+test "round any axle, each number is on the wood, and clear of the hole, the mark and the arrow" {
+  var design = several(List.filled(4, (Toy.bird, Delay(0))))
+  design.common.axle = each(3..13)
+  hole = F64(design.common.axle) / 2.0
+  file = file_for(design)
+  shapes = shapes_in(file)
+  expect shapes.size == 20 and not file.contains("<text")
+  numbers = shapes.chunks(5).map(group => group[4])
+  expect Set.of(numbers).size == 4
+  for (_, color, path) in numbers {
+    expect color == "blue"
+
+    // The mark is on the line x = 0, and both arrows are right of it or below the axle.
+    for point in traced(vectors_in(path)) {
+      expect hole + 0.5 < point.length() < hole + 3.8 and point.x < -1.0 and point.y < -1.0
+    }
+  }
 }

@@ -1,4 +1,5 @@
 // The printed pages of a template. They're drawn in millimeters, and print at their true size.
+import ./marks
 import ./paper { frame_height, frame_width }
 import ./template { Template }
 import ./wording { Caption }
@@ -76,7 +77,7 @@ view Drawing(template: Template) {
   <path class="cut edge" d={paper.path_of(template)}/>
   <circle class="cut hole" r={@rig.axle_radius()}/>
   <path class="line" d="M -1.5 0 H 1.5 M 0 -1.5 V 1.5"/>
-  <path class="engraved zero" d={paper.zero_mark(@rig.axle_radius())}/>
+  <path class="engraved zero" d={marks.zero_mark(@rig.axle_radius())}/>
   <path class="line arrow" d="M 0 {-@arrow} A {@arrow} {@arrow} 0 0 1 {@arrow} 0"/>
   <path class="arrowhead" d="M {@arrow} 1.5 l -1 -2.2 h 2 Z"/>
 }

@@ -1,5 +1,4 @@
-// An outline that's fit to cut. Whatever is printed or downloaded is drawn from a Template, and
-// only this file can make one.
+// An outline that's fit to cut. Only this file can make a Template.
 import ./cam { Cam }
 import ./checks { Check }
 import ./necks { Neck, has_no_neck, narrowest_neck }

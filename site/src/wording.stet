@@ -71,8 +71,11 @@ fn span(zone: Zone) -> Text {
   if from == to { "{from}°" } else { "{from}°–{to}°" }
 }
 
+pub const gluing =
+  "Glue the cams onto the axle in order, all facing the same way, with their 0° marks in line."
+
 // What a template says of its cam. The printed sheet and the file both take it from here.
-pub data Caption { sizes: Text, warnings: List<Text>, turning: Text }
+pub data Caption { title: Text, sizes: Text, warnings: List<Text>, turning: Text }
 
 pub fn caption(design: Design, index: Size) -> Caption {
   Plan { motion, roller, base, delay, .. } = design.cams[index]
@@ -86,6 +89,7 @@ pub fn caption(design: Design, index: Size) -> Caption {
 
   turning = "The cam turns as the arrow shows, with the roller straight above the axle."
   Caption {
+    title: if design.has_several() { "Cam {index + 1} of {design.cams.size}" } else { "Cam template" },
     sizes: sizes.join(" · "),
     warnings: failures(inspect(design.cam(index))).map(finding => "Warning: {warning(finding)}"),
     turning: if design.common.is_one_way { "{turning} Never crank it backward." } else { turning },
