@@ -22,6 +22,8 @@ import zlib
 # A2 has room for two sheets, so there only a page break keeps them apart.
 PAPERS = {"A4": (210, 297), "Letter": (215.9, 279.4), "A2": (420, 594)}
 SHEETS_BY_BASE_RADIUS = {22: 1, 80: 2, 150: 4}
+# The first of four cams has this base radius, and the others take one sheet each.
+SHEETS_FOR_FOUR_CAMS = {22: 4, 120: 7}
 MARGIN = 12
 MILLIMETERS_A_POINT = 25.4 / 72
 
@@ -81,8 +83,19 @@ class QuietHandler(http.server.SimpleHTTPRequestHandler):
         pass
 
 
+def link_to_four_cams():
+    """Returns the part of a link that follows its #."""
+    points = [{"angle": 0, "height": 0.0}, {"angle": 120, "height": 12.0}]
+    cams = [
+        {"toy": "bird", "motion": {"points": points}, "roller": 12, "base": 22, "delay": delay}
+        for delay in (0, 90, 180, 270)
+    ]
+    design = {"stet_version": 2, "cams": cams, "common": {}}
+    return base64.urlsafe_b64encode(json.dumps(design).encode()).decode()
+
+
 def open_template(browser, base):
-    """Opens the first design's template at this base radius, in a page that has no dialog open."""
+    """Opens the template with the first cam at this base radius, in a page that has no dialog open."""
     browser.wait_for("!!document.querySelector('[aria-label=\"Base radius\"]')")
     browser.wait_for(f"""{{
         const field = document.querySelector('[aria-label="Base radius"]');
@@ -166,6 +179,16 @@ def faults_of(pages, sheet_count, paper_width, paper_height):
                     yield f"page {number} has its {name} {spare:.1f} mm from the paper's edge"
 
 
+def faults_at_each_size(browser, design, sheets_by_base_radius):
+    for base, sheet_count in sheets_by_base_radius.items():
+        open_template(browser, base)
+        for paper, size in PAPERS.items():
+            for fault in faults_of(print_pages(browser, *size), sheet_count, *size):
+                yield f"With {design} and a base radius of {base} mm on {paper}, {fault}."
+        press(browser, "Close")
+        browser.wait_for("!document.querySelector('.sheet')")
+
+
 def main():
     names = [os.environ.get("CHROME"), os.environ.get("CHROME_PATH"), "chromium", "google-chrome"]
     program = next(filter(None, map(shutil.which, filter(None, names))), None)
@@ -183,14 +206,13 @@ def main():
         browser = Chromium(program, profile)
         try:
             browser.open_tab()
-            browser.call("Page.navigate", url=f"http://127.0.0.1:{server.server_port}/")
-            for base, sheet_count in SHEETS_BY_BASE_RADIUS.items():
-                open_template(browser, base)
-                for paper, size in PAPERS.items():
-                    for fault in faults_of(print_pages(browser, *size), sheet_count, *size):
-                        faults.append(f"With a base radius of {base} mm on {paper}, {fault}.")
-                press(browser, "Close")
-                browser.wait_for("!document.querySelector('.sheet')")
+            address = f"http://127.0.0.1:{server.server_port}/"
+            browser.call("Page.navigate", url=address)
+            faults += faults_at_each_size(browser, "one cam", SHEETS_BY_BASE_RADIUS)
+            browser.call("Page.navigate", url=f"{address}#{link_to_four_cams()}")
+            press(browser, "Open it")
+            browser.wait_for("!location.hash")
+            faults += faults_at_each_size(browser, "four cams", SHEETS_FOR_FOUR_CAMS)
         finally:
             browser.close()
 

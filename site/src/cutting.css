@@ -11,6 +11,8 @@
 .instructions { display: grid; align-content: start; gap: 0.9rem }
 .instructions h2 { font-family: var(--font-heading); font-size: 1.5rem }
 ol { display: grid; gap: 0.5rem; margin: 0 }
+ul { margin: 0.2rem 0 0; padding: 0; list-style: none }
+ul li { margin: 0 }
 
 @media print {
   .cutting { width: auto; max-width: none; margin: 0; padding: 0; border: 0 }

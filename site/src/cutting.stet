@@ -2,9 +2,11 @@
 import browser
 import icons { Icon }
 import widgets/dialog
+import ./checks { failures }
 import ./kit { Kit, kit_for }
-import ./paper
+import ./paper { Area }
 import ./sheet { Sheets }
+import ./template { Template }
 import ./wording
 import ./workshop
 
@@ -15,7 +17,7 @@ live kit = kit_for(workshop.design)
 
 // The design can change under the dialog, from another tab.
 task close_when_refused {
-  run while @is_open and workshop.offer is :refused(_)
+  run while @is_open and workshop.obstacle is not none
 
   @is_open = false
 }
@@ -26,7 +28,7 @@ fn open_dialog() {
 }
 
 pub view TemplateButton() {
-  <button class="primary" disabled={workshop.offer is :refused(_)} on.click={open_dialog()}>
+  <button class="primary" disabled={workshop.obstacle is not none} on.click={open_dialog()}>
     <Icon name={icons.scissors}/>"Cutting template"
   </button>
 }
@@ -35,7 +37,7 @@ pub view TemplateDialog() {
   if @is_open and @kit is some(kit) {
     <dialog.Dialog class="cutting" aria-labelledby="cutting-title" on.close={@is_open = false}>
       <div class="layout">
-        <Sheets template={kit.templates[0]}/>
+        <Sheets kit={kit}/>
         <Instructions kit={kit}/>
       </div>
     </dialog.Dialog>
@@ -49,30 +51,28 @@ pub fn download(kit: Kit) {
 }
 
 view Instructions(kit: Kit) {
-  live rig = workshop.cam.rig
-  live blank = paper.blank_for(kit.templates[0])
-  live sheets = paper.sheets_for(kit.templates[0])
-  live is_one_sheet =
-    @sheets.across.length == paper.frame_width and @sheets.down.length == paper.frame_height
+  live design = kit.design
+  live needs_tape = kit.templates.any(template => {
+    Area { across, down } = paper.sheets_for(template)
+    across.length > paper.frame_width or down.length > paper.frame_height
+  })
 
   <div class="instructions">
-    <h2 id="cutting-title">"Cut your cam"</h2>
-    for finding in workshop.failures { <p class="alert warning">"{wording.warning(finding)}."</p> }
+    <h2 id="cutting-title">
+      if @design.has_several() { "Cut your cams" } else { "Cut your cam" }
+    </h2>
+    for index, study in workshop.studies key index {
+      whose = if @design.has_several() { "Cam {index + 1}: " } else { "" }
+      for finding in failures(study.findings) {
+        <p class="alert warning">"{whose}{wording.warning(finding)}."</p>
+      }
+    }
     <ol>
       <li>"Print at 100%, and check the 100 mm line with a ruler."</li>
-      if not @is_one_sheet {
+      if @needs_tape {
         <li>"Trim the sheets to their frames, and tape them edge to edge so the spokes meet."</li>
       }
-      <li>
-        "Glue it to plywood of at least "
-        <strong>"{@blank.across.length} × {@blank.down.length} mm"</strong> "."
-      </li>
-      <li>
-        "Drill the {@rig.axle} mm hole first. Saw just outside the line, and sand down to it."
-      </li>
-      <li>
-        "Fit a {@rig.roller} mm roller straight above the axle. Another size needs another outline."
-      </li>
+      if @design.has_several() { <StepsForSeveral kit={kit}/> } else { <StepsForOne kit={kit}/> }
     </ol>
     <div class="row">
       <button class="primary" autofocus on.click={Window.print()}>
@@ -85,4 +85,43 @@ view Instructions(kit: Kit) {
       "The SVG is for a laser cutter or a router. It doesn't allow for the width of the cut."
     </small>
   </div>
+}
+
+view StepsForOne(kit: Kit) {
+  live roller = kit.design.cams[0].roller
+
+  <li>"Glue it to plywood of at least " <Plywood template={kit.templates[0]}/> "."</li>
+  <Drilling axle={kit.design.common.axle}/>
+  <li>"Fit a {@roller} mm roller straight above the axle. Another size needs another outline."</li>
+}
+
+view StepsForSeveral(kit: Kit) {
+  <li>
+    "Glue each template to plywood of at least:"
+    <ul>
+      for index, template in kit.templates key index {
+        <li>"Cam {index + 1}: " <Plywood template={template}/></li>
+      }
+    </ul>
+  </li>
+  <Drilling axle={kit.design.common.axle}/>
+  <li>{wording.gluing}</li>
+  <li>
+    "Fit each roller straight above the axle. Another size needs another outline."
+    <ul>
+      for index, plan in kit.design.cams key index {
+        <li>"Cam {index + 1}: " <strong>"{plan.roller} mm roller"</strong></li>
+      }
+    </ul>
+  </li>
+}
+
+view Plywood(template: Template) {
+  live blank = paper.blank_for(template)
+
+  <strong>"{@blank.across.length} × {@blank.down.length} mm"</strong>
+}
+
+view Drilling(axle: Int) {
+  <li>"Drill the {axle} mm hole first. Saw just outside the line, and sand down to it."</li>
 }

@@ -2,7 +2,7 @@ import test_tabs { BrowserTab, css, role }
 import vectors { Vec2, vec2 }
 import ./cam { Rig }
 import ./design { example }
-import ./helpers { several, at_base, one_cam, motion_of, narrow_lobe, necked_lobe }
+import ./helpers { all_four, several, at_base, one_cam, motion_of, narrow_lobe, necked_lobe }
 import ./page_helpers { drawn_points, enter, number_in, open_still, open_with }
 
 with test_tabs
@@ -288,4 +288,59 @@ test "the file's description gives each cam's own sizes, delay and warnings" {
   ]
 
   expect tab.downloads().map(file => file.name) == ["cams-22-32mm.svg"]
+}
+
+test "each cam starts a new sheet, with its own heading, sizes, warnings, outline and number" {
+  tab = open_with(several([(:bird, 0), (:hammer, 90)]))
+  lines = described(tab)
+  expect tab.texts(css(".title, .details, .caution, .turning")) == lines[..lines.size - 2]
+  expect tab.texts(css(".sheets:last-child .caution")) == ["Warning: Would jam at 11°–31°"]
+  expect tab.texts(css(".alert")) == ["Cam 2: Would jam at 11°–31°."]
+
+  // The file has a group for each cam.
+  groups = tab.downloads()[0].text().split_text("<g ").list()
+  for number in 1..=2 {
+    for part in [".edge", ".zero", ".digit"] {
+      path = tab.attribute(css(".sheets:nth-child({number}) {part}"), "d") else panic("no path")
+      expect groups[number].contains("d=\"{path}\"")
+    }
+  }
+}
+
+test "a lone cam has no number" {
+  tab = open_still()
+  tab.click("Cutting template")
+  expect tab.texts(css(".title")) == ["Cam template"] and tab.count(css(".digit")) == 0
+}
+
+test "the instructions give each cam's plywood and roller, and say to line up the marks" {
+  tab = open_with(several([(:bird, 0), (:bird, 90), (:hammer, 0)]))
+  tab.click("Cutting template")
+  expect tab.texts(css("dialog ul li")) == [
+    "Cam 1: 53 × 59 mm", "Cam 2: 59 × 53 mm", "Cam 3: 87 × 79 mm", "Cam 1: 12 mm roller",
+    "Cam 2: 12 mm roller", "Cam 3: 8 mm roller",
+  ]
+
+  expect tab.has_text(css("dialog ol"), "with their 0° marks in line")
+}
+
+test "four cams take four sheets, or seven if the first is large" {
+  tab = open_with(all_four())
+  tab.click("Cutting template")
+  titles = [1, 2, 3, 4].map(number => "Cam {number} of 4")
+  expect tab.texts(css(".title")) == titles and not tab.has_text(css("dialog ol"), "tape them")
+  expect tab.texts(css(".turning")).all(line => line.ends_with("Never crank it backward."))
+  tab.click("Close")
+  enter(tab, "Base radius", "120")
+  tab.click("Cutting template")
+  expect tab.texts(css(".title")) == List.filled(3, titles[0]) + titles
+  expect tab.has_text(css("dialog ol"), "tape them")
+}
+
+test "there's no template unless every cam can be cut, and the page names the first that can't" {
+  var design = all_four()
+  (design.cams[1].roller, design.cams[1].base, design.cams[3].base) = (40, 7, 5)
+  tab = open_with(design)
+  expect tab.is_visible("It runs smoothly.") and tab.is_disabled("Cutting template")
+  expect tab.texts(css(".alert")) == ["Cam 2 has no template, since a peak is too sharp."]
 }

@@ -11,6 +11,9 @@ pub view Report() {
   <section class="panel" aria-labelledby="report-title">
     <header><h2 id="report-title">"Will it work?"</h2></header>
     <Verdict/>
+    if workshop.obstacle is some(obstacle) and obstacle.index != workshop.selected {
+      <p class="alert danger" role="status">{wording.no_template(obstacle, workshop.design)}</p>
+    }
     <ul>
       for finding in workshop.findings { <Row finding={finding}/> }
     </ul>
@@ -24,7 +27,10 @@ view Verdict() {
     <p role="status">
       <strong>
         match workshop.offer {
-          :refused(reason) => "There's no template, since {wording.refusal(reason)}."
+          :refused(_) if workshop.obstacle is some(first) and first.index == workshop.selected => {
+            {wording.no_template(first, workshop.design)}
+          }
+          :refused(reason) => "This cam can't be cut, since {wording.refusal(reason)}."
           :offered(_) if @works => "It runs smoothly."
           :offered(_) => "It won't run smoothly."
         }

@@ -1,5 +1,5 @@
 .sheet { display: block; max-width: none; background: white; break-inside: avoid }
-.sheet + .sheet { break-before: page }
+.sheet + .sheet, .sheets + .sheets { break-before: page }
 
 text { font-size: 3.3px }
 .title { font-family: var(--font-heading); font-size: 6px; font-weight: bold }
@@ -11,6 +11,8 @@ text { font-size: 3.3px }
 .guide { fill: none; stroke: #b5b5b5; stroke-width: 0.15 }
 
 @media screen {
+  .ream { display: grid; align-content: start; gap: 1rem }
+
   .sheets {
     display: grid;
     grid-template-columns: repeat(var(--columns), minmax(0, 1fr));

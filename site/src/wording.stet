@@ -3,6 +3,7 @@ import ./cam { Rig }
 import ./checks { Check, Finding, Zone, failures, inspect }
 import ./design { Design, Plan }
 import ./stretch { steps_per_degree }
+import ./study { Obstacle }
 import ./template { Refusal }
 
 const most_zones_listed = 4
@@ -26,6 +27,11 @@ pub table refusal(reason: Refusal) -> Str {
   :thin_wall    => "the axle leaves too little wood"
   :crossing     => "the outline crosses itself"
   :thin_lobe(_) => "a lobe is too thin"
+}
+
+pub fn no_template(obstacle: Obstacle, design: Design) -> Text {
+  subject = if design.has_several() { "Cam {obstacle.index + 1} has" } else { "There's" }
+  "{subject} no template, since {refusal(obstacle.reason)}."
 }
 
 pub fn limit(check: Check, rig: Rig) -> Text {

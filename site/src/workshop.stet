@@ -3,11 +3,10 @@ import storage
 import extra/undo
 import widgets/dialog
 import widgets/toasts
-import ./checks
 import ./design { Design, Plan, example }
 import ./fields { Field }
 import ./sizing
-import ./template
+import ./study { Study, first_obstacle }
 
 live saved = storage.slot("design", example(:bird), on.outside_change: forget_history())
 var history = undo.History<Design>.new()
@@ -30,12 +29,18 @@ pub live selected: Size = 0
 pub live plan = @design.cams[@selected]
 pub live common = @design.common
 
-pub live cam = @plan.cam(@common)
+live study = Study(@plan.cam(@common))
+pub live cam = @study.cam
 pub live outline = @cam.outline()
-pub live findings = checks.inspect(@cam)
-pub live failures = checks.failures(@findings)
+pub live findings = @study.findings
 pub live suggestion = sizing.smallest_workable(@cam)
-pub live offer = template.offer(@cam)
+pub live offer = @study.offer
+
+// The other cams are studied apart, so that a drag on this one doesn't work them out again.
+live other_plans = @design.cams[..@selected] + @design.cams[@selected + 1..]
+live other_studies = @other_plans.map(other => Study(other.cam(@common)))
+pub live studies = @other_studies[..@selected] + [@study] + @other_studies[@selected..]
+pub live obstacle = first_obstacle(@studies)
 
 // A toast with a button goes when its task stops, so this one doesn't outlast the bird. A line in
 // the page would move the graph as it went, perhaps in the middle of a drag.

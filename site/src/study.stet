@@ -1,0 +1,25 @@
+// What the page has to know about every cam, whether or not it's the selected one.
+import ./cam { Cam }
+import ./checks { Finding, inspect }
+import ./template { Offer, Refusal, offer }
+
+pub data Study { cam: Cam, findings: List<Finding>, offer: Offer }
+
+pub fn Study.new(cam: Cam) -> Study { Study { cam, findings: inspect(cam), offer: offer(cam) } }
+
+pub data Obstacle { index: Size, reason: Refusal }
+
+// The first cam that can't be cut.
+pub fn first_obstacle(studies: [Study]) -> Obstacle? {
+  claim (result is none) == (every study in studies { study.offer is :offered(_) })
+  claim if result is some(Obstacle { index, reason }) {
+    studies[index].offer == :refused(reason)
+      and (every i in 0..index { studies[i].offer is :offered(_) })
+  }
+
+  for index, study in studies {
+    if study.offer is :refused(reason) { return Obstacle { index, reason } }
+  }
+
+  none
+}
