@@ -35,7 +35,9 @@
 .workbench h2 { font-size: 1.05rem }
 .workbench hgroup p { color: var(--muted-foreground) }
 
-.toy-side, .work-side { display: grid; gap: 0.9rem }
+.toy-side, .selected-cam { display: grid; gap: 0.9rem }
+.work-side { display: grid; gap: 0.5rem }
+.selected-cam { margin: 0; padding: 0 }
 
 .pair { display: grid; grid-template-columns: 1.1fr 1fr; gap: 0.9rem }
 
@@ -66,7 +68,7 @@
   .workbench { grid-template-columns: minmax(0, 1fr); padding-inline: 0.6rem }
 
   /* In one column, the graph comes straight after the toy, so that both can be seen at once. */
-  .toy-side, .work-side { display: contents }
+  .toy-side { display: contents }
   .toy-side > :last-child { order: 1 }
 }
 

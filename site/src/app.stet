@@ -1,8 +1,10 @@
 import icons { Icon }
 import widgets/dialog
 import widgets/shortcuts { Command }
+import widgets/tabs
 import widgets/toasts
 import widgets/tooltips
+import ./axle { CamTabs }
 import ./cutting
 import ./editor { Editor }
 import ./examples { Examples }
@@ -46,8 +48,11 @@ view Page() {
     </header>
     <div class="toy-side"><Stage/><Examples/></div>
     <div class="work-side">
-      <Editor/>
-      <div class="pair"><Report/><Parts/></div>
+      <CamTabs/>
+      <tabs.Panel id="cams" class="selected-cam">
+        <Editor/>
+        <div class="pair"><Report/><Parts/></div>
+      </tabs.Panel>
     </div>
     <p class="print-hint">"To print a cam at its true size, press “Cutting template” first."</p>
     <cutting.TemplateDialog/>

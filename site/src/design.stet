@@ -49,7 +49,33 @@ pub DesignV1 is Json
 
 pub fn Design.has_several(self) -> Bool { @cams.size > 1 }
 
+pub fn Design.has_room(self) -> Bool { @cams.size < most_cams }
+
 pub fn Design.cam(self, index: Size) -> Cam { @cams[index].cam(@common) }
+
+// Puts a copy of a cam last.
+pub fn Design.add_copy(edit self, index: Size) {
+  require @has_room() and index < @cams.size
+  claim identical(self, Design { ..old self, cams: old @cams + [(old @cams)[index]] })
+
+  @cams.push(@cams[index])
+}
+
+pub fn Design.remove(edit self, index: Size) {
+  require @has_several() and index < @cams.size
+  claim identical(@cams, (old @cams)[..index] + (old @cams)[index + 1..]) and @common == old @common
+
+  _ = @cams.remove(index)
+}
+
+// The first cam that differs between two designs, or that only one of them has.
+pub fn Design.first_difference(self, other: Design) -> Size? {
+  for index in 0..most_cams {
+    if @cams.get(index) != other.cams.get(index) { return index }
+  }
+
+  none
+}
 
 pub fn example(toy: Toy) -> Design {
   Design { cams: [plan_for(toy)], common: Common { is_one_way: toy == :hammer } }

@@ -20,9 +20,7 @@ pub fn arrow_round(axle_radius: F64) -> Text {
 // Each cam's number as one stroke, round its own middle, since a cutter may have no fonts.
 const digits: [List<(F64, F64)>; most_cams] = [
   [(-0.6, -0.7), (0.1, -1.3), (0.1, 1.3), (-0.6, 1.3), (0.8, 1.3)],
-  [
-    (-0.8, -0.8), (-0.4, -1.3), (0.4, -1.3), (0.8, -0.8), (0.7, -0.2), (-0.8, 1.3), (0.8, 1.3),
-  ],
+  [(-0.8, -0.8), (-0.4, -1.3), (0.4, -1.3), (0.8, -0.8), (0.7, -0.2), (-0.8, 1.3), (0.8, 1.3)],
   [
     (-0.8, -1.3), (0.8, -1.3), (-0.1, -0.2), (0.5, -0.1), (0.8, 0.5), (0.6, 1.1), (0.0, 1.3),
     (-0.8, 1.0),

@@ -68,3 +68,17 @@ pub fn enter(tab: BrowserTab, field: Str, text: Str) {
   tab.type(field, text)
   tab.press("enter")
 }
+
+pub fn select_cam(tab: BrowserTab, number: Int) { tab.click(css("[role=tab]:nth-child({number})")) }
+
+pub fn cam_tabs(tab: BrowserTab) -> List<Text> { tab.texts(css("[role=tab]")) }
+
+// The number of the cam whose tab is selected.
+pub fn selected_cam(tab: BrowserTab) -> Int {
+  words = tab.texts(css("[role=tab][aria-selected=true]"))[0].words().list()
+  words[1].to_int() else panic("that isn't a number")
+}
+
+pub fn saved_design(tab: BrowserTab) -> Design {
+  json.decode<Design>(tab.stored(:local, "design") else panic("nothing was saved"))
+}

@@ -13,3 +13,12 @@
 small { color: var(--muted-foreground) }
 .one-way { margin-top: 0.2rem; font-weight: normal }
 .one-way small { display: inline; font-size: inherit }
+
+h3 {
+  margin: 0.3rem 0 0;
+  padding-top: 0.5rem;
+  border-top: 1px solid var(--border);
+  color: var(--muted-foreground);
+  font: inherit;
+  font-weight: 600;
+}

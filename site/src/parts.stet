@@ -6,7 +6,9 @@ import ./workshop
 pub view Parts() {
   <section class="panel" aria-labelledby="parts-title">
     <header><h2 id="parts-title">"Size and parts"</h2></header>
-    for setting in Setting.all { <Row setting={setting}/> }
+    for setting in [Setting.base, :roller, :delay] { <Row setting={setting}/> }
+    if workshop.design.has_several() { <h3>"Shared by all the cams"</h3> }
+    for setting in [Setting.axle, :slope_limit] { <Row setting={setting}/> }
     <label class="one-way">
       <input
         type="checkbox"

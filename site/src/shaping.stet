@@ -10,8 +10,12 @@ const new_pause_degrees = 30
 var chosen: Size = 1
 
 // `pointer_id` keeps a second finger from moving what the first one holds.
-data Hold { drag: Drag, pointer_id: Int }
+data Hold { drag: Drag, pointer_id: Int, draft_number: Int? }
 var hold: Hold? = none
+
+// Something else, such as Escape or selecting another cam, may have ended the drag's draft while
+// the pointer was down.
+live is_holding = @hold is some(held) and held.draft_number == workshop.draft_number
 
 live motion = workshop.plan.motion
 
@@ -34,7 +38,7 @@ fn pointer_of(event: PointerEvent) -> Pointer {
 }
 
 pub fn press(event: PointerEvent) {
-  if event.button != 0 or (@hold is not none and workshop.has_draft) { return }
+  if event.button != 0 or @is_holding { return }
   workshop.finish_typing()
   var drag = Drag.start(@motion, pointer_of(event), delay: workshop.plan.delay) else {
     toasts.show("Points have to be at least {least_gap}° apart.")
@@ -43,12 +47,11 @@ pub fn press(event: PointerEvent) {
 
   workshop.try_out_on_cam(it => it.motion = drag.follow(pointer_of(event)))
   focus_on(drag.index)
-  @hold = Hold { drag, pointer_id: event.id }
+  @hold = Hold { drag, pointer_id: event.id, draft_number: workshop.draft_number }
 }
 
 pub fn follow(event: PointerEvent) {
-  // Something else, such as Escape, may have ended the draft while the pointer was down.
-  if not workshop.has_draft { @hold = none }
+  if not @is_holding { @hold = none }
   if edit @hold is some(held) and held.pointer_id == event.id {
     moved = held.drag.follow(pointer_of(event))
     workshop.try_out_on_cam(it => it.motion = moved)

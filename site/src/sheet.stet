@@ -84,7 +84,9 @@ view Drawing(kit: Kit, index: Size) {
   <circle class="cut hole" r={@hole}/>
   <path class="line" d="M -1.5 0 H 1.5 M 0 -1.5 V 1.5"/>
   <path class="engraved zero" d={marks.zero_mark(@hole)}/>
-  if kit.design.has_several() { <path class="engraved digit" d={marks.number(index, @hole)}/> }
+  if kit.design.has_several() {
+    <path class="engraved digit" d={marks.number(index, @hole)}/>
+  }
   <path class="line arrow" d="M 0 {-@arrow} A {@arrow} {@arrow} 0 0 1 {@arrow} 0"/>
   <path class="arrowhead" d="M {@arrow} 1.5 l -1 -2.2 h 2 Z"/>
 }

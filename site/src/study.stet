@@ -1,11 +1,23 @@
 // What the page has to know about every cam, whether or not it's the selected one.
 import ./cam { Cam }
 import ./checks { Finding, inspect }
+import ./sizing { runs_smoothly }
 import ./template { Offer, Refusal, offer }
 
 pub data Study { cam: Cam, findings: List<Finding>, offer: Offer }
 
 pub fn Study.new(cam: Cam) -> Study { Study { cam, findings: inspect(cam), offer: offer(cam) } }
+
+pub table Standing | words: Str {
+  smooth           | "runs smoothly"
+  warned           | "has warnings"
+  refused          | "can't be cut"
+}
+
+pub fn Study.standing(self) -> Standing {
+  if @offer is :refused(_) { return :refused }
+  if runs_smoothly(@offer, @findings) { :smooth } else { :warned }
+}
 
 pub data Obstacle { index: Size, reason: Refusal }
 

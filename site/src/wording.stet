@@ -95,7 +95,11 @@ pub fn caption(design: Design, index: Size) -> Caption {
 
   turning = "The cam turns as the arrow shows, with the roller straight above the axle."
   Caption {
-    title: if design.has_several() { "Cam {index + 1} of {design.cams.size}" } else { "Cam template" },
+    title: if design.has_several() {
+      "Cam {index + 1} of {design.cams.size}"
+    } else {
+      "Cam template"
+    },
     sizes: sizes.join(" · "),
     warnings: failures(inspect(design.cam(index))).map(finding => "Warning: {warning(finding)}"),
     turning: if design.common.is_one_way { "{turning} Never crank it backward." } else { turning },

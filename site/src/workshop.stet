@@ -9,10 +9,18 @@ import ./sizing
 import ./study { Study, first_obstacle }
 
 live saved = storage.slot("design", example(:bird), on.outside_change: forget_history())
-var history = undo.History<Design>.new()
+
+// A design, and the cam that was altered, added or removed by the step that led to it.
+data Version { design: Design, cam: Size? }
+var history = undo.History<Version>.new()
+var last_altered: Size? = none
+live version = Version { design: @saved.value, cam: @last_altered }
+
+var chosen: Size = 0
 
 // During a drag, the page shows a draft, which is only kept if the drag ends well.
 var draft: Design? = none
+var drafts_begun = 0
 
 // What's being typed is kept here, so that any other change can finish it first. A browser only
 // reports it once the focus has left, which on an iPhone may be long after the next press.
@@ -20,12 +28,12 @@ var typing: (Field, Text)? = none
 
 pub live design = @draft else @saved.value
 pub live is_unreadable = @saved.is_unreadable
-pub live has_draft = @draft is not none
+pub live draft_number: Int? = if @draft is none { none } else { @drafts_begun }
 pub live can_undo = @history.can_undo()
 pub live can_redo = @history.can_redo()
 
-// The cam that's being worked on.
-pub live selected: Size = 0
+// The chosen cam may have gone since, as when another tab removes it.
+pub live selected: Size = min(@chosen, @design.cams.size - 1)
 pub live plan = @design.cams[@selected]
 pub live common = @design.common
 
@@ -56,14 +64,23 @@ pub fn try_out(make_change: fn(edit Design)) {
   finish_typing()
   var changed = @design
   make_change(edit changed)
+  if @draft is none { @drafts_begun += 1 }
   @draft = changed
 }
 
 pub fn keep_draft() {
   changed = @draft.take() else return
-  if changed == @saved.value { return }
-  @history.record(@saved.value)
-  @saved.set(changed)
+  if changed != @saved.value { take_step(changed, @saved.value.first_difference(changed)) }
+}
+
+fn take_step(changed: Design, altered: Size?) {
+  @history.record(@version)
+  show(Version { design: changed, cam: altered })
+}
+
+fn show(shown: Version) {
+  @saved.set(shown.design)
+  @last_altered = shown.cam
 }
 
 pub fn drop_draft() { @draft = none }
@@ -81,6 +98,37 @@ pub fn try_out_on_cam(make_change: fn(edit Plan)) {
 pub fn change_cam(make_change: fn(edit Plan)) {
   try_out_on_cam(make_change)
   keep_draft()
+}
+
+// What's being typed or dragged belongs to the cam that was selected as it began.
+fn finish_editing() {
+  finish_typing()
+  keep_draft()
+}
+
+pub fn select(index: Size) {
+  finish_editing()
+  @chosen = min(index, @design.cams.size - 1)
+}
+
+pub fn add_cam() {
+  finish_editing()
+  if not @design.has_room() { return }
+  index = @selected
+  change(it => it.add_copy(index))
+  select(@design.cams.size - 1)
+}
+
+pub fn remove_cam() {
+  finish_editing()
+  if not @design.has_several() { return }
+
+  // Among cams that are alike, comparing the designs wouldn't show which one went.
+  index = @selected
+  var fewer = copy @design
+  fewer.remove(index)
+  take_step(fewer, index)
+  select(index)
 }
 
 pub fn typed_in(field: Field) -> Text? {
@@ -127,17 +175,21 @@ pub fn replace_design(other: Design, question: Str, accept: Str, must_ask: Bool 
 
 // In the middle of a drag, it's the drag that's undone.
 pub fn go_back() {
-  finish_typing()
-  keep_draft()
-  var earlier = copy @saved.value
-  if @history.undo(edit earlier) { @saved.set(earlier) }
+  finish_editing()
+  undone = copy @version
+  var earlier = copy @version
+  if not @history.undo(edit earlier) { return }
+  show(earlier)
+  select(undone.cam else @selected)
 }
 
 pub fn go_forward() {
   finish_typing()
   drop_draft()
-  var later = copy @saved.value
-  if @history.redo(edit later) { @saved.set(later) }
+  var later = copy @version
+  if not @history.redo(edit later) { return }
+  show(later)
+  select(later.cam else @selected)
 }
 
 // Another tab has saved its design, which an Undo here would erase.

@@ -1,0 +1,140 @@
+import test_tabs { BrowserTab, css, wait }
+import ./design { example }
+import ./helpers { all_four, several }
+import ./page_helpers {
+  cam_tabs, dots, enter, on_graph, open_still, open_with, point, pull, saved_design, select_cam,
+  selected_cam,
+}
+
+with test_tabs
+
+test "a second bird is timed against the first, and Undo goes back to the cam that it alters" {
+  tab = open_still()
+  expect tab.is_disabled("Remove cam")
+  tab.click("Add cam")
+  enter(tab, "Delay", "180")
+  expect selected_cam(tab) == 2 and saved_design(tab) == several([(:bird, 0), (:bird, 180)])
+  for number in 1..=2 {
+    select_cam(tab, number)
+    expect tab.is_visible("It runs smoothly.")
+      and tab.texts(css(".check-slope strong")) == ["29.3°"]
+    expect tab.is_visible("The smallest base radius that works is 22 mm.")
+  }
+
+  pull(tab, (345.0, 12.0), (365.0, 12.0))
+  tab.pointer_up()
+  expect point(tab, 4) == "12.0 mm at 5°"
+  enter(tab, "Angle", "38")
+  expect point(tab, 4) == "12.0 mm at 35°" and saved_design(tab).cams[0] == example(:bird).cams[0]
+  select_cam(tab, 1)
+  for _ in 0..2 { tab.click("Undo") }
+  expect selected_cam(tab) == 2 and point(tab, 4) == "12.0 mm at 345°"
+  for _ in 0..2 { tab.click("Undo") }
+  expect saved_design(tab) == example(:bird) and tab.is_disabled("Undo")
+  tab.click("Redo")
+  expect selected_cam(tab) == 2 and tab.value("Delay") == "0"
+}
+
+test "the selected cam is the one that's copied, and there's no room for a fifth" {
+  tab = open_with(several([(:bird, 0), (:boat, 40), (:rabbit, 0)]))
+  select_cam(tab, 2)
+  expect tab.is_disabled("Undo")
+  tab.click("Add cam")
+  expect saved_design(tab) == several([(:bird, 0), (:boat, 40), (:rabbit, 0), (:boat, 40)])
+  expect selected_cam(tab) == 4 and tab.is_disabled("Add cam")
+  expect tab.is_focused(css("[role=tab]:last-child"))
+}
+
+test "the rest close up when a cam is removed, and Undo puts it back in its place" {
+  tab = open_with(all_four())
+  select_cam(tab, 2)
+  tab.click("Remove cam")
+  expect selected_cam(tab) == 2 and tab.value("Delay") == "180"
+  expect tab.texts(css("[aria-current=true] strong")) == ["Boat"]
+  tab.click("Cutting template")
+  expect tab.texts(css(".sheets:last-child .title")) == ["Cam 3 of 3"]
+  expect tab.has_text(css(".sheets:last-child .details"), "Roller diameter 8 mm")
+  tab.click("Close")
+  select_cam(tab, 3)
+  tab.click("Undo")
+  expect selected_cam(tab) == 2 and tab.value("Delay") == "90" and saved_design(tab) == all_four()
+}
+
+test "Undo selects the very cam that was removed, though its neighbors are just like it" {
+  tab = open_with(several([(:bird, 0), (:bird, 0), (:bird, 0)]))
+  number = each(1..4)
+  select_cam(tab, number)
+  tab.click("Remove cam")
+  select_cam(tab, if number == 1 { 2 } else { 1 })
+  tab.click("Undo")
+  expect selected_cam(tab) == number
+}
+
+test "undoing or redoing a shared setting leaves the selection alone" {
+  tab = open_with(all_four())
+  enter(tab, "Axle diameter", "8")
+  select_cam(tab, 3)
+  for (button, axle) in [("Undo", "6"), ("Redo", "8")] {
+    expect tab.value("Axle diameter") != axle
+    tab.click(button)
+    expect selected_cam(tab) == 3 and tab.value("Axle diameter") == axle
+  }
+}
+
+test "each tab says how its cam stands, and the verdict names the first that can't be cut" {
+  var design = all_four()
+  (design.cams[0].base, design.cams[2].base, design.cams[3].base) = (18, 9, 2)
+  tab = open_with(design)
+  expect cam_tabs(tab)
+    == ["Cam 1 has warnings", "Cam 2 runs smoothly", "Cam 3 runs smoothly", "Cam 4 can't be cut"]
+  enter(tab, "Axle diameter", "12")
+  expect cam_tabs(tab)[2] == "Cam 3 can't be cut"
+  for number in 1..=4 {
+    select_cam(tab, number)
+    expect tab.is_visible("Cam 3 has no template, since the axle leaves too little wood.")
+  }
+
+  expect tab.texts(css(".verdict strong")) == ["This cam can't be cut, since a peak is too sharp."]
+}
+
+test "a number that's still being typed goes to its own cam, whatever is pressed next" {
+  tab = open_with(several([(:bird, 0), (:boat, 0)]))
+  tab.type("Delay", "70")
+  target = each(
+    css("[role=tab]:last-child"),
+    css(".buttons > :first-child"),
+    css(".buttons > :last-child"),
+  )
+  tab.fire_event(target, "click")
+  tab.focus("Copy link")
+  if cam_tabs(tab).size == 1 { tab.click("Undo") }
+  expect saved_design(tab).cams[..2] == several([(:bird, 70), (:boat, 0)]).cams
+}
+
+test "a drag never reaches a cam that's selected while the finger is still down" {
+  tab = open_with(several([(:bird, 0), (:boat, 0)]))
+  (x, y) = on_graph(tab, 55.0, 12.0)
+  tab.finger_down(css(".plot"), x, y)
+  tab.finger_move(css(".plot"), x, on_graph(tab, 55.0, 20.0).1)
+  tab.fire_event(css("[role=tab]:last-child"), "click")
+
+  // A slider that's being tried out has a draft of its own.
+  if each(false, true) { tab.fire_event("Base radius slider", "input") }
+  tab.finger_move(css(".plot"), x, on_graph(tab, 55.0, 25.0).1)
+  tab.finger_up()
+  expect saved_design(tab).cams[1] == example(:boat).cams[0]
+  select_cam(tab, 1)
+  expect point(tab, 2) == "20.0 mm at 55°"
+}
+
+test "the selected cam can be removed from another tab" {
+  (first, second) = (open_with(all_four()), open_still())
+  select_cam(first, 4)
+  first.type("Delay", "5")
+  select_cam(second, 4)
+  second.click("Remove cam")
+  wait(1s)
+  first.focus("Copy link")
+  expect selected_cam(first) == 3 and dots(first) == dots(second)
+  expect saved_design(first).cams == all_four().cams[..3]
+}
