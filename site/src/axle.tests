@@ -97,6 +97,24 @@ test "each tab says how its cam stands, and the verdict names the first that can
   expect tab.texts(css(".verdict strong")) == ["This cam can't be cut, since a peak is too sharp."]
 }
 
+test "a shared axle can cost another cam its template, until that cam takes its suggestion" {
+  tab = open_still()
+  tab.click("Add cam")
+  tab.click("Boat")
+  enter(tab, "Base radius", "9")
+  select_cam(tab, 1)
+  enter(tab, "Axle diameter", "12")
+  expect tab.is_visible("It runs smoothly.") and tab.is_disabled("Cutting template")
+  expect tab.is_visible("Cam 2 has no template, since the axle leaves too little wood.")
+  tab.set_printing(true)
+  expect not tab.is_visible(css(".sheet, .scene")) and tab.is_visible(css(".print-hint"))
+  tab.set_printing(false)
+  select_cam(tab, 2)
+  tab.click("Use 10 mm")
+  expect saved_design(tab).cams.map(plan => Int(plan.base)) == [22, 10]
+  expect tab.is_enabled("Cutting template") and not tab.has_text(css("main"), "no template")
+}
+
 test "a number that's still being typed goes to its own cam, whatever is pressed next" {
   tab = open_with(several([(:bird, 0), (:boat, 0)]))
   tab.type("Delay", "70")

@@ -25,6 +25,9 @@ pub fn Plan.cam(self, common: Common) -> Cam {
   Cam(@motion, Rig { roller: @roller, axle, slope_limit, is_one_way }, @base, delay: @delay)
 }
 
+// The toy's figure, motion, roller and base radius, at this cam's delay.
+pub fn Plan.with_toy(self, toy: Toy) -> Plan { Plan { ..plan_for(toy), delay: @delay } }
+
 // The height that the graph shows when the crank is at `step`, in millimeters.
 pub fn Plan.height_at(self, step: Int) -> F64 { @motion.height_at(motion_step(step, @delay)) }
 

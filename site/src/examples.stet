@@ -6,12 +6,15 @@ import ./workshop
 action start_from(toy: Toy) {
   skip if running
 
-  await workshop.replace_design(example(toy), "Start again from the {toy.name}?", "Start again")
+  await workshop.start_from(toy)
 }
 
 pub view Examples() {
   <section class="panel" aria-labelledby="examples-title">
-    <header><h2 id="examples-title">"Start from a toy"</h2></header>
+    <header>
+      <h2 id="examples-title">"Start from a toy"</h2>
+      if workshop.design.has_several() { <p class="muted">"for cam {workshop.selected + 1}"</p> }
+    </header>
     <div class="toys">
       for toy in Toy.all {
         <button

@@ -2,8 +2,10 @@ import sha256
 import test_tabs { BrowserTab, css, open_tab }
 import ./cam { Rig }
 import ./design { example }
-import ./helpers { at_base, one_cam }
-import ./page_helpers { enter, open_still, open_with, point }
+import ./helpers { all_four, at_base, one_cam }
+import ./page_helpers {
+  cam_tabs, enter, open_still, open_with, point, saved_design, select_cam, selected_cam,
+}
 
 with test_tabs
 
@@ -46,6 +48,31 @@ test "a damaged link leaves the design alone, and says so" {
   expect point(tab, 2) == "12.0 mm at 55°"
 }
 
+test "four cams come back after a reload, and from a link" {
+  tab = open_still()
+  tab.click("Only cranked forward")
+  for (toy, delay) in [("Rabbit", "90"), ("Boat", "180"), ("Hammer", "270")] {
+    tab.click("Add cam")
+    tab.click(toy)
+    enter(tab, "Delay", delay)
+  }
+
+  tab.reload()
+  select_cam(tab, 4)
+  expect saved_design(tab) == all_four() and tab.value("Delay") == "270"
+  tab.click("Copy link")
+  link = "/#{(tab.copied() else "").cut('#').1 else ""}"
+  expect saved_design(open_in(link, "friend")) == all_four()
+
+  // Undo goes to the one cam that the link changed.
+  enter(tab, "Delay", "1")
+  tab.visit(link)
+  tab.click("Open it")
+  expect selected_cam(tab) == 1 and saved_design(tab) == all_four()
+  tab.click("Undo")
+  expect selected_cam(tab) == 4 and tab.value("Delay") == "1"
+}
+
 const from_before_several_cams = `{"toy":"bird","motion":{"points":[{"angle":0,"height":0.0},{"angle":55,"height":12.0},{"angle":110,"height":0.0},{"angle":165,"height":12.0},{"angle":220,"height":0.0}]},"rig":{"roller":12,"axle":6,"slope_limit":30,"is_one_way":false},"base":18}`
 
 test "a save or a link from before there were several cams opens as it did" {
@@ -58,7 +85,8 @@ test "a save or a link from before there were several cams opens as it did" {
     tab.reload()
   }
 
-  expect tab.count(css(".toast")) == 0
+  expect tab.count(css(".toast")) == 0 and cam_tabs(tab).size == 1
+  expect tab.value("Delay") == "0" and tab.is_disabled("Remove cam")
   expect tab.texts(css(".trouble")) == ["Would jam at 16°–32°, 78°–94°, 126°–142° and 188°–204°"]
   tab.click("Cutting template")
   tab.click("Download SVG")

@@ -3,7 +3,7 @@ import storage
 import extra/undo
 import widgets/dialog
 import widgets/toasts
-import ./design { Design, Plan, example }
+import ./design { Design, Plan, Toy, example }
 import ./fields { Field }
 import ./sizing
 import ./study { Study, first_obstacle }
@@ -165,12 +165,30 @@ pub fn replace_design(other: Design, question: Str, accept: Str, must_ask: Bool 
   finish_typing()
   if @design != other and (must_ask or @design != example(@plan.toy)) {
     detail = "It will replace the design that you've been working on."
-    if not await dialog.confirm(question, detail: detail, accept: accept, decline: "Keep mine") {
-      return
-    }
+    if not await may_replace(question, detail, accept) { return }
   }
 
   change(it => it = other)
+  select(0)
+}
+
+pub fn start_from(toy: Toy) {
+  finish_typing()
+  question = "Start again from the {toy.name}?"
+  if not @design.has_several() { return await replace_design(example(toy), question, "Start again") }
+
+  (index, asked_about) = (@selected, copy @plan)
+  if @plan != @plan.with_toy(@plan.toy) {
+    detail = "It will replace the figure, motion, roller and base radius of cam {index + 1}."
+    if not await may_replace(question, detail, "Start again") { return }
+  }
+
+  // Another tab may have changed the cams while she was being asked.
+  if @selected == index and @plan == asked_about { change_cam(it => it = it.with_toy(toy)) }
+}
+
+fn may_replace(question: Str, detail: Str, accept: Str) -> Bool {
+  await dialog.confirm(question, detail: detail, accept: accept, decline: "Keep mine")
 }
 
 // In the middle of a drag, it's the drag that's undone.
