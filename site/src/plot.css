@@ -4,12 +4,25 @@ path { fill: none; vector-effect: non-scaling-stroke }
 .grid { stroke: var(--border) }
 .area { fill: var(--primary-text); opacity: 0.1 }
 .curve { stroke: var(--primary-text); stroke-width: 2.5px; stroke-linejoin: round }
+.other { stroke: var(--muted-foreground); stroke-width: 1.5px; opacity: 0.5 }
 .pause { stroke: var(--primary-text); stroke-width: 7px; cursor: ns-resize }
 
-.tick, .pause-label, .playhead, .playhead span { position: absolute; pointer-events: none }
+.tick, .curve-number, .pause-label, .playhead, .playhead span {
+  position: absolute;
+  pointer-events: none;
+}
+
 .tick { white-space: nowrap; color: var(--muted-foreground); font-size: 0.75rem }
 .below { top: calc(100% + 0.6rem); translate: -50% }
 .beside { right: calc(100% + 0.75rem); translate: 0 50% }
+
+.curve-number {
+  translate: calc(var(--before) * 0.75rem - 50%) -0.6rem;
+  color: var(--muted-foreground);
+  font-size: 0.8rem;
+  font-weight: 600;
+  line-height: 1;
+}
 
 .pause-label {
   translate: -50% -0.35rem;

@@ -1,5 +1,6 @@
 // The graph of the rod's height against the crank's angle.
 import vectors { vec2 }
+import ./cam { crank_angle }
 import ./crank
 import ./design { Plan }
 import ./motion { in_millimeters, tallest }
@@ -30,6 +31,9 @@ pub view Plot() {
     <g transform="translate(0 {top}) scale(1 -1)">
       for degrees in 0..=360 by 30 { <path class="grid" d="M {degrees} 0 V {top}"/> }
       for height in 0..=30 by 5 { <path class="grid" d="M 0 {height} H 360"/> }
+      for index, plan in workshop.design.cams key index {
+        if index != workshop.selected { <OtherCurve plan={plan}/> }
+      }
       <path class="area" d="{@curve} V 0 H 0 Z"/>
       <path class="curve" d={@curve}/>
       <Pauses/>
@@ -38,9 +42,44 @@ pub view Plot() {
   </svg>
   <div aria-hidden="true">
     <Ticks/>
+    <CurveNumbers/>
     <PauseLabels/>
     <Playhead/>
   </div>
+}
+
+view OtherCurve(plan: Plan) {
+  <path class="other" d={curve_of(plan, 0, steps_per_turn)}/>
+}
+
+// Where a curve first gets to its highest, in degrees and millimeters.
+fn summit_of(plan: Plan) -> (F64, F64) {
+  highest = plan.motion.points.max_by(point => (point.height, -point.angle)) else panic("no points")
+  (F64(crank_angle(highest.angle, plan.delay)), in_millimeters(highest.height))
+}
+
+view CurveNumbers() {
+  live summits = workshop.design.cams.map(summit_of)
+
+  for index, (angle, height) in @summits key index {
+    if index == workshop.selected { continue }
+
+    // A copy has its summit in the same place, so their numbers go side by side.
+    before = List.filled_by(index, i => i).count(earlier => {
+      earlier != workshop.selected
+        and (@summits[earlier].0 - angle).abs() < 12.0
+        and (@summits[earlier].1 - height).abs() < 2.0
+    })
+
+    <span
+      class="curve-number"
+      style.left="{across(angle)}%"
+      style.bottom="{up(height)}%"
+      style.--before={before}
+    >
+      "{index + 1}"
+    </span>
+  }
 }
 
 view Ticks() {

@@ -1,5 +1,6 @@
 import test_tabs { css }
-import ./page_helpers { drawn_points, enter, open_still }
+import ./helpers { several }
+import ./page_helpers { drawn_points, enter, open_still, open_with, pull, saved_design, select_cam }
 
 with test_tabs
 
@@ -32,4 +33,33 @@ test "a delay moves the curve, its pause and the playhead's height round the gra
   tab.type("Crank angle", "145")
   (plot, dot) = (tab.bounding_box(css(".plot")), tab.bounding_box(css(".playhead span")))
   expect (dot.y + dot.height / 2.0).is_near(plot.y + plot.height * 18.0 / 30.0, 1.0)
+}
+
+test "another cam's curve lies behind, with its number, just as it's drawn when it's selected" {
+  tab = open_with(several([(:bird, 0), (:rabbit, 300)]))
+  (bird, rabbit) = (drawn_points(tab, ".curve"), drawn_points(tab, ".other"))
+  expect rabbit[130] == (65.0, 20.0) and tab.texts(css(".curve-number")) == ["2"]
+  (plot, number) = (tab.bounding_box(css(".plot")), tab.bounding_box(css(".curve-number")))
+  expect (number.x + number.width / 2.0).is_near(plot.x + plot.width * 65.0 / 360.0, 1.0)
+  select_cam(tab, 2)
+  expect drawn_points(tab, ".curve") == rabbit and drawn_points(tab, ".other") == bird
+  expect tab.texts(css(".curve-number")) == ["1"]
+}
+
+test "a drag on another cam's curve adds a dot to the selected one" {
+  design = several([(:bird, 0), (:rabbit, 150)])
+  tab = open_with(design)
+  pull(tab, (275.0, 20.0), (275.0, 25.0))
+  tab.pointer_up()
+  cams = saved_design(tab).cams
+  expect cams[0].motion.points.size == 6 and cams[1] == design.cams[1]
+}
+
+test "the numbers of cams that are alike don't hide each other, or go under a dot" {
+  tab = open_with(several([(:bird, 0), (:bird, 0), (:bird, 0), (:bird, 0)]))
+  select_cam(tab, 2)
+  tab.resize(340, 800)
+  expect tab.texts(css(".curve-number")) == ["1", "3", "4"]
+  boxes = tab.bounding_boxes(css(".curve-number, #point-1"))
+  for i, box in boxes { expect not boxes[..i].any(other => other.overlaps(box)) }
 }
