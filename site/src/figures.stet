@@ -11,6 +11,16 @@ const full_swing = 38.0
 fn arm_for(travel: F64) -> F64 { max(travel, 20.0) / full_swing.to_radians().tan() }
 fn swing(lift: F64, travel: F64) -> F64 { lift.atan2(arm_for(travel)).to_degrees() }
 
+// How far to the right of its rod the middle of a figure is, with the scenery that it needs.
+pub fn middle(toy: Toy, travel: F64) -> F64 {
+  match toy {
+    :bird => arm_for(travel) + 8.0
+    :rabbit => 38.0
+    :boat => 0.0
+    :hammer => arm_for(travel) - 70.0
+  }
+}
+
 pub view Figure(toy: Toy, lift: F64, travel: F64) {
   <g class="{toy.name}" transform="translate(0 {-rod_height})">
     match toy {

@@ -55,6 +55,7 @@
 .neck, .neck-ring { --mark: var(--foreground) }
 .neck-ring { fill: none; stroke: var(--mark); stroke-width: 2px; vector-effect: non-scaling-stroke }
 
+.cam-name { fill: var(--foreground); font-size: 22px; font-weight: 600 }
 .alarm { fill: var(--mark); font-size: 13px; font-weight: 600; text-anchor: end }
 .roller.stuck { fill: #d9573f }
 

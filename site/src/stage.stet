@@ -4,16 +4,18 @@ import vectors { Vec2 }
 import ./checks { Check }
 import ./crank
 import ./figures
+import ./lineup { Lineup }
 import ./paths
 import ./wording
 import ./workshop
 
 const width = 400.0
-const height = 460.0
-
-// The picture's origin is the axle, which is this far from its top.
-const axle_depth = 324.0
 const lid = -152.0
+
+// The picture's origin is the axle. With several cams it stops at the lid, since the figures are in
+// the lineup.
+live axle_depth = if workshop.design.has_several() { 1.0 - lid } else { 324.0 }
+live height = @axle_depth + 136.0
 
 live travel = workshop.plan.motion.travel()
 live widest = F64(workshop.plan.base) + @travel
@@ -30,6 +32,7 @@ live troubles = Check.all.filter(check => not check.passes_at(workshop.cam, cran
 
 pub view Stage() {
   <section class="panel stage" aria-label="The toy">
+    if workshop.design.has_several() { <Lineup/> }
     <Scene/>
     <div class="crank">
       <button
@@ -55,7 +58,7 @@ pub view Stage() {
 // The direction of the pointer from the axle, in degrees clockwise.
 fn bearing(event: PointerEvent) -> F64 {
   across = event.x / event.width * width - width / 2.0
-  down = event.y / event.height * height - axle_depth
+  down = event.y / event.height * @height - @axle_depth
   down.atan2(across).to_degrees()
 }
 
@@ -64,7 +67,7 @@ view Scene() {
 
   <svg
     class="scene"
-    viewBox="{-width / 2.0} {-axle_depth} {width} {height}"
+    viewBox="{-width / 2.0} {-@axle_depth} {width} {@height}"
     role="img"
     aria-label="The cam turning inside the toy"
     on.pointerdown={
@@ -92,13 +95,17 @@ view Scene() {
     <g transform="scale({@scale})"><Wheel/></g>
     <Follower/>
     <Box/>
-    <g transform="translate(0 {lid})">
-      <figures.Figure
-        toy={workshop.plan.toy}
-        lift={workshop.cam.lift(crank.step) * @scale}
-        travel={@travel * @scale}
-      />
-    </g>
+    if workshop.design.has_several() {
+      <text class="cam-name" x="-154" y={lid + 42.0}>"Cam {workshop.selected + 1}"</text>
+    } else {
+      <g transform="translate(0 {lid})">
+        <figures.Figure
+          toy={workshop.plan.toy}
+          lift={workshop.cam.lift(crank.step) * @scale}
+          travel={@travel * @scale}
+        />
+      </g>
+    }
   </svg>
 }
 

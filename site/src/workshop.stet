@@ -175,7 +175,9 @@ pub fn replace_design(other: Design, question: Str, accept: Str, must_ask: Bool 
 pub fn start_from(toy: Toy) {
   finish_typing()
   question = "Start again from the {toy.name}?"
-  if not @design.has_several() { return await replace_design(example(toy), question, "Start again") }
+  if not @design.has_several() {
+    return await replace_design(example(toy), question, "Start again")
+  }
 
   (index, asked_about) = (@selected, copy @plan)
   if @plan != @plan.with_toy(@plan.toy) {
