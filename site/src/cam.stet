@@ -179,6 +179,7 @@ pub proof fn stays_outside_base(
   claim Cam(motion, rig, base, delay: delay).lift(step) >= 0.0
 
   stays_in_range(motion, motion_step(step, delay))
+  keeps_its_sign(motion.leaving(motion_step(step, delay)).height - nanometers(motion.lowest()))
 }
 
 // At a lowest point, the roller rests right on the base radius.
@@ -196,6 +197,12 @@ pub proof fn rests_on_base(motion: Motion, rig: Rig, base: BaseRadius, delay: De
   lifts_as_drawn(motion, rig, base, delay, step)
   has_no_slope(motion, rig, base, delay, step)
   zero_stays_zero(motion.leaving(motion.start_step(index)).height - nanometers(motion.lowest()))
+  is_on_base(Cam(motion, rig, base, delay: delay), step)
+}
+
+proof fn is_on_base(cam: Cam, step: Step) {
+  require cam.lift(step) == 0.0
+  claim (cam.reach(step) - F64(cam.rig.roller) / 2.0 - F64(cam.base)).abs() <= 1e-9
 }
 
 proof fn has_no_slope(motion: Motion, rig: Rig, base: BaseRadius, delay: Delay, step: Step) {
@@ -215,4 +222,9 @@ proof fn is_level(cam: Cam, step: Step) {
 proof fn zero_stays_zero(length: Int) {
   require length == 0
   claim millimeters(length) == 0.0 and millimeters(length) / step_radians == 0.0
+}
+
+proof fn keeps_its_sign(length: Int) {
+  require 0 <= length <= 1_000_000_000
+  claim millimeters(length) >= 0.0
 }

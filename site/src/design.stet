@@ -1,6 +1,9 @@
 // Everything that the maker has chosen, and the examples that she can start from.
 import json { Json }
-import ./cam { AxleDiameter, BaseRadius, Cam, Delay, Rig, RollerDiameter, SlopeLimit, motion_step }
+import ./cam {
+  AxleDiameter, BaseRadius, Cam, Delay, Rig, RollerDiameter, SlopeLimit, Step, lifts_as_drawn,
+  motion_step,
+}
 import ./motion { Height, Motion, Point }
 
 pub const most_cams = 4
@@ -21,6 +24,9 @@ pub data Common { axle: AxleDiameter = 6, slope_limit: SlopeLimit = 30, is_one_w
 pub fn Common.axle_radius(self) -> F64 { F64(@axle) / 2.0 }
 
 pub fn Plan.cam(self, common: Common) -> Cam {
+  claim result.base == @base and result.rig.roller == @roller and result.rig.axle == common.axle
+  claim result.rig.slope_limit == common.slope_limit and result.rig.is_one_way == common.is_one_way
+
   Common { axle, slope_limit, is_one_way } = common
   Cam(@motion, Rig { roller: @roller, axle, slope_limit, is_one_way }, @base, delay: @delay)
 }
@@ -30,6 +36,16 @@ pub fn Plan.with_toy(self, toy: Toy) -> Plan { Plan { ..plan_for(toy), delay: @d
 
 // The height that the graph shows when the crank is at `step`, in millimeters.
 pub fn Plan.height_at(self, step: Int) -> F64 { @motion.height_at(motion_step(step, @delay)) }
+
+// At every step of the crank, a cam lifts its roller by the graph's height above its lowest point.
+pub proof fn lifts_as_graphed(plan: Plan, common: Common, step: Step) {
+  spec pose = plan.motion.leaving((step + 720 - 2 * plan.delay) % 720)
+  spec above_lowest = pose.height - plan.motion.lowest().units * 100_000
+  claim plan.height_at(step) == F64(pose.height) / 1e6
+  claim plan.cam(common).lift(step) == F64(above_lowest) / 1e6
+
+  lifts_as_drawn(plan.motion, plan.cam(common).rig, plan.base, plan.delay, step)
+}
 
 // The cams are in their order along the axle.
 pub data Design { cams: List<Plan>, common: Common } where 1 <= cams.size <= most_cams

@@ -24,6 +24,16 @@ pub fn Setting.value_in(self, design: Design, cam: Size) -> Int {
 // Sets it as near to `wanted` as its range allows, though a delay wraps round. `cam` is the index
 // of the cam that it's for.
 pub fn Setting.set_in(self, edit design: Design, cam: Size, wanted: Int) {
+  require cam < design.cams.size
+  claim others_are_kept(old design, design, cam)
+  claim if self is :axle | :slope_limit {
+    identical(design.cams, old design.cams)
+  } else {
+    design.common == old design.common
+  }
+
+  claim if self == :delay { (design.cams[cam].delay - wanted) % 360 == 0 }
+
   number = wanted.clamp(@least, @most)
   match self {
     :base => design.cams[cam].base = number
@@ -63,6 +73,10 @@ pub fn Field.parse(self, text: Str) -> F64? {
 
 // Sets it as near to `number` as it can go.
 pub fn Field.set_in(self, edit design: Design, cam: Size, number: F64) {
+  require cam < design.cams.size
+  claim others_are_kept(old design, design, cam)
+  claim self is :setting(:axle | :slope_limit) or design.common == old design.common
+
   whole = number.round().to_int_clamped()
   edit motion = design.cams[cam].motion
   match self {
@@ -81,4 +95,9 @@ fn move_to_crank_angle(edit plan: Plan, index: Size, angle: Int) {
   round_the_turn = cut + (angle.floor_mod(360) - plan.delay - cut).floor_mod(360)
   wanted = if plan.delay == 0 { angle } else { round_the_turn }
   plan.motion.move(index, wanted, plan.motion.points[index].height)
+}
+
+spec fn others_are_kept(before: Design, after: Design, cam: Size) -> Bool {
+  after.cams.size == before.cams.size
+    and (every i in 0..before.cams.size { i == cam or identical(after.cams[i], before.cams[i]) })
 }

@@ -71,20 +71,17 @@ fn millimeters(micrometers: Int) -> Text { (F64(micrometers) / 1000.0).to_fixed(
 // How far along a row each cam's axle is, in whole millimeters from the first.
 fn places_in_row(templates: [Template]) -> List<Int> {
   claim result.size == templates.size
-
-  // Each outline is at least 5 mm to the right of all the earlier ones.
-  claim every later in 0..templates.size {
-    every earlier in 0..later {
-      every a in templates[earlier].corners {
-        every b in templates[later].corners {
-          result[earlier] * 1000 + a.x + 5_000 <= result[later] * 1000 + b.x
-        }
-      }
-    }
-  }
+  claim are_apart(templates, result)
 
   var places = List<Int>(), right = 0
   for index, template in templates {
+    invariant places.size == index and are_apart(templates, places)
+    invariant every earlier in 0..index {
+      every corner in templates[earlier].corners {
+        places[earlier] * 1000 + corner.x < right * 1000
+      }
+    }
+
     across = blank_for(template).across
     place = if index == 0 { 0 } else { right + margin - across.start }
     places.push(place)
@@ -92,6 +89,19 @@ fn places_in_row(templates: [Template]) -> List<Int> {
   }
 
   places
+}
+
+// Each outline that has a place is at least 5 mm to the right of all the earlier ones.
+spec fn are_apart(templates: [Template], places: [Int]) -> Bool {
+  every later in 0..places.size {
+    every earlier in 0..later {
+      every a in templates[earlier].corners {
+        every b in templates[later].corners {
+          places[earlier] * 1000 + a.x + 5_000 <= places[later] * 1000 + b.x
+        }
+      }
+    }
+  }
 }
 
 // A file for a laser cutter or a router, with the cams in a row and the cuts in red.

@@ -1,8 +1,8 @@
 // What the page has to know about every cam, whether or not it's the selected one.
-import ./cam { Cam }
-import ./checks { Finding, inspect }
+import ./cam { Cam, Step }
+import ./checks { Check, Finding, inspect }
 import ./sizing { runs_smoothly }
-import ./template { Offer, Refusal, offer }
+import ./template { Offer, Refusal, can_be_cut, offer }
 
 pub data Study { cam: Cam, findings: List<Finding>, offer: Offer }
 
@@ -17,6 +17,24 @@ pub table Standing | words: Str {
 pub fn Study.standing(self) -> Standing {
   if @offer is :refused(_) { return :refused }
   if runs_smoothly(@offer, @findings) { :smooth } else { :warned }
+}
+
+// A cam's tab is true to its checks.
+pub proof fn standing_is_right(cam: Cam) {
+  spec has_warning = any check: Check {
+    any step: Step { not check.passes_at(cam, step) }
+  }
+
+  claim if Study(cam) returns study {
+    study.standing()
+      == if not can_be_cut(cam) {
+        Standing.refused
+      } else if has_warning {
+        Standing.warned
+      } else {
+        Standing.smooth
+      }
+  }
 }
 
 pub data Obstacle { index: Size, reason: Refusal }
