@@ -1,5 +1,5 @@
 import test_tabs { BrowserTab, css, wait }
-import ./design { example }
+import ./design { Design, example }
 import ./helpers { all_four, several }
 import ./page_helpers {
   cam_tabs, dots, enter, on_graph, open_still, open_with, point, pull, saved_design, select_cam,
@@ -155,4 +155,77 @@ test "the selected cam can be removed from another tab" {
   first.focus("Copy link")
   expect selected_cam(first) == 3 and dots(first) == dots(second)
   expect saved_design(first).cams == all_four().cams[..3]
+}
+
+type Act = add | remove | select_next | set_delay | set_base | set_axle | lift_dot | undo | redo
+type Acts = List<Act> where it.size <= 10
+
+// One step of the model's history, and the cam that it altered, added or removed.
+data Entry { before: Design, after: Design, cam: Size? }
+
+test "whatever she does, the cams, the selection and the history agree with a plain list" (
+  acts: Acts,
+) {
+  set_time_limit(120s)
+  var design = several([(:bird, 0), (:bird, 0)]), selected = 0
+  var done = List<Entry>(), undone = List<Entry>()
+  tab = open_with(design)
+  for turn, act in acts {
+    var after = design, cam: Size? = selected
+    number = turn + 3
+    match act {
+      :add => if design.cams.size < 4 {
+        tab.click("Add cam")
+        after.cams.push(design.cams[selected])
+        (selected, cam) = (design.cams.size, design.cams.size)
+      }
+      :remove => if design.cams.size > 1 {
+        tab.click("Remove cam")
+        _ = after.cams.remove(selected)
+      }
+      :select_next => {
+        selected = (selected + 1) % design.cams.size
+        select_cam(tab, selected + 1)
+      }
+      :set_delay => {
+        enter(tab, "Delay", "{-number}")
+        after.cams[selected].delay = 360 - number
+      }
+      :set_base => {
+        enter(tab, "Base radius", "{number + 30}")
+        after.cams[selected].base = number + 30
+      }
+      :set_axle => {
+        enter(tab, "Axle diameter", "{number}")
+        (after.common.axle, cam) = (number, none)
+      }
+      :lift_dot => {
+        tab.press_in(css("#point-1"), "up")
+        edit motion = after.cams[selected].motion
+        motion.move(1, 55, motion.points[1].height + 0.5)
+      }
+      :undo => if done.pop() is some(entry) {
+        tab.click("Undo")
+        (design, after, selected) = (entry.before, entry.before, entry.cam else selected)
+        undone.push(entry)
+      }
+      :redo => if undone.pop() is some(entry) {
+        tab.click("Redo")
+        (design, after, selected) = (entry.after, entry.after, entry.cam else selected)
+        done.push(entry)
+      }
+    }
+
+    if after != design {
+      done.push(Entry { before: design, after, cam })
+      undone.clear()
+      design = after
+    }
+
+    selected = min(selected, design.cams.size - 1)
+    expect saved_design(tab) == design and selected_cam(tab) == selected + 1
+    expect tab.value("Delay") == "{design.cams[selected].delay}"
+  }
+
+  expect tab.is_disabled("Undo") == done.is_empty() and tab.is_disabled("Redo") == undone.is_empty()
 }

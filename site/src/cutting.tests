@@ -1,9 +1,9 @@
-import test_tabs { BrowserTab, css, role }
+import test_tabs { BrowserTab, css, role, wait }
 import vectors { Vec2, vec2 }
 import ./cam { Rig }
 import ./design { example }
 import ./helpers { all_four, several, at_base, one_cam, motion_of, narrow_lobe, necked_lobe }
-import ./page_helpers { drawn_points, enter, number_in, open_still, open_with }
+import ./page_helpers { drawn_points, enter, number_in, open_still, open_with, select_cam }
 
 with test_tabs
 
@@ -343,4 +343,16 @@ test "there's no template unless every cam can be cut, and the page names the fi
   tab = open_with(design)
   expect tab.is_visible("It runs smoothly.") and tab.is_disabled("Cutting template")
   expect tab.texts(css(".alert")) == ["Cam 2 has no template, since a peak is too sharp."]
+}
+
+test "an open template follows another tab's cams, and closes if any of them is spoiled" {
+  (first, second) = (open_with(all_four()), open_still())
+  first.click("Cutting template")
+  select_cam(second, 4)
+  second.click("Remove cam")
+  wait(1s)
+  expect first.texts(css(".title")) == ["Cam 1 of 3", "Cam 2 of 3", "Cam 3 of 3"]
+  enter(second, "Base radius", "1")
+  wait(1s)
+  expect not first.is_visible(role(:dialog)) and first.is_disabled("Cutting template")
 }
