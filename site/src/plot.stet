@@ -64,18 +64,20 @@ view CurveNumbers() {
   for index, (angle, height) in @summits key index {
     if index == workshop.selected { continue }
 
-    // A copy has its summit in the same place, so their numbers go side by side.
-    before = List.filled_by(index, i => i).count(earlier => {
-      earlier != workshop.selected
-        and (@summits[earlier].0 - angle).abs() < 12.0
-        and (@summits[earlier].1 - height).abs() < 2.0
+    // A copy has its summit in the same place, so their numbers go side by side. They run to the
+    // left, since a pause at the summit has its label on the right.
+    after = List.filled_by(@summits.size, i => i).count(later => {
+      later > index
+        and later != workshop.selected
+        and (@summits[later].0 - angle).abs() < 12.0
+        and (@summits[later].1 - height).abs() < 2.0
     })
 
     <span
       class="curve-number"
       style.left="{across(angle)}%"
       style.bottom="{up(height)}%"
-      style.--before={before}
+      style.--after={after}
     >
       "{index + 1}"
     </span>

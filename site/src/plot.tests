@@ -1,5 +1,6 @@
 import test_tabs { css }
-import ./helpers { several }
+import ./cam { Rig }
+import ./helpers { motion_of, one_cam, several }
 import ./page_helpers { drawn_points, enter, open_still, open_with, pull, saved_design, select_cam }
 
 with test_tabs
@@ -40,7 +41,7 @@ test "another cam's curve lies behind, with its number, just as it's drawn when 
   (bird, rabbit) = (drawn_points(tab, ".curve"), drawn_points(tab, ".other"))
   expect rabbit[130] == (65.0, 20.0) and tab.texts(css(".curve-number")) == ["2"]
   (plot, number) = (tab.bounding_box(css(".plot")), tab.bounding_box(css(".curve-number")))
-  expect (number.x + number.width / 2.0).is_near(plot.x + plot.width * 65.0 / 360.0, 1.0)
+  expect (number.x + number.width).is_near(plot.x + plot.width * 65.0 / 360.0, 1.0)
   select_cam(tab, 2)
   expect drawn_points(tab, ".curve") == rabbit and drawn_points(tab, ".other") == bird
   expect tab.texts(css(".curve-number")) == ["1"]
@@ -55,11 +56,15 @@ test "a drag on another cam's curve adds a dot to the selected one" {
   expect cams[0].motion.points.size == 6 and cams[1] == design.cams[1]
 }
 
-test "the numbers of cams that are alike don't hide each other, or go under a dot" {
-  tab = open_with(several([(:bird, 0), (:bird, 0), (:bird, 0), (:bird, 0)]))
+test "the numbers of cams that are alike don't hide each other, a dot or a pause's label" {
+  tab = open_with(one_cam(motion_of([(0, 0.0), (150, 20.0), (200, 20.0)]), Rig {}, 40))
+  for _ in 0..3 { tab.click("Add cam") }
   select_cam(tab, 2)
   tab.resize(340, 800)
   expect tab.texts(css(".curve-number")) == ["1", "3", "4"]
-  boxes = tab.bounding_boxes(css(".curve-number, #point-1"))
-  for i, box in boxes { expect not boxes[..i].any(other => other.overlaps(box)) }
+  numbers = tab.bounding_boxes(css(".curve-number"))
+  others = tab.bounding_boxes(css("#point-1, .pause-label"))
+  for i, box in numbers {
+    expect not (others + numbers[..i]).any(other => other.overlaps(box))
+  }
 }
