@@ -21,6 +21,7 @@ from it has been cut in wood yet.
 - The largest base radius is 150 mm. A motion that needs more gets no suggestion.
 - A browser that's killed may lose the last minute's work, and a reload loses a number that's still
   being typed.
+- **Remove cam** doesn't ask first. Undo brings the cam back, but not after a reload.
 
 ## Using it
 
@@ -61,6 +62,9 @@ warnings or can't be cut.
   one away, unless it's alone, and selects the one that takes its number, or else the last.
 - With several cams, a toy replaces only the selected cam's figure, motion, roller and base radius,
   and asks first if those have been changed. With one cam it replaces everything, even the delay.
+- The picture shows the toy from the side, with every figure, and under that the selected cam face on.
+  In the side view only the lifts are to scale. On the graph, each other curve has its number at its
+  highest point.
 - Undo and Redo select the cam that they alter or bring back, or the first such if they undo a link.
   For a shared setting they leave the selection alone. Selecting isn't a step, and isn't saved.
 - There's a template only if every cam can be cut. Otherwise the page names the first that can't.
@@ -99,12 +103,18 @@ The checks are about shape alone, and know nothing of friction, weight or speed.
 ## The rules, and what's proved
 
 A motion's curve is worked out in whole nanometers. A cam keeps it as a *lift* in floats for each
-half degree, and the outline, the checks and the animation are all made from those.
+half degree of the crank, and the outline, the checks and the animation are all made from those. So
+all that's said below of a cam holds for each one, at any delay.
 
 **The motion closes exactly after one turn.** It's proved that the curve ends at the height and the
 speed that it starts with, and that neither jumps where two stretches of it join. "Exactly" means
-equal. It's also proved that each of the cam's lifts is the curve's height at that angle, and that
-at 0° the cam has the height, the speed and the arriving acceleration that the turn ends with.
+equal. It's also proved that at its delay, the cam has the height, the speed and the arriving
+acceleration that the turn ends with.
+
+**With the 0° marks in line, every cam lifts its roller as the graph shows.** It's proved that at each
+sampled crank angle, the height that's given to the graph is the curve's at that angle minus the
+delay, and that the cam's lift is the same height, measured from the lowest dot. Where the dots, the
+pauses and the marks are drawn is only tested.
 
 **Pauses stay perfectly level.** It's proved that at every sampled angle between two neighboring
 dots of one height, the rod is at that height with no speed or acceleration. From one of those dots
@@ -117,8 +127,26 @@ measured from the lowest dot, and that none is below zero. At that dot the cam h
 roller's edge is at the base radius, to a billionth of a millimeter.
 
 Those proofs stop at the lifts and slopes. Turning them into an outline is only tested. The tests
-lower a roller onto the outlines of generated designs, and expect it to rest within 0.01 mm of the
-height that was drawn.
+lower a roller onto the outlines of generated designs at generated delays, also as they're read back
+from the SVG, and expect it to rest within 0.01 mm of the height that was drawn.
+
+**A delay changes no reading.** It's proved that each check has the very same reading, that many
+degrees later. That the suggestion stays the same is only tested. A delayed outline is rounded to
+micrometers afresh, and it's those corners that are checked, so a lobe that's within about a
+micrometer of its limit could pass at one delay and fail at another.
+
+**Changing one cam never changes another,** except through the three shared settings. A cam is worked
+out from its own choices and those settings alone. It's proved that a number that's typed or slid
+for one cam leaves the others as they were, and the shared settings too unless it's one of them, and
+that adding or removing a cam keeps the rest in order. That the page sends each change to the
+selected cam is only tested, and so are drags, keys, toys and Undo. axle.tests compares generated
+sessions with a plain list.
+
+**There's a template only if every cam can be cut.** It's proved that a design's templates can be
+made just when every cam can be cut, and that each has its own cam's corners. It's also proved that
+the cam that's found to be in the way is the first, that a tab's standing agrees with its cam's
+checks, and that the places that are worked out for the SVG keep the outlines 5 mm apart. That the
+page shows those answers, and that the file uses those places, is only tested.
 
 **The suggested size is the smallest that works.** It's proved that the suggestion passes every
 check at every sampled angle with an outline that neither crosses itself nor has a lobe that's too
@@ -139,8 +167,8 @@ before it's offered, in the whole micrometers that are printed. It's proved that
 made without passing that check, and that the check only passes if no two edges share a point, other
 than neighbors. That it doesn't refuse a good outline is only tested. It's also proved that the
 outline lies inside the area that's split into sheets, and the compiler checks that a file can only
-be downloaded through the function that takes a template. That the file and the printed sheets show
-that template's corners, and the hole that was checked, is only tested.
+be downloaded through the function that takes a design's templates. That the file and the printed
+sheets show those templates' corners, and the hole that was checked, is only tested.
 
 **A cam whose lobe is too thin is never offered as a template, or suggested.** It's proved that no
 template has such a pair of corners, and that the search finds a pair just when there is one, and
@@ -162,8 +190,8 @@ a dot moves to and the snapping are only tested.
 
 Everything else on the screen is only tested: dragging, typing, the keys, the drawings and their
 marks, the wording, undo, saving, links and the downloaded file. So is printing. test/printing.py
-prints templates of one, two and four sheets to PDF on A4, Letter and A2, and expects one sheet on
-each page, at its true size.
+prints one cam on one, two and four sheets, and four cams on four and seven, to PDF on A4, Letter and
+A2. It expects one sheet on each page, at its true size.
 
 ## The code
 
@@ -171,10 +199,13 @@ It's all in site/src, with each file's tests beside it.
 
 | | |
 |-|-|
-| The rules, with no vars or views | `stretch` and `motion` are the curve, `cam` is the geometry, `checks` and `sizing` judge it, and `polygon`, `necks`, `template` and `paper` make the template. `design`, `drag`, `fields` and `wording` serve the page. |
-| The state | `workshop` has the design, its history and what's being typed, `shaping` the editing, `crank` the motor and `sharing` the links. |
-| The views | `app`, `stage`, `figures`, `editor`, `entry`, `plot`, `report`, `parts`, `examples`, `cutting` and `sheet`. |
+| The rules, with no vars or views | `stretch` and `motion` are the curve, `cam` is the geometry, `checks`, `sizing` and `study` judge it, and `polygon`, `necks`, `template`, `kit`, `marks` and `paper` make the templates. `design`, `drag`, `fields` and `wording` serve the page. |
+| The state | `workshop` has the design, its history, the selected cam and what's being typed, `shaping` the editing, `crank` the motor and `sharing` the links. |
+| The views | `app`, `stage`, `lineup`, `figures`, `axle`, `editor`, `entry`, `plot`, `report`, `parts`, `examples`, `cutting` and `sheet`. |
 
-The page uses Stet's look, icons, dialog, toasts, tooltips, shortcuts and undo. It leaves out
+The page uses Stet's look, icons, dialog, tabs, toasts, tooltips, shortcuts and undo. It leaves out
 extra/zoomable, since a drag on the toy turns its crank, a drag on the graph moves a dot, and the
 template is meant to be read on paper.
+
+A drag works out only the selected cam again, unless it's on a shared setting. In Chromium, a move of
+a dot takes about 5 ms with one cam, and 6 ms with four.
