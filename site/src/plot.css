@@ -17,7 +17,7 @@ path { fill: none; vector-effect: non-scaling-stroke }
 .beside { right: calc(100% + 0.75rem); translate: 0 50% }
 
 .curve-number {
-  translate: calc(var(--after) * -0.75rem - 100%) -0.6rem;
+  translate: calc(var(--after) * -0.75rem - 100% - 4px) -0.6rem;
   color: var(--muted-foreground);
   font-size: 0.8rem;
   font-weight: 600;

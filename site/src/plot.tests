@@ -41,7 +41,7 @@ test "another cam's curve lies behind, with its number, just as it's drawn when 
   (bird, rabbit) = (drawn_points(tab, ".curve"), drawn_points(tab, ".other"))
   expect rabbit[130] == (65.0, 20.0) and tab.texts(css(".curve-number")) == ["2"]
   (plot, number) = (tab.bounding_box(css(".plot")), tab.bounding_box(css(".curve-number")))
-  expect (number.x + number.width).is_near(plot.x + plot.width * 65.0 / 360.0, 1.0)
+  expect (number.x + number.width + 4.0).is_near(plot.x + plot.width * 65.0 / 360.0, 1.0)
   select_cam(tab, 2)
   expect drawn_points(tab, ".curve") == rabbit and drawn_points(tab, ".other") == bird
   expect tab.texts(css(".curve-number")) == ["1"]
