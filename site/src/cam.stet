@@ -178,6 +178,7 @@ pub proof fn stays_outside_base(
 ) {
   claim Cam(motion, rig, base, delay: delay).lift(step) >= 0.0
 
+  // The curve never dips under its lowest point, which is what lifts are measured from.
   stays_in_range(motion, motion_step(step, delay))
   keeps_its_sign(motion.leaving(motion_step(step, delay)).height - nanometers(motion.lowest()))
 }
@@ -194,7 +195,6 @@ pub proof fn rests_on_base(motion: Motion, rig: Rig, base: BaseRadius, delay: De
   claim cam.gradient(step) == 0.0
 
   rests_at_lowest(motion, index)
-  lifts_as_drawn(motion, rig, base, delay, step)
   has_no_slope(motion, rig, base, delay, step)
   zero_stays_zero(motion.leaving(motion.start_step(index)).height - nanometers(motion.lowest()))
   is_on_base(Cam(motion, rig, base, delay: delay), step)
