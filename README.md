@@ -34,7 +34,7 @@ from it has been cut in wood yet.
    Press a check to turn the crank to its worst place, or drag round the axle to crank by hand.
 4. For another moving part, press **Add cam**, and set its **Delay**.
 5. Press **Cutting template** to print at true size, or to download an SVG. A large cam is spread
-   over several sheets of A4 or Letter.
+   over several sheets of A4 or Letter. For a laser or a router, type its **Cut width** first.
 
 A template shows its cam as it stands with the crank at 0°, and has a 0° mark straight above the
 hole. With several cams, it has the cam's number too. Both are within 4 mm of the hole, so they're on
@@ -78,6 +78,27 @@ crank's, so the first dot stands at the delay. The others can go past either end
 come in at the other. A typed angle wraps round too, and one that's out of a dot's reach puts it at
 the limit that's nearer round the turn. With no delay, the first dot is at both ends and nothing can
 pass it, so a typed angle is just held between the dot's neighbors.
+
+## The width of the cut
+
+**Cut width** is from 0 to 10 mm, and starts at 0. A typed number is rounded to hundredths, with a
+half going up, and held in that range. It takes effect on Enter, on leaving the field, on
+**Download SVG** and on closing the dialog. The SVG's red lines then show the middle of the cut.
+
+- Each outline lies half the width outside its cam's edge, measured square to the edge.
+- Each hole's diameter is smaller by the whole width. If the cut is as wide as the axle or wider, the
+  hole is a blue circle at its true size, and the dialog and the description say to drill it by hand.
+- The marks, the arrows and the numbers keep their places on the cams, and the description gives the
+  finished sizes. With a width above 0, it and the dialog say what width is allowed for.
+- Where a hollow is too tight for the cut, the red line turns at the last place that the cut fits,
+  so it neither crosses itself nor takes wood from the cam. That leaves some wood in the hollow. Only
+  the dialog says so, since the SVG gives no warning that the printed sheet doesn't.
+- The cams move apart to make room, so it's the red outlines that are at least 5 mm apart.
+
+The width belongs to the machine. One serves all the cams, and the browser keeps it for all its tabs,
+apart from the design. Links don't carry it, and Undo and the toys leave it alone. If what's saved
+can't be read, it's 0. It never changes the printed sheets, the checks or the suggestion, and with a
+width of 0 the SVG is exactly what it was before there was a width.
 
 ## The checks
 
