@@ -1,8 +1,9 @@
 import html
+import sha256
 import vectors { Vec2, vec2 }
 import ./cam { AxleDiameter, BaseRadius, Cam, Delay, Rig }
 import ./design { Common, Plan, Toy, example }
-import ./helpers { all_four, motion_of, motion_through, one_cam, resting_height, several }
+import ./helpers { all_four, at_base, motion_of, motion_through, one_cam, resting_height, several }
 import ./kit { kit_for }
 import ./motion { Height, Point }
 import ./page_helpers { points_in }
@@ -206,4 +207,13 @@ test "round any axle, each number is on the wood, and clear of the hole, the mar
       expect hole + 0.5 < point.length() < hole + 3.8 and point.x < -1.0 and point.y < -1.0
     }
   }
+}
+
+// These are the digests of files that were written before there was a cut width.
+test "with no cut width, the file is what it always was, character for character" {
+  (design, digest) = each(
+    (at_base(:bird, 18), "2222eff2ccf6b8d272e25e3129aa4542e1161e53988b93dbd3c7159d3135a29e"),
+    (all_four(), "bbee2600e16dd96908b467558c9c8d86c4caec5d70646b1d6b3f24b800f901cc"),
+  )
+  expect codec.hex(sha256.sha256(file_for(design))) == digest
 }
