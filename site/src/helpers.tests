@@ -80,3 +80,17 @@ pub fn resting_height(outline: [Vec2<F64>], degrees: F64, radius: F64) -> F64 {
 
   highest
 }
+
+// How far a point is from the nearest place on a closed outline.
+pub fn distance_to(outline: [Vec2<F64>], point: Vec2<F64>) -> F64 {
+  var least = F64.infinity(), from = outline[outline.size - 1]
+  for to in outline {
+    (side_x, side_y, x, y) = (to.x - from.x, to.y - from.y, point.x - from.x, point.y - from.y)
+    part = ((x * side_x + y * side_y) / (side_x * side_x + side_y * side_y)).clamp(0.0, 1.0)
+    (gap_x, gap_y) = (x - part * side_x, y - part * side_y)
+    least = min(least, gap_x * gap_x + gap_y * gap_y)
+    from = to
+  }
+
+  least.sqrt()
+}

@@ -19,6 +19,13 @@ pub spec fn never_meets_itself(corners: [Corner]) -> Bool {
 pub fn is_simple(corners: [Corner]) -> Bool {
   claim result == never_meets_itself(corners)
 
+  first_meeting(corners) is none
+}
+
+// The indexes of two edges that have a point in common, though they aren't next to each other.
+pub fn first_meeting(corners: [Corner]) -> (Size, Size)? {
+  claim (result is none) == never_meets_itself(corners)
+
   // This runs at each move of a drag, and most pairs of edges are told apart by x alone.
   lefts = List.filled_by(corners.size, i => min(edge(corners, i).from.x, edge(corners, i).to.x))
   rights = List.filled_by(corners.size, i => max(edge(corners, i).from.x, edge(corners, i).to.x))
@@ -27,11 +34,11 @@ pub fn is_simple(corners: [Corner]) -> Bool {
     for earlier in 0..later {
       if rights[earlier] < left or right < lefts[earlier] { continue }
       if are_neighbors(earlier, later, corners.size) { continue }
-      if not are_apart(edge(corners, earlier), last) { return false }
+      if not are_apart(edge(corners, earlier), last) { return (earlier, later) }
     }
   }
 
-  true
+  none
 }
 
 fn edge(corners: [Corner], index: Size) -> Edge {
