@@ -47,7 +47,7 @@ pub view TemplateDialog() {
 pub fn download(kit: Kit) {
   bases = kit.design.cams.map(plan => "{plan.base}").join("-")
   name = "{if kit.design.has_several() { "cams" } else { "cam" }}-{bases}mm.svg"
-  Files.download(File([paper.cutting_file(kit)], name, type: "image/svg+xml"))
+  Files.download(File([paper.cutting_file(kit, 0.0)], name, type: "image/svg+xml"))
 }
 
 view Instructions(kit: Kit) {
@@ -117,7 +117,7 @@ view StepsForSeveral(kit: Kit) {
 }
 
 view Plywood(template: Template) {
-  live blank = paper.blank_for(template)
+  live blank = paper.blank_for(template.corners)
 
   <strong>"{@blank.across.length} × {@blank.down.length} mm"</strong>
 }

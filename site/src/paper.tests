@@ -3,7 +3,9 @@ import sha256
 import vectors { Vec2, vec2 }
 import ./cam { AxleDiameter, BaseRadius, Cam, Delay, Rig }
 import ./design { Common, Plan, Toy, example }
-import ./helpers { all_four, at_base, motion_of, motion_through, one_cam, resting_height, several }
+import ./helpers {
+  all_four, at_base, distance_to, motion_of, motion_through, one_cam, resting_height, several,
+}
 import ./kit { kit_for }
 import ./motion { Height, Point }
 import ./page_helpers { points_in }
@@ -16,10 +18,12 @@ fn disc(radius: BaseRadius) -> Template {
   template
 }
 
-fn file_for(design: Design) -> Text { cutting_file(kit_for(design) else panic("refused")) }
+fn file_for(design: Design, cut_width: CutWidth = 0.0) -> Text {
+  cutting_file(kit_for(design) else panic("refused"), cut_width)
+}
 
 test "a small cam is in the middle of one sheet" {
-  expect blank_for(disc(20)).across == Span { start: -21, length: 42 }
+  expect blank_for(disc(20).corners).across == Span { start: -21, length: 42 }
   expect sheets_for(disc(20)).across == Span { start: -90, length: 180 }
   expect sheets_for(disc(20)).down == Span { start: -95, length: 190 }
 }
@@ -54,7 +58,7 @@ test "a length is written without losing a micrometer" (length: Micrometers) {
 
 test "the path is the very corners that were checked, in their order, and it's closed" {
   template = template_for(each(Toy.all))
-  words = path_of(template).words().list()
+  words = path_of(template.corners).words().list()
   expect words.first() == "M" and words.last() == "Z"
   written = words[1..words.size - 1].map(word => {
     (x, y) = word.cut(',')
@@ -88,7 +92,8 @@ fn shapes_in(file: Str) -> List<(Text, Text, Text)> {
 test "only the outline and the hole are red, and all else that's drawn is blue" {
   template = template_for(:hammer)
   shapes = shapes_in(file_for(example(:hammer)))
-  expect shapes[0] == ("path", "red", path_of(template)) and shapes[1] == ("circle", "red", "3")
+  expect shapes[0] == ("path", "red", path_of(template.corners))
+    and shapes[1] == ("circle", "red", "3")
   expect shapes.size == 4 and shapes[2..].all(((_, color, _)) => color == "blue")
 }
 
@@ -216,4 +221,92 @@ test "with no cut width, the file is what it always was, character for character
     (all_four(), "bbee2600e16dd96908b467558c9c8d86c4caec5d70646b1d6b3f24b800f901cc"),
   )
   expect codec.hex(sha256.sha256(file_for(design))) == digest
+}
+
+// `wanted` has each outline's least and greatest distance from its axle.
+fn expect_reaches(file: Str, wanted: [(F64, F64)]) {
+  outlines = outlines_in(file)
+  expect outlines.size == wanted.size
+  for i, (nearest, farthest) in wanted {
+    reaches = outlines[i].map(point => point.length()).sorted()
+    expect reaches[0].is_near(nearest, 0.002) and reaches[reaches.size - 1].is_near(farthest, 0.002)
+  }
+}
+
+fn holes_in(file: Str) -> List<Text> {
+  shapes_in(file).filter(shape => shape.0 == "circle").map(((_, color, r)) => "{color} {r}")
+}
+
+test "a laser's cut is allowed for outside the edge and inside the hole" {
+  file = file_for(example(:bird), cut_width: 0.2)
+  expect_reaches(file, [(22.1, 34.1)])
+  expect holes_in(file) == ["red 2.9"]
+  expect file.contains("The red lines allow for a cut 0.2 mm wide. Cut along their middle.</desc>")
+  expect file.contains("Base radius 22 mm") and file.contains("Axle diameter 6 mm")
+
+  // The pause runs from 220° to 360°, and the outline goes round counterclockwise from the top.
+  pause =
+    outlines_in(file)[0].filter(point => { -140.0 < (-point.x).atan2(-point.y).to_degrees() < 0.0 })
+
+  expect pause.size > 270 and pause.all(point => point.length().is_near(22.1, 0.002))
+}
+
+test "a router's cut is measured square to the edge, even on the steep sides of the pecks" {
+  file = file_for(example(:bird), cut_width: 3.0)
+  expect_reaches(file, [(23.5, 35.5)])
+  expect holes_in(file) == ["red 1.5"]
+  printed = vectors_in(path_of(template_for(:bird).corners))
+  expect outlines_in(file)[0].all(point => distance_to(printed, point).is_near(1.5, 0.002))
+}
+
+test "a hole that's no wider than the cut is blue at its true size, and is to be drilled" {
+  (axle, width, hole) = each(
+    (AxleDiameter(6), CutWidth(5.99), "red 0.005"),
+    (AxleDiameter(6), CutWidth(6.0), "blue 3"),
+    (AxleDiameter(7), CutWidth(10.0), "blue 3.5"),
+    (AxleDiameter(8), CutWidth(6.0), "red 1"),
+  )
+
+  var design = several([(:bird, 0), (:bird, 90)])
+  design.common.axle = axle
+  file = file_for(design, cut_width: width)
+  expect_reaches(file, List.filled(2, (22.0 + F64(width) / 2.0, 34.0 + F64(width) / 2.0)))
+  expect holes_in(file) == [hole, hole]
+  expect file.contains("Drill the {axle} mm hole by hand.") == hole.starts_with("blue")
+}
+
+test "one width serves every cam, and leaves its mark, its arrow and its number alone" {
+  design = several([(:bird, 0), (:boat, 90)])
+  file = file_for(design, cut_width: 0.15)
+  expect_reaches(file, [(22.075, 34.075), (18.075, 34.075)])
+  expect holes_in(file) == ["red 2.925", "red 2.925"]
+  for width in [CutWidth(0.15), 10.0] {
+    expect engraving_in(file_for(design, cut_width: width)) == engraving_in(file_for(design))
+  }
+}
+
+fn engraving_in(file: Str) -> List<(Text, Text, Text)> {
+  shapes_in(file).filter(((kind, color, _)) => kind == "path" and color == "blue")
+}
+
+test "a cam that would jam keeps its warning, whatever the cut" {
+  file = file_for(at_base(:bird, 18), cut_width: 0.2)
+  expect_reaches(file, [(18.1, 30.1)])
+  expect file.contains("Warning: Would jam at 16°–32°, 78°–94°, 126°–142° and 188°–204°")
+}
+
+test "even the widest cut stays inside the file, and the red outlines stay apart" {
+  var design = all_four()
+  design.cams[each(0..4)].base = each(40, 150)
+  file = file_for(design, cut_width: 10.0)
+  [x, y, width, height] = numbers_in(file, "svg", "viewbox")[0] else panic("no view box")
+  var right = x
+  for i, outline in outlines_in(file) {
+    place = numbers_in(file, "g", "transform")[i][0]
+    expect outline.all(point => right + 5.0 < place + point.x)
+    expect outline.all(point => y + 5.0 < point.y < y + height - 5.0)
+    right = outline.map(point => place + point.x).max() else panic("no outline")
+  }
+
+  expect right + 5.0 < x + width
 }

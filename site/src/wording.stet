@@ -1,7 +1,8 @@
 // How a design and the checks' findings are put into words.
-import ./cam { Rig }
+import ./cam { AxleDiameter, Rig }
 import ./checks { Check, Finding, Zone, failures, inspect }
 import ./design { Design, Plan }
+import ./kerf { CutWidth }
 import ./stretch { steps_per_degree }
 import ./study { Obstacle }
 import ./template { Refusal }
@@ -79,6 +80,14 @@ fn span(zone: Zone) -> Text {
 
 pub const gluing =
   "Glue the cams onto the axle in order, all facing the same way, with their 0° marks in line."
+
+// What the dialog and the file both say of the cut's width, which is nothing if it's 0.
+pub fn allowance(axle: AxleDiameter, width: CutWidth) -> List<Text> {
+  if width == 0.0 { return [] }
+  allowed = "The red lines allow for a cut {kerf.written(width)} mm wide. Cut along their middle."
+  if kerf.hole_radius(axle, width) is not none { return [allowed] }
+  [allowed, "Drill the {axle} mm hole by hand."]
+}
 
 // What a template says of its cam. The printed sheet and the file both take it from here.
 pub data Caption { title: Text, sizes: Text, warnings: List<Text>, turning: Text }
