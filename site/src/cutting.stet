@@ -3,6 +3,8 @@ import browser
 import icons { Icon }
 import widgets/dialog
 import ./checks { failures }
+import ./cutter
+import ./entry { NumberInput }
 import ./kit { Kit, kit_for }
 import ./paper { Area }
 import ./sheet { Sheets }
@@ -19,12 +21,17 @@ live kit = kit_for(workshop.design)
 task close_when_refused {
   run while @is_open and workshop.obstacle is not none
 
-  @is_open = false
+  close_dialog()
 }
 
 fn open_dialog() {
   workshop.finish_typing()
   @is_open = true
+}
+
+fn close_dialog() {
+  cutter.finish_typing()
+  @is_open = false
 }
 
 pub view TemplateButton() {
@@ -35,7 +42,7 @@ pub view TemplateButton() {
 
 pub view TemplateDialog() {
   if @is_open and @kit is some(kit) {
-    <dialog.Dialog class="cutting" aria-labelledby="cutting-title" on.close={@is_open = false}>
+    <dialog.Dialog class="cutting" aria-labelledby="cutting-title" on.close={close_dialog()}>
       <div class="layout">
         <Sheets kit={kit}/>
         <Instructions kit={kit}/>
@@ -45,9 +52,10 @@ pub view TemplateDialog() {
 }
 
 pub fn download(kit: Kit) {
+  cutter.finish_typing()
   bases = kit.design.cams.map(plan => "{plan.base}").join("-")
   name = "{if kit.design.has_several() { "cams" } else { "cam" }}-{bases}mm.svg"
-  Files.download(File([paper.cutting_file(kit, 0.0)], name, type: "image/svg+xml"))
+  Files.download(File([paper.cutting_file(kit, cutter.width)], name, type: "image/svg+xml"))
 }
 
 view Instructions(kit: Kit) {
@@ -78,13 +86,34 @@ view Instructions(kit: Kit) {
       <button class="primary" autofocus on.click={Window.print()}>
         <Icon name={icons.printer}/>"Print"
       </button>
-      <button on.click={download(kit)}><Icon name={icons.download}/>"Download SVG"</button>
-      <button class="ghost" on.click={@is_open = false}>"Close"</button>
+      <button class="ghost" on.click={close_dialog()}>"Close"</button>
     </div>
-    <small class="muted">
-      "The SVG is for a laser cutter or a router. It doesn't allow for the width of the cut."
-    </small>
+    <ForMachine kit={kit}/>
   </div>
+}
+
+view ForMachine(kit: Kit) {
+  live allowance = if cutter.width == 0.0 {
+    "It doesn't allow for the width of the cut."
+  } else {
+    wording.allowance(kit.design.common.axle, cutter.width).join(" ")
+  }
+
+  <div class="row machine">
+    <button on.click={download(kit)}><Icon name={icons.download}/>"Download SVG"</button>
+    <label>
+      {cutter.label}
+      <NumberInput
+        label={cutter.label}
+        unit="mm"
+        text={cutter.shown}
+        takes_fractions
+        on.typing={cutter.type_in(value)}
+        on.finish={cutter.finish_typing()}
+      />
+    </label>
+  </div>
+  <small class="muted">"The SVG is for a laser cutter or a router. {@allowance}"</small>
 }
 
 view StepsForOne(kit: Kit) {

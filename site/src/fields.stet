@@ -66,8 +66,10 @@ pub fn Field.unit(self) -> Str {
 // A part's size isn't rounded, since the cam would then be cut for a part that she hasn't got.
 pub fn Field.takes_fractions(self) -> Bool { self is not :setting(_) }
 
+pub fn parse_number(text: Str) -> F64? { text.trim().replace(",", ".").to_float() }
+
 pub fn Field.parse(self, text: Str) -> F64? {
-  number = try text.trim().replace(",", ".").to_float()
+  number = try parse_number(text)
   if @takes_fractions() or number == number.round() { number } else { none }
 }
 

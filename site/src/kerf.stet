@@ -6,11 +6,16 @@ pub type Hundredths = Decimal(2)
 // It's in millimeters.
 pub type CutWidth = Hundredths where 0.0 <= it <= 10.0
 
+pub fn nearest_width(millimeters: F64) -> CutWidth {
+  rounded = Hundredths.from_float(millimeters.clamp(0.0, 10.0), :half_up)
+  rounded else panic("that isn't a number")
+}
+
 // How far the cut reaches to either side of its middle, in micrometers.
 pub fn half_of(width: CutWidth) -> Int { width.units * 5 }
 
-// The radius of the circle that cuts the axle's hole, in micrometers. There's none if the cut is too
-// wide, and the hole has to be drilled.
+// The radius of the circle that cuts the axle's hole, in micrometers. There's none if the cut is
+// too wide, and the hole has to be drilled.
 pub fn hole_radius(axle: AxleDiameter, width: CutWidth) -> Int? {
   claim (result is none) == (width >= Hundredths(axle))
   claim if result is some(radius) { radius > 0 and 2 * radius + width.units * 10 == axle * 1000 }

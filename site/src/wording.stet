@@ -78,6 +78,10 @@ fn span(zone: Zone) -> Text {
   if from == to { "{from}°" } else { "{from}°–{to}°" }
 }
 
+pub fn not_taken(label: Str, wanted: Str) -> Text {
+  "{label} has to be {wanted}, so it's been left as it was."
+}
+
 pub const gluing =
   "Glue the cams onto the axle in order, all facing the same way, with their 0° marks in line."
 

@@ -7,6 +7,7 @@ import ./design { Design, Plan, Toy, example }
 import ./fields { Field }
 import ./sizing
 import ./study { Study, first_obstacle }
+import ./wording
 
 live saved = storage.slot("design", example(:bird), on.outside_change: forget_history())
 
@@ -146,7 +147,7 @@ pub fn finish_typing() {
   (field, text) = @typing.take() else return
   number = field.parse(text) else {
     wanted = if field.takes_fractions() { "a number" } else { "a whole number" }
-    toasts.show("{field.label()} has to be {wanted}, so it's been left as it was.")
+    toasts.show(wording.not_taken(field.label(), wanted))
     return
   }
 

@@ -1,0 +1,32 @@
+// The maker's laser or router. It's kept apart from the design, so links, Undo and the toys can't
+// reach it.
+import json { Json }
+import storage
+import widgets/toasts
+import ./fields { parse_number }
+import ./kerf { CutWidth }
+import ./wording
+
+pub const label = "Cut width"
+
+data Cutter { cut_width: CutWidth = 0.0 }
+Cutter is Json
+
+live saved = storage.slot("cutter", Cutter {})
+
+var typing: Text? = none
+
+pub live width = @saved.value.cut_width
+pub live shown = @typing else kerf.written(@width)
+
+pub fn type_in(text: Str) { @typing = text }
+
+pub fn finish_typing() {
+  text = @typing.take() else return
+  number = parse_number(text) else {
+    toasts.show(wording.not_taken(label, "a number"))
+    return
+  }
+
+  @saved.set(Cutter { cut_width: kerf.nearest_width(number) })
+}
