@@ -1,6 +1,6 @@
 import test_tabs { BrowserTab, css, open_tab, role, wait }
 import ./design { Design, example }
-import ./helpers { at_base, several }
+import ./helpers { at_base, motion_of, several }
 import ./kit { kit_for }
 import ./page_helpers { enter, open_still, open_with, saved_design }
 import ./paper
@@ -176,4 +176,20 @@ test "a width that can't be saved is still used for the file" {
   tab.set_storage_full(true)
   tab.type("Cut width", "0.2")
   expect downloaded(tab) == file_for(example(:bird), 0.2)
+}
+
+test "the dialog names a cam whose hollow is too tight for the cut, and the file doesn't" {
+  // This notch's radius is 3.83 mm.
+  var design = several([(:bird, 0), (:bird, 90)])
+  design.cams[1].motion = motion_of([(0, 0.0), (20, 12.0), (340, 12.0)])
+  (design.cams[1].roller, design.cams[1].base) = (4, 30)
+  tab = open_template(design)
+  enter(tab, "Cut width", "7.6")
+  warnings = tab.texts(css("dialog .alert"))
+  expect not warnings.any(warning => warning.contains("A cut this wide"))
+  enter(tab, "Cut width", "7.7")
+  left =
+    "A cut this wide leaves some wood in the tightest hollow. File it down to the printed line."
+  expect tab.texts(css("dialog .alert")) == warnings + ["Cam 2: {left}"]
+  expect not downloaded(tab).contains("A cut this wide")
 }

@@ -70,7 +70,7 @@ view Instructions(kit: Kit) {
       if @design.has_several() { "Cut your cams" } else { "Cut your cam" }
     </h2>
     for index, study in workshop.studies key index {
-      whose = if @design.has_several() { "Cam {index + 1}: " } else { "" }
+      whose = wording.whose(@design, index)
       for finding in failures(study.findings) {
         <p class="alert warning">"{whose}{wording.warning(finding)}."</p>
       }
@@ -114,6 +114,14 @@ view ForMachine(kit: Kit) {
     </label>
   </div>
   <small class="muted">"The SVG is for a laser cutter or a router. {@allowance}"</small>
+  for index, study in workshop.studies key index {
+    if study.is_too_tight_for(cutter.width) {
+      <p class="alert warning">
+        {wording.whose(kit.design, index)}
+        "A cut this wide leaves some wood in the tightest hollow. File it down to the printed line."
+      </p>
+    }
+  }
 }
 
 view StepsForOne(kit: Kit) {

@@ -1,12 +1,18 @@
 // What the page has to know about every cam, whether or not it's the selected one.
 import ./cam { Cam, Step }
 import ./checks { Check, Finding, inspect }
+import ./kerf { CutWidth }
 import ./sizing { runs_smoothly }
 import ./template { Offer, Refusal, can_be_cut, offer }
 
 pub data Study { cam: Cam, findings: List<Finding>, offer: Offer }
 
 pub fn Study.new(cam: Cam) -> Study { Study { cam, findings: inspect(cam), offer: offer(cam) } }
+
+// Whether a cut this wide can't get to the bottom of some hollow.
+pub fn Study.is_too_tight_for(self, width: CutWidth) -> Bool {
+  @findings.any(finding => finding.check == :hollow and finding.worst < F64(width) / 2.0)
+}
 
 pub table Standing | words: Str {
   smooth           | "runs smoothly"

@@ -93,6 +93,11 @@ pub fn allowance(axle: AxleDiameter, width: CutWidth) -> List<Text> {
   [allowed, "Drill the {axle} mm hole by hand."]
 }
 
+// What a remark about one cam begins with.
+pub fn whose(design: Design, index: Size) -> Text {
+  if design.has_several() { "Cam {index + 1}: " } else { "" }
+}
+
 // What a template says of its cam. The printed sheet and the file both take it from here.
 pub data Caption { title: Text, sizes: Text, warnings: List<Text>, turning: Text }
 
