@@ -166,8 +166,8 @@ sessions with a plain list.
 **There's a template only if every cam can be cut.** It's proved that a design's templates can be
 made just when every cam can be cut, and that each has its own cam's corners. It's also proved that
 the cam that's found to be in the way is the first, that a tab's standing agrees with its cam's
-checks, and that the places that are worked out for the SVG keep the outlines 5 mm apart. That the
-page shows those answers, and that the file uses those places, is only tested.
+checks, and that the places that are worked out for the SVG keep the red outlines 5 mm apart. That
+the page shows those answers, and that the file uses those places, is only tested.
 
 **The suggested size is the smallest that works.** It's proved that the suggestion passes every
 check at every sampled angle with an outline that neither crosses itself nor has a lobe that's too
@@ -186,10 +186,21 @@ degree, and the suggestion, are compared with a separate model in textbook.tests
 **A self-crossing outline is never offered as a template.** Each outline is checked at run time,
 before it's offered, in the whole micrometers that are printed. It's proved that no template can be
 made without passing that check, and that the check only passes if no two edges share a point, other
-than neighbors. That it doesn't refuse a good outline is only tested. It's also proved that the
-outline lies inside the area that's split into sheets, and the compiler checks that a file can only
-be downloaded through the function that takes a design's templates. That the file and the printed
-sheets show those templates' corners, and the hole that was checked, is only tested.
+than neighbors. That it doesn't refuse a good outline is only tested. The line that allows for a
+cut's width goes through the same check, and it's proved that none can be made without passing. It's
+also proved that the outline lies inside the area that's split into sheets, and the compiler checks
+that a file can only be downloaded through the function that takes a design's templates. That the
+printed sheets show those templates' corners and the hole that was checked, and that the file is
+drawn from them, is only tested.
+
+**The red lines allow for the width of the cut.** It's proved that the diameter that's worked out for
+a hole is the axle's less the whole width, that there's none just when the cut is as wide as the axle
+or wider, and that at width 0 the line to cut has the template's very corners. That the file uses
+those answers is only tested. So is the line's distance from the edge: on the toys, on notches and
+overhangs, and on generated designs, it has to be half the width to within 0.003 mm.
+
+**The cut's width never changes the sheets, the checks or the suggestion.** That's only tested. So is
+the file at width 0, against the digests of two that were written before there was a width.
 
 **A cam whose lobe is too thin is never offered as a template, or suggested.** It's proved that no
 template has such a pair of corners, and that the search finds a pair just when there is one, and
@@ -220,8 +231,8 @@ It's all in site/src, with each file's tests beside it.
 
 | | |
 |-|-|
-| The rules, with no vars or views | `stretch` and `motion` are the curve, `cam` is the geometry, `checks`, `sizing` and `study` judge it, and `polygon`, `necks`, `template`, `kit`, `marks` and `paper` make the templates. `design`, `drag`, `fields` and `wording` serve the page. |
-| The state | `workshop` has the design, its history, the selected cam and what's being typed, `shaping` the editing, `crank` the motor and `sharing` the links. |
+| The rules, with no vars or views | `stretch` and `motion` are the curve, `cam` is the geometry, `checks`, `sizing` and `study` judge it, and `polygon`, `necks`, `template`, `kit`, `marks` and `paper` make the templates. `kerf` and `toolpath` allow for the width of the cut. `design`, `drag`, `fields` and `wording` serve the page. |
+| The state | `workshop` has the design, its history, the selected cam and what's being typed, `shaping` the editing, `crank` the motor, `sharing` the links and `cutter` the width of the cut. |
 | The views | `app`, `stage`, `lineup`, `figures`, `axle`, `editor`, `entry`, `plot`, `report`, `parts`, `examples`, `cutting` and `sheet`. |
 
 The page uses Stet's look, icons, dialog, tabs, toasts, tooltips, shortcuts and undo. It leaves out
@@ -229,4 +240,5 @@ extra/zoomable, since a drag on the toy turns its crank, a drag on the graph mov
 template is meant to be read on paper.
 
 A drag works out only the selected cam again, unless it's on a shared setting. In Chromium, a move of
-a dot takes about 5 ms with one cam, and 6 ms with four.
+a dot takes about 5 ms with one cam, and 6 ms with four. The lines that allow for the cut are only
+worked out for a download, and take about a tenth of a second for four of the largest cams.
