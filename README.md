@@ -123,107 +123,96 @@ The checks are about shape alone, and know nothing of friction, weight or speed.
 
 ## The rules, and what's proved
 
-A motion's curve is worked out in whole nanometers. A cam keeps it as a *lift* in floats for each
-half degree of the crank, and the outline, the checks and the animation are all made from those. So
-all that's said below of a cam holds for each one, at any delay.
+What's *proved* holds for every design, and for each cam at any delay. What's *only tested* has been
+tried on examples, many of them generated. The proofs stop short in three places, which all the rules
+below share:
 
-**The motion closes exactly after one turn.** It's proved that the curve ends at the height and the
-speed that it starts with, and that neither jumps where two stretches of it join. "Exactly" means
-equal. It's also proved that at its delay, the cam has the height, the speed and the arriving
-acceleration that the turn ends with.
+- **The geometry is only tested.** The proofs follow the curve as far as a cam's *lift* and slope at
+  each half degree of the crank. The lift is the roller's height above its lowest place. The formulas
+  that turn those into an outline and into the checks' readings aren't proved. So a proof about a
+  check or an outline takes them as right, and assumes that working them out doesn't panic.
+- **The page is only tested.** That's dragging, typing, the keys, the drawings and their marks, the
+  wording, Undo, saving and links. It includes that each change goes to the selected cam, and that
+  the page shows the answers that were proved.
+- **The sheets and the SVG are only tested,** including that they show the outline and the hole that
+  were checked.
+
+**The motion closes exactly after one turn.** It's proved that the curve ends at the very height and
+speed that it starts with, and that neither jumps at a dot. The cam's lift and slope close too.
 
 **With the 0° marks in line, every cam lifts its roller as the graph shows.** It's proved that at each
-sampled crank angle, the height that's given to the graph is the curve's at that angle minus the
-delay, and that the cam's lift is the same height, measured from the lowest dot. Where the dots, the
-pauses and the marks are drawn is only tested.
+half degree, the graph and the lift both have the curve's height for that angle minus the delay. That
+the outline gives that lift is only tested, to 0.01 mm at its corners. The outline is 720 straight
+lines between those corners, so in a tight hollow the roller can ride a little high. The most that a
+review found was 0.17 mm.
 
-**Pauses stay perfectly level.** It's proved that at every sampled angle between two neighboring
-dots of one height, the rod is at that height with no speed or acceleration. From one of those dots
-to the other, the cam's lift is the very same number, and its slope is zero. From any dot to the next
-the curve never goes above the higher or below the lower, and it passes a dot as fast on a fall as it
-would on the same rise. Its shape between the dots is only tested. So is dragging a pause whole.
+**Pauses stay perfectly level.** It's proved that between two neighboring dots of one height, the
+lift is the very same number at every half degree, with no slope. It's also proved that from any dot
+to the next, the curve never goes above the higher or below the lower. Its shape between them is only
+tested.
 
-**The base radius is the cam's radius where the motion is lowest.** It's proved that lifts are
-measured from the lowest dot, and that none is below zero. At that dot the cam has no slope, and the
-roller's edge is at the base radius, to a billionth of a millimeter.
-
-Those proofs stop at the lifts and slopes. Turning them into an outline is only tested. The tests
-lower a roller onto the outlines of generated designs at generated delays, also as they're read back
-from the SVG, and expect it to rest within 0.01 mm of the height that was drawn.
+**The base radius is the cam's radius where the motion is lowest.** It's proved that at the lowest
+dot the roller's edge is at the base radius, with no slope, and that no lift is lower.
 
 **A delay changes no reading.** It's proved that each check has the very same reading, that many
-degrees later. That the suggestion stays the same is only tested. A delayed outline is rounded to
-micrometers afresh, and it's those corners that are checked, so a lobe that's within about a
-micrometer of its limit could pass at one delay and fail at another.
+degrees later. That the suggestion stays the same is only tested. A lobe that's within about a
+micrometer of its limit could pass at one delay and fail at another, since outlines are rounded to
+micrometers.
 
-**Changing one cam never changes another,** except through the three shared settings. A cam is worked
-out from its own choices and those settings alone. It's proved that a number that's typed or slid
-for one cam leaves the others as they were, and the shared settings too unless it's one of them, and
-that adding or removing a cam keeps the rest in order. That the page sends each change to the
-selected cam is only tested, and so are drags, keys, toys and Undo. axle.tests compares generated
-sessions with a plain list.
+**Changing one cam never changes another,** except through the three shared settings. That's proved
+for a number that's typed or slid, and for adding or removing a cam. It's only tested for drags, keys,
+toys and Undo.
 
-**There's a template only if every cam can be cut.** It's proved that a design's templates can be
-made just when every cam can be cut, and that each has its own cam's corners. It's also proved that
-the cam that's found to be in the way is the first, that a tab's standing agrees with its cam's
-checks, and that the places that are worked out for the SVG keep the red outlines 5 mm apart. That
-the page shows those answers, and that the file uses those places, is only tested.
+**There's a template only if every cam can be cut.** It's proved that a design gets its templates just
+when every cam can be cut, and that each has its own cam's outline. It's also proved that the cam
+that's named as being in the way is the first, and that a cam's tab agrees with its checks.
 
-**The suggested size is the smallest that works.** It's proved that the suggestion passes every
-check at every sampled angle with an outline that neither crosses itself nor has a lobe that's too
-thin, and that no smaller whole radius does. There's no suggestion only if none from 1 to 150 mm
-works. These are proved too:
+**The suggested size is the smallest that works.** A size *works* if every check passes at every half
+degree, and the outline neither crosses itself nor has a lobe that's too thin. It's proved that:
 
+- The suggestion works, and no smaller whole radius does. There's none only if no radius from 1 to
+  150 mm works.
+- A cam of the suggested size can be cut.
+- The verdict is "It runs smoothly." just when the cam works.
 - A check passes just when its reading is within the limit in the table above.
-- The verdict that a cam runs smoothly goes by the same rule as the suggestion.
-- A cam of the suggested size is offered a template.
-- The list of warnings has just the checks that fail, and the zones that are found for marking are
-  exactly the angles where they do.
+- The warnings are just the checks that fail, and the places to mark are just the angles where they
+  do.
 
-The formulas for the readings are only tested. On generated designs, every reading at every half
-degree, and the suggestion, are compared with a separate model in textbook.tests.
-
-**A self-crossing outline is never offered as a template.** Each outline is checked at run time,
-before it's offered, in the whole micrometers that are printed. It's proved that no template can be
-made without passing that check, and that the check only passes if no two edges share a point, other
-than neighbors. That it doesn't refuse a good outline is only tested. The line that allows for a
-cut's width goes through the same check, and it's proved that none can be made without passing. It's
-also proved that the outline lies inside the area that's split into sheets, and the compiler checks
-that a file can only be downloaded through the function that takes a design's templates. That the
-printed sheets show those templates' corners and the hole that was checked, and that the file is
-drawn from them, is only tested.
-
-**The red lines allow for the width of the cut.** It's proved that the diameter that's worked out for
-a hole is the axle's less the whole width, that there's none just when the cut is as wide as the axle
-or wider, and that at width 0 the line to cut has the template's very corners. That the file uses
-those answers is only tested. So is the line's distance from the edge: on the toys, on notches and
-overhangs, and on generated designs, it has to be half the width to within 0.003 mm.
-
-**The cut's width never changes the sheets, the checks or the suggestion.** That's only tested. So is
-the file at width 0, against the digests of two that were written before there was a width.
+**A self-crossing outline is never offered as a template.** Each outline is checked before it's
+offered, in the whole micrometers that are printed. It's proved that no template can be made without
+passing that check, and that the check only passes if no two edges share a point, other than
+neighbors. That it doesn't refuse a good outline is only tested. It's also proved that the outline
+lies inside the area that's split into sheets.
 
 **A cam whose lobe is too thin is never offered as a template, or suggested.** It's proved that no
-template has such a pair of corners, and that the search finds a pair just when there is one, and
-then the closest. Each edge's length is rounded up to a nanometer, so a way round that's short of
-20 mm by less than a micrometer may count as 20. The straight distance between two corners is only
-tested, against textbook.tests. The order of the reasons and the mark are only tested too.
+template has two corners that are under 4 mm apart and at least 20 mm apart along the outline, either
+way round. It's also proved that the search finds such a pair just when there is one, and then the
+closest. Measuring the straight distance is only tested. A lobe that's under 20 mm round doesn't
+count, so a short one can be thinner than 4 mm and still get a template.
 
-The proofs about an outline assume that working out its corners doesn't panic, as it would for one
-that's a meter from the axle. That's only tested, on generated designs.
+**The red lines allow for the width of the cut.** That an outline's red line is half the width from
+the edge is only tested, to 0.003 mm. It's proved that:
 
-**The SVG gives every warning that the printed sheet gives, and no other.** Both take their words
-from one function. That they agree is only tested, with each mix of warnings that a template can
-have.
+- A hole's diameter is the axle's less the whole width, and it has to be drilled just when the cut is
+  as wide as the axle or wider.
+- A red outline never crosses itself. Each is checked as it's made, and loses corners until it passes.
+- At width 0, a red outline has the template's very corners.
+- The places that are worked out for the cams keep their red outlines 5 mm apart.
+
+**The cut's width never changes the sheets, the checks or the suggestion.** That's only tested. So is
+the rule that at width 0, the file is what it was before there was a width.
+
+**The SVG gives every warning that the printed sheet gives, and no other.** That's only tested, with
+each mix of warnings that a template can have.
 
 **A level drag never changes a height.** It's proved that whenever the pointer is within 0.25 mm on
 the graph, up or down, of where it was pressed, every dot has the height that it had as the drag
-began, wherever the pointer has been in between. What a press takes hold of or adds, the angle that
-a dot moves to and the snapping are only tested.
+began. What a press takes hold of, the angle that a dot moves to and the snapping are only tested.
 
-Everything else on the screen is only tested: dragging, typing, the keys, the drawings and their
-marks, the wording, undo, saving, links and the downloaded file. So is printing. test/printing.py
-prints one cam on one, two and four sheets, and four cams on four and seven, to PDF on A4, Letter and
-A2. It expects one sheet on each page, at its true size.
+Among the tests, textbook.tests is a separate model that the readings and the suggestion are compared
+with, and axle.tests compares generated sessions with a plain list of cams. test/printing.py prints one
+cam on one, two and four sheets, and four cams on four and seven, to PDF on A4, Letter and A2. It
+expects one sheet on each page, at its true size.
 
 ## The code
 
