@@ -64,3 +64,68 @@ README.md allows each of these. I tried them, and they could hurt a user.
   the earlier design is gone. The question doesn't say that it can't be undone from the old tab.
 - **Work can be lost in the ways under "Limits".** A size that was entered 3 seconds before Chromium
   was killed was gone, and so was a removed cam after a reload.
+
+## 2027-01-09, a second look, at 9af61bf
+
+I found two more bugs, both in the page's controls. One breaks "A level drag never changes a height."
+The code is as it was for the review above, so its three bugs stand.
+
+### What I tried
+
+All of it was on the built page in Chromium, and where the review above didn't look.
+
+- Drags and clicks on a page that's scrolled, and on dots at the window's edge, in windows from
+  390 to 1,920 pixels wide.
+- Keys in the dialogs, a link over an open template, Back during a link's question, and buttons that
+  were disabled until a typed size took effect.
+- About 1,700 random drags, keys, presses and typed numbers, by mouse and by emulated touch, with keys
+  in the middle of drags. After each, the page showed just what was saved, and nothing panicked.
+- 870 jagged cams that had a template, each at three cut widths up to 10 mm, measured at the middle of
+  every side of the red line. All were half the width from the edge, to 0.001 mm. Where the dialog
+  didn't say that wood is left in a hollow, the most that was left was 0.09 mm.
+- Printing to A4 and Letter in dark mode, in forced colors, from a phone and from a scrolled dialog.
+  Every sheet was at true size, in black on white.
+- Four cams of 72 dots left turning for three minutes. The page's memory stayed at about 4 MB.
+
+### Bugs, worst first
+
+Each starts from the bird as it comes.
+
+**1. On a page that's scrolled down, a level drag changes a dot's height, and so can a click.**
+
+- Input: in a window of 1280 × 720, drag the first peck's top dot sideways from 55° to 30°. Scroll to
+  the bottom of the page, where the warnings are. The whole graph is still in view. Drag the dot back
+  to 55°, without moving the mouse up or down by a single pixel.
+- Right answer: the dot is at 12 mm, and the bird runs smoothly again, as it does if the page isn't
+  scrolled. README.md says "A level drag never changes a height." Its proof measures the pointer on
+  the graph, so it still holds, but the rule that a user relies on doesn't.
+- What it did: the graph slid 58 pixels down under the pointer, and the dot was saved at 19.5 mm. The
+  verdict was "It won't run smoothly", with a suggestion of 39 mm. The dot went to 15.5 mm at
+  1366 × 650 and at 1440 × 790, and to 17.5 mm by touch at 820 × 1100.
+- With a click: at 1280 × 720, enter 12 for Base radius, and scroll to the bottom. Type 30 there, and
+  without pressing Enter, click the same dot, with the mouse slipping one pixel sideways. The dot
+  went from 12 to 16.5 mm.
+- With no warnings: scroll until a peck's top dot is half out of the window, at its top or bottom,
+  and click it in the same way or drag it sideways. The page scrolled 6 pixels, and the height
+  changed by 0.5 to 1 mm. I saw that with a mouse at 1366 × 500, and by touch at 390 × 800.
+
+**2. Ctrl+Z in the template's dialog takes the cut's width back, and the next file is cut without it.**
+
+- Input: lower a dot, and press Cutting template. Type 0.2 for Cut width, press Enter, and click
+  Download SVG. With the focus still on that button, press Ctrl+Z. Click Download SVG again.
+- Right answer: the width stays at 0.2, since the ticket says "Undo and the toys leave it alone", and
+  README.md gives Ctrl+Z as Undo. Either the dot goes back or nothing happens.
+- What it did: the dot stayed, and the focus jumped to Cut width, which showed 0. The note under it
+  still said "The red lines allow for a cut 0.2 mm wide." The second file had a 6 mm hole, where the
+  first had 5.8, and the browser kept 0 as the width. It's like bug 1 of the review above, but here
+  the focus isn't in a field.
+
+### For the owner to decide
+
+- **A dragged pause doesn't snap to its neighbor's height, though a dot does.** Take dots of 7.3 mm at
+  0° and 120°, 20 at 60°, and 0 at 200° and 300°. Drag the pause up to exactly 7.3 mm. It lands at
+  7.5, so what looks like one long pause has a step of 0.2 mm.
+- **Escape doesn't end a slider's drag, as it does a dot's.** The size goes back, but if the mouse
+  moves at all before it's let go, the dragged size returns and is saved.
+- **The dialog doesn't say to print upright.** On A4 in landscape, each sheet runs over two pages,
+  and its frame is cut across.
