@@ -82,3 +82,40 @@ pub fn selected_cam(tab: BrowserTab) -> Int {
 pub fn saved_design(tab: BrowserTab) -> Design {
   json.decode<Design>(tab.stored(:local, "design") else panic("nothing was saved"))
 }
+
+// The middle of an element, in pixels from the window's top left corner.
+pub fn middle_of(tab: BrowserTab, target: Str) -> (F64, F64) {
+  box = tab.bounding_box(target)
+  (box.x + box.width / 2.0, box.y + box.height / 2.0)
+}
+
+// A hand goes to a place in the window, and doesn't follow the page if that moves.
+pub type Hand = mouse | finger
+
+pub fn Hand.press(self, tab: BrowserTab, x: F64, y: F64) {
+  page = tab.bounding_box(css("html"))
+  match self {
+    :mouse => {
+      tab.point_at(css("html"), x - page.x, y - page.y)
+      tab.pointer_down()
+    }
+    :finger => tab.finger_down(css("html"), x - page.x, y - page.y)
+  }
+}
+
+pub fn Hand.move(self, tab: BrowserTab, x: F64, y: F64) {
+  page = tab.bounding_box(css("html"))
+  match self {
+    :mouse => tab.point_at(css("html"), x - page.x, y - page.y)
+    :finger => tab.finger_move(css("html"), x - page.x, y - page.y)
+  }
+}
+
+pub fn Hand.lift(self, tab: BrowserTab) {
+  match self {
+    :mouse => tab.pointer_up()
+    :finger => tab.finger_up()
+  }
+}
+
+pub fn scroll_to_bottom(tab: BrowserTab) { tab.scroll_by(css("html"), 0.0, 5000.0) }
