@@ -1,6 +1,6 @@
-import test_tabs { BrowserTab, css }
+import test_tabs { BrowserTab, css, wait }
 import ./page_helpers {
-  Hand, enter, middle_of, on_graph, open_still, point, pull, scroll_to_bottom,
+  Hand, dots, enter, middle_of, on_graph, open_still, point, pull, scroll_to_bottom,
 }
 
 with test_tabs
@@ -43,4 +43,61 @@ test "a click keeps the height of a dot that's half out of the window" {
   expect tab.bounding_box(css("#point-1")).y < -5.0
   drag_level(tab, each(Hand.all), 1.0)
   expect point(tab, 2) == "12.0 mm at 55°" and tab.is_focused(css("#point-1"))
+}
+
+// Where an angle and a height are in the window.
+fn in_window(tab: BrowserTab, degrees: F64, millimeters: F64) -> (F64, F64) {
+  (graph, (x, y)) = (tab.bounding_box(css(".plot")), on_graph(tab, degrees, millimeters))
+  (graph.x + x, graph.y + y)
+}
+
+fn heights(tab: BrowserTab) -> List<Text> { dots(tab).map(dot => dot.cut(' ').0) }
+
+test "whatever is held, and however the page is scrolled, it goes just where the pointer does" {
+  set_time_limit(120s)
+  tab = open_still()
+  (width, height) = each((1280, 720), (820, 1100), (390, 500))
+  tab.resize(width, height)
+  enter(tab, "Angle", "30")
+  enter(tab, "Base radius", "12")
+  tab.type("Base radius", "22")
+
+  // These hold a dot, a pause and a new dot, each as near an edge of the window as it will scroll.
+  (degrees, millimeters, number, raised) =
+    each((30.0, 12.0, 2, "17.0"), (290.0, 0.5, 5, "5.0"), (290.0, 8.0, 6, "13.0"))
+  edge = each(3.0, F64(height) - 3.0)
+  tab.scroll_by(css("html"), 0.0, in_window(tab, degrees, millimeters).1 - edge)
+  (x, y) = in_window(tab, degrees, millimeters)
+  graph = tab.bounding_box(css(".plot"))
+
+  hand = each(Hand.all)
+  hand.press(tab, x, y)
+  at_first = heights(tab)
+  expect at_first[..5] == ["0.0", "12.0", "0.0", "12.0", "0.0"]
+
+  // On the way, warnings go and come.
+  for sideways in [25.0, -20.0, 25.0] {
+    hand.move(tab, x + graph.width * sideways / 360.0, y)
+    expect heights(tab) == at_first and tab.bounding_box(css(".plot")) == graph
+  }
+
+  hand.move(tab, x, y - graph.height * 5.0 / 30.0)
+  expect heights(tab)[number - 1] == raised and tab.bounding_box(css(".plot")) == graph
+  hand.move(tab, x + graph.width * 25.0 / 360.0, y)
+  hand.lift(tab)
+  expect heights(tab) == at_first and tab.bounding_box(css(".plot")) == graph
+}
+
+test "the wheel and the keys can't scroll a dot from under the pointer, until it's let go" {
+  tab = open_still()
+  tab.resize(1024, 600)
+  (x, y) = middle_of(tab, css("#point-1"))
+  Hand.mouse.press(tab, x, y)
+  if each(true, false) { tab.scroll_by(css("#point-1"), 0.0, 60.0) } else { tab.press("end") }
+  wait(1s)
+  Hand.mouse.move(tab, x + 1.0, y)
+  expect point(tab, 2) == "12.0 mm at 55°" and middle_of(tab, css("#point-1")) == (x, y)
+  tab.pointer_up()
+  tab.scroll_by(css("#point-1"), 0.0, 60.0)
+  expect middle_of(tab, css("#point-1")) == (x, y - 60.0)
 }
