@@ -51,6 +51,12 @@ outlast a reload or a change in another tab.
 If the saved design can't be read, the page shows the bird and says why, at each visit. What's saved
 stays untouched until you change something, so a link asks first then too.
 
+## The controls
+
+- **A dot or a pause moves as far as the pointer does on the screen, and stays under it.** The page
+  doesn't scroll while one is held. If warnings go from the foot of a scrolled page, their room stays
+  empty until you scroll up.
+
 ## Several cams
 
 A design has one to four cams, numbered along the axle. Each has its own figure, motion, roller, base
@@ -205,9 +211,11 @@ the rule that at width 0, the file is what it was before there was a width.
 **The SVG gives every warning that the printed sheet gives, and no other.** That's only tested, with
 each mix of warnings that a template can have.
 
-**A level drag never changes a height.** It's proved that whenever the pointer is within 0.25 mm on
-the graph, up or down, of where it was pressed, every dot has the height that it had as the drag
-began. What a press takes hold of, the angle that a dot moves to and the snapping are only tested.
+**A level drag or a click on a dot never changes a height.** It's proved that whenever a drag is told
+that the pointer is within 0.25 mm, up or down at the graph's scale, of where it was pressed, every dot
+has the height that it had as the drag began. That it's told how the pointer has moved on the screen,
+and that the graph stays still, are only tested. So are a click that slips up to 3 pixels, what a press
+takes hold of, the angle that a dot moves to and the snapping.
 
 Among the tests, textbook.tests is a separate model that the readings and the suggestion are compared
 with, and axle.tests compares generated sessions with a plain list of cams. test/printing.py prints one

@@ -10,6 +10,8 @@ import ./editor { Editor }
 import ./examples { Examples }
 import ./parts { Parts }
 import ./report { Report }
+import ./scrolling
+import ./shaping
 import ./sharing
 import ./stage { Stage }
 import ./workshop
@@ -38,7 +40,7 @@ fn press_key(event: KeyEvent) {
 }
 
 view Page() {
-  <main class="workbench" on.keydown={press_key(event)}>
+  <main class="workbench" class.held={shaping.is_holding} style.--least-height="{scrolling.least_height}px" on.keydown={press_key(event)}>
     <header>
       <hgroup>
         <h1>"Wooden Cam Shaper"</h1>

@@ -1,7 +1,10 @@
 // Which point is selected, and what the pointer, the keys and the buttons do to the motion.
+import browser
+import page { Rect }
 import widgets/toasts
 import ./drag { Drag, Pointer }
 import ./motion { Millimeters, Point, least_gap, nearest_height, tallest }
+import ./scrolling
 import ./stretch { steps_per_degree }
 import ./workshop
 
@@ -9,13 +12,20 @@ const new_pause_degrees = 30
 
 var chosen: Size = 1
 
-// `pointer_id` keeps a second finger from moving what the first one holds.
-data Hold { drag: Drag, pointer_id: Int, draft_number: Int? }
+// `pointer_id` keeps a second finger from moving what the first one holds. `graph` is where the
+// graph was in the window at the press.
+data Hold { drag: Drag, graph: Rect, pointer_id: Int, draft_number: Int? }
 var hold: Hold? = none
 
 // Something else, such as Escape or selecting another cam, may have ended the drag's draft while
 // the pointer was down.
-live is_holding = @hold is some(held) and held.draft_number == workshop.draft_number
+pub live is_holding = @hold is some(held) and held.draft_number == workshop.draft_number
+
+task keep_under_pointer {
+  run while @is_holding
+
+  scrolling.hold_still()
+}
 
 live motion = workshop.plan.motion
 
@@ -33,27 +43,41 @@ fn focus_on(index: Size) {
   Window.focus("point-{index}")
 }
 
-fn pointer_of(event: PointerEvent) -> Pointer {
-  Pointer { x: event.x, y: event.y, width: event.width, height: event.height }
+// `Window.focus` would scroll to a dot that's partly out of the window.
+action focus_in_place(index: Size) {
+  restart if running
+
+  select(index)
+  await next_draw()
+  if document.get_element_by_id("point-{index}") is some(dot) { dot.focus(prevent_scroll: true) }
+}
+
+// A drag is measured from where the graph was at the press, so that only the pointer's own movement
+// counts.
+fn pointer_of(event: PointerEvent, graph: Rect) -> Pointer {
+  Rect { x, y, width, height } = graph
+  Pointer { x: event.client_x - x, y: event.client_y - y, width, height }
 }
 
 pub fn press(event: PointerEvent) {
   if event.button != 0 or @is_holding { return }
+  graph = page.rect(".plot") else panic("there's no graph")
+  pointer = pointer_of(event, graph)
   workshop.finish_typing()
-  var drag = Drag.start(@motion, pointer_of(event), delay: workshop.plan.delay) else {
+  var drag = Drag.start(@motion, pointer, delay: workshop.plan.delay) else {
     toasts.show("Points have to be at least {least_gap}° apart.")
     return
   }
 
-  workshop.try_out_on_cam(it => it.motion = drag.follow(pointer_of(event)))
-  focus_on(drag.index)
-  @hold = Hold { drag, pointer_id: event.id, draft_number: workshop.draft_number }
+  workshop.try_out_on_cam(it => it.motion = drag.follow(pointer))
+  focus_in_place(drag.index)
+  @hold = Hold { drag, graph, pointer_id: event.id, draft_number: workshop.draft_number }
 }
 
 pub fn follow(event: PointerEvent) {
   if not @is_holding { @hold = none }
   if edit @hold is some(held) and held.pointer_id == event.id {
-    moved = held.drag.follow(pointer_of(event))
+    moved = held.drag.follow(pointer_of(event, held.graph))
     workshop.try_out_on_cam(it => it.motion = moved)
   }
 }

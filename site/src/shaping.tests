@@ -81,8 +81,13 @@ test "whatever is held, and however the page is scrolled, it goes just where the
     expect heights(tab) == at_first and tab.bounding_box(css(".plot")) == graph
   }
 
-  hand.move(tab, x, y - graph.height * 5.0 / 30.0)
-  expect heights(tab)[number - 1] == raised and tab.bounding_box(css(".plot")) == graph
+  // A test's pointer can't leave the window.
+  higher = y - graph.height * 5.0 / 30.0
+  if higher > 0.0 {
+    hand.move(tab, x, higher)
+    expect heights(tab)[number - 1] == raised and tab.bounding_box(css(".plot")) == graph
+  }
+
   hand.move(tab, x + graph.width * 25.0 / 360.0, y)
   hand.lift(tab)
   expect heights(tab) == at_first and tab.bounding_box(css(".plot")) == graph
@@ -100,4 +105,16 @@ test "the wheel and the keys can't scroll a dot from under the pointer, until it
   tab.pointer_up()
   tab.scroll_by(css("#point-1"), 0.0, 60.0)
   expect middle_of(tab, css("#point-1")) == (x, y - 60.0)
+}
+
+test "the room that the warnings leave at the foot of the page goes once she scrolls up" {
+  tab = open_still()
+  tab.resize(1280, 720)
+  usual = tab.bounding_box(css("main")).height
+  enter(tab, "Angle", "30")
+  scroll_to_bottom(tab)
+  drag_level(tab, :mouse, on_graph(tab, 25.0, 0.0).0)
+  expect tab.bounding_box(css("main")).height > usual
+  tab.scroll_by(css("html"), 0.0, -100.0)
+  expect tab.bounding_box(css("main")).height == usual
 }
