@@ -1,4 +1,6 @@
-import test_tabs { css }
+import test_tabs { BrowserTab, css, role }
+import ./design { Design }
+import ./fields { Setting }
 import ./page_helpers { enter, open_still, point, pull, saved_design }
 
 with test_tabs
@@ -41,4 +43,82 @@ test "in the template's dialog, Ctrl+Z leaves the cut's width and the design alo
   expect point(tab, 2) == "10.5 mm at 55°"
   tab.click("Cutting template")
   expect tab.value("Cut width") == "0.2"
+}
+
+const redo_keys: List<Text> = ["ctrl+shift+z", "ctrl+y"]
+
+// Leaves a step to undo and one to redo, and typing for the browser to remember. It gives the
+// designs before and after the step that can be undone.
+fn make_history(tab: BrowserTab) -> (Design, Design) {
+  enter(tab, "Height", "9")
+  earlier = saved_design(tab)
+  enter(tab, "Base radius", "30")
+  enter(tab, "Delay", "90")
+  tab.click("Undo")
+  (earlier, saved_design(tab))
+}
+
+fn settings_shown(tab: BrowserTab) -> List<Text> { Setting.all.map(it => tab.value(it.label)) }
+
+test "wherever the focus is, the keys do what the buttons do" {
+  set_time_limit(120s)
+  tab = open_still()
+  (earlier, later) = make_history(tab)
+  redo = each(redo_keys)
+  for turn in 0..tab.count(css("button:enabled, input:enabled, [role=tabpanel][tabindex]")) {
+    if turn > 0 { tab.press("tab") }
+    tab.press("ctrl+z")
+    expect saved_design(tab) == earlier and settings_shown(tab) == ["22", "12", "0", "6", "30"]
+    tab.press(redo)
+    expect saved_design(tab) == later and settings_shown(tab) == ["30", "12", "0", "6", "30"]
+  }
+
+  expect tab.is_focused("Only cranked forward")
+}
+
+test "in any field, the keys take back and bring back what's being typed, and change nothing else" {
+  tab = open_still()
+  (_, design) = make_history(tab)
+  field: Text = each(Setting.all.map(it => "{it.label}") + ["Angle", "Height", "Cut width"])
+  if field == "Cut width" { tab.click("Cutting template") }
+  in_force = tab.value(field)
+  tab.type(field, "17")
+  for (keys, shown) in [
+    ("ctrl+y", "17"),
+    ("ctrl+z", in_force),
+    ("ctrl+shift+z", "17"),
+    ("ctrl+z", in_force),
+    ("enter", in_force),
+  ] {
+    tab.press(keys)
+    expect tab.value(field) == shown and tab.is_focused(field)
+    expect saved_design(tab) == design and tab.stored(:local, "cutter") is none
+  }
+}
+
+test "wherever the focus is in a dialog or a question, the keys change nothing" {
+  set_time_limit(120s)
+  tab = open_still()
+  (_, design) = make_history(tab)
+  opener = each("Cutting template", "Boat")
+  tab.click(opener)
+  if opener == "Cutting template" {
+    // This brings up a message, whose button is one more place for the focus.
+    enter(tab, "Cut width", "wide")
+    enter(tab, "Cut width", "0.2")
+  }
+
+  (screen, cutter) = (tab.screen(), tab.stored(:local, "cutter"))
+  for _ in 0..8 {
+    for keys in ["ctrl+z", "ctrl+z", "ctrl+shift+z", "ctrl+y"] {
+      tab.press(keys)
+      expect tab.screen() == screen and saved_design(tab) == design
+    }
+
+    tab.press("tab")
+  }
+
+  tab.click(if opener == "Boat" { "Keep mine" } else { "Close" })
+  expect not tab.is_visible(role(:dialog)) and tab.stored(:local, "cutter") == cutter
+  expect saved_design(tab) == design and settings_shown(tab) == ["30", "12", "0", "6", "30"]
 }
