@@ -56,6 +56,11 @@ stays untouched until you change something, so a link asks first then too.
 - **A dot or a pause moves as far as the pointer does on the screen, and stays under it.** The page
   doesn't scroll while one is held. If warnings go from the foot of a scrolled page, their room stays
   empty until you scroll up.
+- **Ctrl+Z does just what the Undo button does, and Ctrl+Shift+Z or Ctrl+Y what Redo does,** wherever
+  the focus is. On a Mac, ⌘ serves for Ctrl. There are two exceptions:
+  - In a field whose typing hasn't taken effect yet, they affect only that typing. Ctrl+Z takes all of
+    it back, and Redo straight afterward brings it back. A second Ctrl+Z goes on to the design.
+  - Otherwise, while a dialog or a question is open, they change nothing.
 
 ## Several cams
 
@@ -228,7 +233,7 @@ It's all in site/src, with each file's tests beside it.
 
 | | |
 |-|-|
-| The rules, with no vars or views | `stretch` and `motion` are the curve, `cam` is the geometry, `checks`, `sizing` and `study` judge it, and `polygon`, `necks`, `template`, `kit`, `marks` and `paper` make the templates. `kerf` and `toolpath` allow for the width of the cut. `design`, `drag`, `fields` and `wording` serve the page. |
+| The rules, with no vars or views | `stretch` and `motion` are the curve, `cam` is the geometry, `checks`, `sizing` and `study` judge it, and `polygon`, `necks`, `template`, `kit`, `marks` and `paper` make the templates. `kerf` and `toolpath` allow for the width of the cut. `design`, `drag`, `fields`, `keys` and `wording` serve the page. |
 | The state | `workshop` has the design, its history, the selected cam and what's being typed, `shaping` the editing, `crank` the motor, `sharing` the links and `cutter` the width of the cut. |
 | The views | `app`, `stage`, `lineup`, `figures`, `axle`, `editor`, `entry`, `plot`, `report`, `parts`, `examples`, `cutting` and `sheet`. |
 

@@ -1,6 +1,6 @@
 import icons { Icon }
+import page
 import widgets/dialog
-import widgets/shortcuts { Command }
 import widgets/tabs
 import widgets/toasts
 import widgets/tooltips
@@ -8,6 +8,7 @@ import ./axle { CamTabs }
 import ./cutting
 import ./editor { Editor }
 import ./examples { Examples }
+import ./keys { shortcut_of }
 import ./parts { Parts }
 import ./report { Report }
 import ./scrolling
@@ -19,19 +20,12 @@ import ./workshop
 // A file can only be handed over by the function that takes a Kit, whose cams are fit to cut.
 claim never uses Files.download except [cutting.download]
 
-type Shortcut = undo | redo | cancel
-
-live commands = [
-  Command { id: Shortcut.undo, label: "Undo", keys: "mod+z" },
-  Command { id: Shortcut.redo, label: "Redo", keys: "mod+shift+z" },
-  Command { id: Shortcut.redo, label: "Redo", keys: "mod+y" },
-  Command { id: Shortcut.cancel, label: "Cancel the drag", keys: "escape" },
-]
-
-var listener = shortcuts.Listener()
-
 fn press_key(event: KeyEvent) {
-  shortcut = @listener.press(event, @commands) else return
+  shortcut = shortcut_of(event) else return
+
+  // A dialog keeps its keys to itself, but only while it has the focus.
+  if page.exists("dialog[open]") { return }
+  event.prevent_default()
   match shortcut {
     :undo => workshop.go_back()
     :redo => workshop.go_forward()

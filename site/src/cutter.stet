@@ -3,7 +3,7 @@
 import json { Json }
 import storage
 import widgets/toasts
-import ./fields { parse_number }
+import ./fields { Typing, parse_number }
 import ./kerf { CutWidth }
 import ./wording
 
@@ -14,16 +14,17 @@ Cutter is Json
 
 live saved = storage.slot("cutter", Cutter {})
 
-var typing: Text? = none
+pub var typing: Typing? = none
 
 pub live width = @saved.value.cut_width
-pub live shown = @typing else kerf.written(@width)
+pub live shown = kerf.written(@width)
 
-pub fn type_in(text: Str) { @typing = text }
+pub fn type_in(typed: Typing) { @typing = typed }
 
 pub fn finish_typing() {
-  text = @typing.take() else return
-  number = parse_number(text) else {
+  typed = @typing.take() else return
+  if typed.is_undone { return }
+  number = parse_number(typed.text) else {
     toasts.show(wording.not_taken(label, "a number"))
     return
   }

@@ -106,7 +106,8 @@ view ForMachine(kit: Kit) {
       <NumberInput
         label={cutter.label}
         unit="mm"
-        text={cutter.shown}
+        shown={cutter.shown}
+        typed={cutter.typing}
         takes_fractions
         on.typing={cutter.type_in(value)}
         on.finish={cutter.finish_typing()}

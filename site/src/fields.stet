@@ -66,6 +66,9 @@ pub fn Field.unit(self) -> Str {
 // A part's size isn't rounded, since the cam would then be cut for a part that she hasn't got.
 pub fn Field.takes_fractions(self) -> Bool { self is not :setting(_) }
 
+// Typing that hasn't taken effect yet. Once it's undone it never will, unless it's redone.
+pub data Typing { text: Text, is_undone: Bool = false }
+
 pub fn parse_number(text: Str) -> F64? { text.trim().replace(",", ".").to_float() }
 
 pub fn Field.parse(self, text: Str) -> F64? {

@@ -50,7 +50,8 @@ const redo_keys: List<Text> = ["ctrl+shift+z", "ctrl+y"]
 // Leaves a step to undo and one to redo, and typing for the browser to remember. It gives the
 // designs before and after the step that can be undone.
 fn make_history(tab: BrowserTab) -> (Design, Design) {
-  enter(tab, "Height", "9")
+  // Neither size is the suggested one, so its button stays, and can keep the focus.
+  enter(tab, "Base radius", "25")
   earlier = saved_design(tab)
   enter(tab, "Base radius", "30")
   enter(tab, "Delay", "90")
@@ -65,10 +66,10 @@ test "wherever the focus is, the keys do what the buttons do" {
   tab = open_still()
   (earlier, later) = make_history(tab)
   redo = each(redo_keys)
-  for turn in 0..tab.count(css("button:enabled, input:enabled, [role=tabpanel][tabindex]")) {
+  for turn in 0..tab.count(css("button:enabled, input:enabled, [role=tabpanel]")) {
     if turn > 0 { tab.press("tab") }
     tab.press("ctrl+z")
-    expect saved_design(tab) == earlier and settings_shown(tab) == ["22", "12", "0", "6", "30"]
+    expect saved_design(tab) == earlier and settings_shown(tab) == ["25", "12", "0", "6", "30"]
     tab.press(redo)
     expect saved_design(tab) == later and settings_shown(tab) == ["30", "12", "0", "6", "30"]
   }

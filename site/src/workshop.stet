@@ -4,7 +4,7 @@ import extra/undo
 import widgets/dialog
 import widgets/toasts
 import ./design { Design, Plan, Toy, example }
-import ./fields { Field }
+import ./fields { Field, Typing }
 import ./sizing
 import ./study { Study, first_obstacle }
 import ./wording
@@ -25,7 +25,7 @@ var drafts_begun = 0
 
 // What's being typed is kept here, so that any other change can finish it first. A browser only
 // reports it once the focus has left, which on an iPhone may be long after the next press.
-var typing: (Field, Text)? = none
+var typing: (Field, Typing)? = none
 
 pub live design = @draft else @saved.value
 pub live is_unreadable = @saved.is_unreadable
@@ -132,20 +132,21 @@ pub fn remove_cam() {
   select(index)
 }
 
-pub fn typed_in(field: Field) -> Text? {
-  (typed_field, text) = try @typing
-  if typed_field == field { text } else { none }
+pub fn typed_in(field: Field) -> Typing? {
+  (typed_field, typed) = try @typing
+  if typed_field == field { typed } else { none }
 }
 
 // Typing ends any drag, so that Escape can't take away the point that's being typed for.
-pub fn type_in(field: Field, text: Str) {
+pub fn type_in(field: Field, typed: Typing) {
   keep_draft()
-  @typing = (field, text)
+  @typing = (field, typed)
 }
 
 pub fn finish_typing() {
-  (field, text) = @typing.take() else return
-  number = field.parse(text) else {
+  (field, typed) = @typing.take() else return
+  if typed.is_undone { return }
+  number = field.parse(typed.text) else {
     wanted = if field.takes_fractions() { "a number" } else { "a whole number" }
     toasts.show(wording.not_taken(field.label(), wanted))
     return
