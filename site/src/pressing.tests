@@ -1,5 +1,7 @@
-import test_tabs { BrowserTab }
-import ./page_helpers { Hand, middle_of, open_still, saved_design, scroll_to_bottom }
+import test_tabs { BrowserTab, css, role }
+import ./page_helpers {
+  Hand, enter, middle_of, open_still, point, point_count, pull, saved_design, scroll_to_bottom,
+}
 
 with test_tabs
 
@@ -19,4 +21,68 @@ test "a press on the switch isn't lost as a typed size takes effect" {
   aim_at(tab, each(Hand.all), "Only cranked forward")
   expect tab.value("Base radius") == "{base}" and tab.is_checked("Only cranked forward")
   expect saved_design(tab).cams[0].base == base and saved_design(tab).common.is_one_way
+}
+
+type Control = switch | check | toy | slider | field
+
+fn Control.target(self) -> Text {
+  match self {
+    :switch => css(".one-way small")
+    :check => css("li.check-peak button")
+    :toy => "Hammer"
+    :slider => "Slope limit slider"
+    :field => "Axle diameter"
+  }
+}
+
+fn Control.was_reached(self, tab: BrowserTab) -> Bool {
+  match self {
+    :switch => tab.is_checked("Only cranked forward")
+    :check => tab.value("Crank angle") != "0"
+    :toy => tab.is_visible("Start again from the hammer?")
+    :slider => tab.value("Slope limit") == "30"
+    :field => tab.is_focused("Axle diameter")
+  }
+}
+
+test "whatever her typing moves or covers, the next press reaches just the control she aimed at" {
+  set_time_limit(120s)
+  tab = open_still()
+  (width, height, hand) = each((1024, 768, Hand.mouse), (390, 800, Hand.finger))
+  tab.resize(width, height)
+  enter(tab, "Slope limit", "20")
+
+  // These bring more warnings, clear them all, and bring a message at the foot of the window.
+  (typed, base) = each(("5", 5), ("60", 60), ("big", 22))
+  tab.type("Base radius", typed)
+  control = each(Control.all)
+  tab.scroll_by(css("html"), 0.0, middle_of(tab, control.target()).1 - F64(height - 40))
+  aim_at(tab, hand, control.target())
+  expect Control.all.filter(it => it.was_reached(tab)) == [control]
+  expect saved_design(tab).cams[0].base == base
+}
+
+test "a press reaches a button that's only enabled by what she has just typed" {
+  tab = open_still()
+  (width, height) = each((1280, 850), (820, 1300))
+  tab.resize(width, height)
+  enter(tab, "Base radius", "2")
+  tab.scroll_by(css("html"), 0.0, 25.0)
+  tab.type("Base radius", "30")
+  aim_at(tab, each(Hand.all), "Cutting template")
+  expect tab.has_text(role(:dialog), "Base radius 30 mm")
+}
+
+test "a press on the graph holds what she saw there, though her typing then moves it" {
+  tab = open_still()
+  (field, typed, degrees, millimeters, number, raised) = each(
+    ("Delay", "90", 55.0, 12.0, 2, "15.0 mm at 145°"),
+    ("Delay", "180", 290.0, 0.5, 5, "3.0 mm at 40°"),
+    ("Angle", "90", 55.0, 12.0, 2, "15.0 mm at 90°"),
+    ("Height", "20", 55.0, 12.0, 2, "23.0 mm at 55°"),
+  )
+  tab.type(field, typed)
+  pull(tab, (degrees, millimeters), (degrees, millimeters + 3.0))
+  tab.pointer_up()
+  expect point_count(tab) == 5 and point(tab, number) == raised
 }
