@@ -61,6 +61,9 @@ stays untouched until you change something, so a link asks first then too.
   - In a field whose typing hasn't taken effect yet, they affect only that typing. Ctrl+Z takes all of
     it back, and Redo straight afterward brings it back. A second Ctrl+Z goes on to the design.
   - Otherwise, while a dialog or a question is open, they change nothing.
+- **A press straight after typing reaches what you aimed at.** On a button or the switch, the number
+  takes effect as you let go. On the graph, you get the dot or the pause that you saw there. If the
+  number moves that, it's dragged from its new place.
 
 ## Several cams
 
@@ -234,7 +237,7 @@ It's all in site/src, with each file's tests beside it.
 | | |
 |-|-|
 | The rules, with no vars or views | `stretch` and `motion` are the curve, `cam` is the geometry, `checks`, `sizing` and `study` judge it, and `polygon`, `necks`, `template`, `kit`, `marks` and `paper` make the templates. `kerf` and `toolpath` allow for the width of the cut. `design`, `drag`, `fields`, `keys` and `wording` serve the page. |
-| The state | `workshop` has the design, its history, the selected cam and what's being typed, `shaping` the editing, `crank` the motor, `sharing` the links and `cutter` the width of the cut. |
+| The state | `workshop` has the design, its history, the selected cam and what's being typed, `shaping` the editing, `crank` the motor, `sharing` the links and `cutter` the width of the cut. `scrolling` and `pressing` keep things still under the pointer. |
 | The views | `app`, `stage`, `lineup`, `figures`, `axle`, `editor`, `entry`, `plot`, `report`, `parts`, `examples`, `cutting` and `sheet`. |
 
 The page uses Stet's look, icons, dialog, tabs, toasts, tooltips, shortcuts and undo. It leaves out

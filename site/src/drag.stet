@@ -1,5 +1,5 @@
 // What a press on the graph takes hold of, and where a drag puts it.
-import ./cam { Delay, crank_angle, motion_step }
+import ./cam { Delay, Step, crank_angle, motion_step }
 import ./motion { Height, Millimeters, Motion, Point, in_millimeters, tallest }
 import ./stretch { steps_per_degree }
 
@@ -20,6 +20,10 @@ pub data Pointer { x: F64, y: F64, width: F64, height: F64 }
 fn Pointer.degrees(self) -> F64 { @x / @width * 360.0 }
 fn Pointer.millimeters(self) -> F64 { (1.0 - @y / @height) * in_millimeters(tallest) }
 
+fn Pointer.step(self, delay: Delay) -> Step {
+  motion_step(@degrees().round().to_int_clamped(0, 359) * steps_per_degree, delay)
+}
+
 fn Pointer.pixels_from(self, degrees: F64, height: Height) -> F64 {
   across = (degrees - @degrees()) / 360.0 * @width
   across.hypot((in_millimeters(height) - @millimeters()) / in_millimeters(tallest) * @height)
@@ -38,21 +42,38 @@ pub type Drag {
 
 // Takes hold of a point or a pause, or else adds a point. It's none if there's no room for one.
 pub fn Drag.start(motion: Motion, pointer: Pointer, delay: Delay = 0) -> Drag? {
+  if Drag.take_hold(motion, pointer, delay) is some(drag) { return drag }
+
+  step = pointer.step(delay)
+  under = motion.index_at(step)
+  levels = [under, motion.next(under)].map(neighbor => motion.points[neighbor].height)
+  var added = motion
+  height = snapped(pointer.millimeters(), levels)
+  index = try added.add(Point { angle: step / steps_per_degree, height })
+  Drag { grip: :point, index, original: added, pressed_at: pointer }
+}
+
+// Takes hold of the point or the pause that's under the pointer, if there is one.
+pub fn Drag.take_hold(motion: Motion, pointer: Pointer, delay: Delay) -> Drag? {
   if point_near(motion, pointer, delay) is some(index) {
     return Drag { grip: :point, index, original: motion, pressed_at: pointer }
   }
 
-  step = motion_step(pointer.degrees().round().to_int_clamped(0, 359) * steps_per_degree, delay)
-  under = motion.index_at(step)
+  under = motion.index_at(pointer.step(delay))
   level = motion.points[under].height
   if motion.is_pause(under) and pointer.pixels_from(pointer.degrees(), level) <= pause_reach {
     return Drag { grip: :pause, index: under, original: motion, pressed_at: pointer }
   }
 
-  var added = motion
-  height = snapped(pointer.millimeters(), [level, motion.points[motion.next(under)].height])
-  index = try added.add(Point { angle: step / steps_per_degree, height })
-  Drag { grip: :point, index, original: added, pressed_at: pointer }
+  none
+}
+
+// The same hold, once the points have been moved. It's none if it's on a pause that has gone.
+pub fn Drag.carried_to(self, moved: Motion) -> Drag? {
+  require moved.points.size == @original.points.size
+
+  if @grip == :pause and not moved.is_pause(@index) { return none }
+  Drag { ..self, original: moved }
 }
 
 fn point_near(motion: Motion, pointer: Pointer, delay: Delay) -> Size? {

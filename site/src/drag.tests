@@ -115,3 +115,10 @@ test "a drag can go anywhere without a panic" (
   moved = drag.follow(Pointer { ..press, x: F64(dx), y: F64(dy) })
   expect motion.points.size <= moved.points.size <= motion.points.size + 1
 }
+
+test "a hold on a pause isn't carried to a motion where that's a slope" {
+  drag = Drag.take_hold(two_pecks(), at(280.0, 0.5), 0) else panic("nothing was held")
+  var sloped = two_pecks()
+  sloped.move(4, 200, 3.0)
+  expect drag.carried_to(sloped) is none and drag.carried_to(two_pecks()) is not none
+}

@@ -2,6 +2,7 @@
 import browser
 import ./fields { Field, Typing }
 import ./keys { Shortcut, shortcut_of }
+import ./pressing
 import ./workshop
 
 // A field for one of the design's numbers.
@@ -28,6 +29,13 @@ pub view NumberInput(
   on.typing: Typing,
   on.finish,
 ) {
+  action finish_after_click() {
+    restart if running
+
+    await until not pressing.is_clicking
+    on.finish()
+  }
+
   // Returns false if there's no typing for this shortcut to act on.
   fn undo_or_redo(shortcut: Shortcut?) -> Bool {
     typing = typed else return false
@@ -61,7 +69,7 @@ pub view NumberInput(
       value={if typed is some(typing) and not typing.is_undone { typing.text } else { shown }}
       on.mount={element.on_beforeinput(event => take_over_history(event))}
       on.input={on.typing(Typing { text: value })}
-      on.blur={on.finish()}
+      on.blur={finish_after_click()}
       on.keydown.enter={on.finish()}
       on.keydown={
         if undo_or_redo(shortcut_of(event)) {

@@ -1,4 +1,4 @@
-import test_tabs { BrowserTab, css, role }
+import test_tabs { BrowserTab, css, role, wait }
 import ./page_helpers {
   Hand, enter, middle_of, open_still, point, point_count, pull, saved_design, scroll_to_bottom,
 }
@@ -85,4 +85,16 @@ test "a press on the graph holds what she saw there, though her typing then move
   pull(tab, (degrees, millimeters), (degrees, millimeters + 3.0))
   tab.pointer_up()
   expect point_count(tab) == 5 and point(tab, number) == raised
+}
+
+test "a press that slides off its button still finishes her typing" {
+  tab = open_still()
+  tab.type("Base radius", "30")
+  tab.hover("Copy link")
+  tab.pointer_down()
+  (x, y) = middle_of(tab, each("Redo", css("h1")))
+  Hand.mouse.move(tab, x, y)
+  tab.pointer_up()
+  wait(50ms)
+  expect saved_design(tab).cams[0].base == 30 and tab.copied() is none
 }

@@ -63,8 +63,13 @@ pub fn press(event: PointerEvent) {
   if event.button != 0 or @is_holding { return }
   graph = page.rect(".plot") else panic("there's no graph")
   pointer = pointer_of(event, graph)
+
+  // She aimed at the graph as it's drawn, and what she has typed may move its dots.
+  aimed = Drag.take_hold(@motion, pointer, workshop.plan.delay)
   workshop.finish_typing()
-  var drag = Drag.start(@motion, pointer, delay: workshop.plan.delay) else {
+  var started = aimed?.carried_to(@motion)
+  if started is none { started = Drag.start(@motion, pointer, delay: workshop.plan.delay) }
+  var drag = started else {
     toasts.show("Points have to be at least {least_gap}° apart.")
     return
   }
