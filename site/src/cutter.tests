@@ -8,6 +8,7 @@ import ./paper
 with test_tabs
 
 const not_allowed_for = "It doesn't allow for the width of the cut."
+const refusal = "Cut width has to be a number, so it's been left as it was."
 
 fn open_template(design: Design) -> BrowserTab {
   tab = open_with(design)
@@ -106,7 +107,16 @@ test "a typed width is rounded and held in range, and anything else leaves it" {
   enter(tab, "Cut width", "0.2")
   enter(tab, "Cut width", each("wide", "", "nan"))
   expect tab.value("Cut width") == "0.2"
-  expect tab.is_visible("Cut width has to be a number, so it's been left as it was.")
+  expect tab.is_visible(refusal)
+}
+
+test "a width that's refused gets no file, and one that's put right does" {
+  tab = open_template(example(:bird))
+  tab.type("Cut width", "0.2 mm")
+  tab.click("Download SVG")
+  expect tab.is_visible(refusal) and tab.value("Cut width") == "0" and tab.downloads().size == 0
+  tab.type("Cut width", "0.2")
+  expect downloaded(tab).contains(`<circle stroke="red" r="2.9"/>`) and tab.downloads().size == 1
 }
 
 fn width_in(tab: BrowserTab) -> Text {
