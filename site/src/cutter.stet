@@ -21,13 +21,15 @@ pub live shown = kerf.written(@width)
 
 pub fn type_in(typed: Typing) { @typing = typed }
 
-pub fn finish_typing() {
-  typed = @typing.take() else return
-  if typed.is_undone { return }
+// Returns false if what she typed is refused.
+pub fn finish_typing() -> Bool {
+  typed = @typing.take() else return true
+  if typed.is_undone { return true }
   number = parse_number(typed.text) else {
     toasts.show(wording.not_taken(label, "a number"))
-    return
+    return false
   }
 
   @saved.set(Cutter { cut_width: kerf.nearest_width(number) })
+  true
 }

@@ -119,6 +119,29 @@ test "a width that's refused gets no file, and one that's put right does" {
   expect downloaded(tab).contains(`<circle stroke="red" r="2.9"/>`) and tab.downloads().size == 1
 }
 
+type Press = click | tap | unfocused_tap
+
+test "however the button is pressed, a refused width costs just that press its file" {
+  tab = open_template(example(:bird))
+  enter(tab, "Cut width", "0.3")
+  press = each(Press.all)
+  for files, typed in ["0.2 mm", "", "nan"] {
+    tab.type("Cut width", typed)
+    for expected in [files, files + 1] {
+      match press {
+        :click => tab.click("Download SVG")
+        :tap => tab.tap("Download SVG")
+        :unfocused_tap => tab.fire_event("Download SVG", "click")
+      }
+
+      expect tab.downloads().size == expected
+      expect tab.is_visible(refusal) and tab.value("Cut width") == "0.3"
+    }
+
+    expect tab.downloads()[files].text() == file_for(example(:bird), 0.3)
+  }
+}
+
 fn width_in(tab: BrowserTab) -> Text {
   tab.click("Cutting template")
   text = tab.value("Cut width")

@@ -30,7 +30,7 @@ fn open_dialog() {
 }
 
 fn close_dialog() {
-  cutter.finish_typing()
+  _ = cutter.finish_typing()
   @is_open = false
 }
 
@@ -52,7 +52,9 @@ pub view TemplateDialog() {
 }
 
 pub fn download(kit: Kit) {
-  cutter.finish_typing()
+  claim before Files.download { last cutter.finish_typing returned true }
+
+  _ = cutter.finish_typing()
   bases = kit.design.cams.map(plan => "{plan.base}").join("-")
   name = "{if kit.design.has_several() { "cams" } else { "cam" }}-{bases}mm.svg"
   Files.download(File([paper.cutting_file(kit, cutter.width)], name, type: "image/svg+xml"))
@@ -110,7 +112,7 @@ view ForMachine(kit: Kit) {
         typed={cutter.typing}
         takes_fractions
         on.typing={cutter.type_in(value)}
-        on.finish={cutter.finish_typing()}
+        on.finish={_ = cutter.finish_typing()}
       />
     </label>
   </div>
