@@ -99,6 +99,8 @@ pass it, so a typed angle is just held between the dot's neighbors.
 half going up, and held in that range. It takes effect on Enter, on leaving the field, on
 **Download SVG** and on closing the dialog. The SVG's red lines then show the middle of the cut.
 
+- If it isn't a number, the page says so, and the field goes back to the width in force. A press on
+  **Download SVG** that's refused like that gives no file, and the next gives one for that width.
 - Each outline lies half the width outside its cam's edge, measured square to the edge.
 - Each hole's diameter is smaller by the whole width. If the cut is as wide as the axle or wider, the
   hole is a blue circle at its true size, and the dialog and the description say to drill it by hand.
@@ -212,6 +214,10 @@ the edge is only tested, to 0.003 mm. It's proved that:
 - A red outline never crosses itself. Each is checked as it's made, and loses corners until it passes.
 - At width 0, a red outline has the template's very corners.
 - The places that are worked out for the cams keep their red outlines 5 mm apart.
+
+**A width that's refused gets no file.** It's proved that Download SVG first finishes any typing, and
+gives no file if it's told that the width was refused. Which text is refused, and that the typing is
+still there for the press to find, are only tested.
 
 **The cut's width never changes the sheets, the checks or the suggestion.** That's only tested. So is
 the rule that at width 0, the file is what it was before there was a width.

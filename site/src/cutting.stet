@@ -54,7 +54,7 @@ pub view TemplateDialog() {
 pub fn download(kit: Kit) {
   claim before Files.download { last cutter.finish_typing returned true }
 
-  _ = cutter.finish_typing()
+  if not cutter.finish_typing() { return }
   bases = kit.design.cams.map(plan => "{plan.base}").join("-")
   name = "{if kit.design.has_several() { "cams" } else { "cam" }}-{bases}mm.svg"
   Files.download(File([paper.cutting_file(kit, cutter.width)], name, type: "image/svg+xml"))
