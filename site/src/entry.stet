@@ -33,7 +33,7 @@ pub view NumberInput(
     restart if running
 
     await until not pressing.is_clicking
-    on.finish()
+    await on.finish()
   }
 
   // Returns false if there's no typing for this shortcut to act on.
