@@ -1,5 +1,6 @@
 import test_tabs { BrowserTab, css }
-import ./page_helpers { drawn_points, enter, open_still }
+import ./fields { Setting }
+import ./page_helpers { Hand, drawn_points, enter, open_still }
 
 with test_tabs
 
@@ -114,4 +115,32 @@ test "a slider whose touch is interrupted doesn't show a size that hasn't been s
   shown = tab.value("Base radius")
   tab.reload()
   expect tab.value("Base radius") == shown
+}
+
+// Where a slider's thumb is in the window when it shows this number.
+fn thumb_at(tab: BrowserTab, setting: Setting, number: Int) -> (F64, F64) {
+  (box, thumb) = (tab.bounding_box("{setting.label} slider"), 16.0)
+  share = F64(number - setting.least) / F64(setting.most - setting.least)
+  (box.x + thumb / 2.0 + (box.width - thumb) * share, box.y + box.height / 2.0)
+}
+
+// Takes a slider at the first of these numbers, and drags it through the rest.
+fn slide(tab: BrowserTab, hand: Hand, setting: Setting, numbers: [Int]) {
+  for index, number in numbers {
+    (x, y) = thumb_at(tab, setting, number)
+    if index == 0 { hand.press(tab, x, y) } else { hand.move(tab, x, y) }
+  }
+
+  hand.lift(tab)
+}
+
+test "a slider that's brought back to where it began takes the place of a typed size" {
+  tab = open_still()
+  tab.type("Base radius", "40")
+  slide(tab, :finger, :base, [22, 60, 22])
+  expect tab.value("Base radius") == "22"
+  tab.click("Cutting template")
+  expect tab.has_text(css(".details"), "Base radius 22 mm")
+  tab.reload()
+  expect tab.value("Base radius") == "22"
 }
