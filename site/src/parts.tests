@@ -1,6 +1,6 @@
 import test_tabs { BrowserTab, css }
 import ./fields { Setting }
-import ./page_helpers { Hand, drawn_points, enter, open_still }
+import ./page_helpers { Hand, drawn_points, enter, open_still, saved_design }
 
 with test_tabs
 
@@ -143,4 +143,27 @@ test "a slider that's brought back to where it began takes the place of a typed 
   expect tab.has_text(css(".details"), "Base radius 22 mm")
   tab.reload()
   expect tab.value("Base radius") == "22"
+}
+
+// What the field, the slider and the saved design each have for a setting.
+fn three_ways(tab: BrowserTab, setting: Setting) -> List<Text> {
+  saved = setting.value_in(saved_design(tab), 0)
+  [tab.value(setting.label), tab.value("{setting.label} slider"), "{saved}"]
+}
+
+test "wherever a slider is let go, that's what is shown and saved, and it's one step to undo" {
+  set_time_limit(120s)
+  tab = open_still()
+  (hand, comes_back) = (each(Hand.all), each(true, false))
+  for setting in Setting.all {
+    (least, most) = (setting.least, setting.most)
+    enter(tab, setting.label, "{least}")
+    typed = "{least + 2}"
+    tab.type(setting.label, typed)
+    end = if comes_back { least } else { most }
+    slide(tab, hand, setting, [least, (least + most) / 2, end])
+    expect three_ways(tab, setting) == ["{end}", "{end}", "{end}"]
+    tab.press("ctrl+z")
+    expect three_ways(tab, setting) == [typed, typed, typed]
+  }
 }
