@@ -64,6 +64,7 @@ stays untouched until you change something, so a link asks first then too.
 - **A press straight after typing reaches what you aimed at.** On a button or the switch, the number
   takes effect as you let go. On the graph, you get the dot or the pause that you saw there. If the
   number moves that, it's dragged from its new place.
+- **A slider's value is kept when you let go,** even if it's back where it began.
 
 ## Several cams
 

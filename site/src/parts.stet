@@ -36,7 +36,8 @@ view Row(setting: Setting) {
       value={@number}
       on.input={workshop.try_out(it => setting.set_in(edit it, workshop.selected, value))}
       on.change={workshop.keep_draft()}
-      // No change is reported for a touch that's interrupted.
+      // No change is reported for a drag that ends where it began, or a touch that's interrupted.
+      on.pointerup={workshop.keep_draft()}
       on.pointercancel={workshop.drop_draft()}
     />
     <Entry field={:setting(setting)} shown="{@number}"/>
