@@ -167,3 +167,18 @@ test "wherever a slider is let go, that's what is shown and saved, and it's one 
     expect three_ways(tab, setting) == [typed, typed, typed]
   }
 }
+
+test "a finger that sets off aslant scrolls the page too, and its slider's value is still kept" {
+  tab = open_still()
+  tab.resize(390, 800)
+  tab.type("Base radius", "40")
+  (x, y) = thumb_at(tab, :base, 22)
+  Hand.finger.press(tab, x, y)
+  Hand.finger.move(tab, x + 40.0, y + 40.0)
+  if each(false, true) { tab.press("escape") }
+  Hand.finger.move(tab, x, y)
+  tab.finger_up()
+  expect three_ways(tab, :base) == ["22", "22", "22"]
+  enter(tab, "Base radius", "18")
+  expect three_ways(tab, :base) == ["18", "18", "18"]
+}
