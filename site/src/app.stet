@@ -34,7 +34,12 @@ fn press_key(event: KeyEvent) {
 }
 
 view Page() {
-  <main class="workbench" class.held={shaping.is_holding} style.--least-height="{scrolling.least_height}px" on.keydown={press_key(event)}>
+  <main
+    class="workbench"
+    class.held={shaping.is_holding}
+    style.--least-height="{scrolling.least_height}px"
+    on.keydown={press_key(event)}
+  >
     <header>
       <hgroup>
         <h1>"Wooden Cam Shaper"</h1>

@@ -1,4 +1,5 @@
 // The cam's size, and the parts that it works with.
+import browser
 import ./entry { Entry }
 import ./fields { Setting }
 import ./workshop
@@ -25,10 +26,12 @@ pub view Parts() {
 // A slider and a field for one number. What the slider tries out is kept when it's let go.
 view Row(setting: Setting) {
   live number = setting.value_in(workshop.design, workshop.selected)
+  live id: HtmlName = "slider-{setting.name}"
 
   <div class="setting">
     <span>{setting.label} <small>{setting.hint}</small></span>
     <input
+      id={@id}
       type="range"
       aria-label="{setting.label} slider"
       min={setting.least}
@@ -36,9 +39,14 @@ view Row(setting: Setting) {
       value={@number}
       on.input={workshop.try_out(it => setting.set_in(edit it, workshop.selected, value))}
       on.change={workshop.keep_draft()}
-      // No change is reported for a drag that ends where it began, or a touch that's interrupted.
-      on.pointerup={workshop.keep_draft()}
+      // The browser reports no change if a drag ends where it began, or is interrupted.
+      on.pointerup={Window.report_change(@id)}
       on.pointercancel={workshop.drop_draft()}
+      // A finger that also scrolls the page loses its pointer, but goes on moving the slider.
+      on.mount={
+        element.on_touchend(_ => Window.report_change(@id))
+        element.on_touchcancel(_ => workshop.drop_draft())
+      }
     />
     <Entry field={:setting(setting)} shown="{@number}"/>
   </div>

@@ -68,7 +68,10 @@ pub fn press(event: PointerEvent) {
   aimed = Drag.take_hold(@motion, pointer, workshop.plan.delay)
   workshop.finish_typing()
   var started = aimed?.carried_to(@motion)
-  if started is none { started = Drag.start(@motion, pointer, delay: workshop.plan.delay) }
+  if started is none {
+    started = Drag.start(@motion, pointer, delay: workshop.plan.delay)
+  }
+
   var drag = started else {
     toasts.show("Points have to be at least {least_gap}° apart.")
     return
