@@ -229,8 +229,14 @@ each mix of warnings that a template can have.
 **A level drag or a click on a dot never changes a height.** It's proved that whenever a drag is told
 that the pointer is within 0.25 mm, up or down at the graph's scale, of where it was pressed, every dot
 has the height that it had as the drag began. That it's told how the pointer has moved on the screen,
-and that the graph stays still, are only tested. So are a click that slips up to 3 pixels, what a press
+and that the graph stays still, are only tested. So are a click that slips under 3 pixels, what a press
 takes hold of, the angle that a dot moves to and the snapping.
+
+**Undo and Redo only bring back a design that you had, and never change the cut's width.** That's only
+tested, by button, and by key with the focus on each control.
+
+**Once you've let go and finished typing, the design that's shown is the one that's saved.** That's
+only tested, and so is the rule that a press after typing reaches what you aimed at.
 
 Among the tests, textbook.tests is a separate model that the readings and the suggestion are compared
 with, and axle.tests compares generated sessions with a plain list of cams. test/printing.py prints one
@@ -249,7 +255,8 @@ It's all in site/src, with each file's tests beside it.
 
 The page uses Stet's look, icons, dialog, tabs, toasts, tooltips, shortcuts and undo. It leaves out
 extra/zoomable, since a drag on the toy turns its crank, a drag on the graph moves a dot, and the
-template is meant to be read on paper.
+template is meant to be read on paper. It also leaves out the shortcuts' Listener, which gives Ctrl+Z
+in a field to the browser.
 
 A drag works out only the selected cam again, unless it's on a shared setting. In Chromium, a move of
 a dot takes about 5 ms with one cam, and 6 ms with four. The lines that allow for the cut are only
