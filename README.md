@@ -22,6 +22,12 @@ from it has been cut in wood yet.
 - A browser that's killed may lose the last minute's work, and a reload loses a number that's still
   being typed.
 - **Remove cam** doesn't ask first. Undo brings the cam back, but not after a reload.
+- The second half of a double click on **Download SVG** is the next press. So if the first half's
+  width is refused, the second gives a file for the width in force.
+- Sheets have to be printed upright.
+- Escape doesn't end a slider's drag.
+- A dragged pause doesn't snap to a neighbor's height.
+- A typed delay as huge as 1e30 doesn't wrap truly.
 
 ## Using it
 
