@@ -1,3 +1,5 @@
+import codec
+import json
 import test_tabs { BrowserTab, css, open_tab, role, wait }
 import ./design { Design, example }
 import ./helpers { at_base, motion_of, several }
@@ -225,4 +227,28 @@ test "the dialog names a cam whose hollow is too tight for the cut, and the file
     "A cut this wide leaves some wood in the tightest hollow. File it down to the printed line."
   expect tab.texts(css("dialog .alert")) == warnings + ["Cam 2: {left}"]
   expect not downloaded(tab).contains("A cut this wide")
+}
+
+test "a width that's refused doesn't keep the dialog open" {
+  tab = open_template(example(:bird))
+  enter(tab, "Cut width", "0.5")
+  tab.type("Cut width", "wide")
+  tab.click("Close")
+  expect not tab.is_visible(role(:dialog)) and tab.is_visible(refusal)
+  expect tab.stored(:local, "cutter") == `{"cut_width":0.50}`
+}
+
+test "a width that's being typed is left alone by a link, and by another tab's design" {
+  tab = open_template(example(:bird))
+  tab.type("Cut width", "0.2")
+  boat = json.encode(example(:boat))
+  if each(true, false) {
+    tab.visit("/#{codec.base64_url(boat)}")
+  } else {
+    tab.store(:local, "design", boat)
+  }
+
+  wait(1s)
+  expect tab.has_text(css(".details"), "Base radius 18 mm")
+  expect tab.value("Cut width") == "0.2" and tab.stored(:local, "cutter") is none
 }

@@ -228,3 +228,28 @@ test "a dot is dragged, keyed or typed past either end, and stops 5° from its n
     expect point(tab, 4) == "12.0 mm at {angle}°"
   }
 }
+
+test "a typed angle and height are rounded, and a height may have a comma" {
+  tab = open_still()
+  enter(tab, "Angle", "62.6")
+  enter(tab, "Height", "7,26")
+  expect point(tab, 2) == "7.3 mm at 63°"
+}
+
+test "a new pause is 30° long if there's room, and its new dot is selected" {
+  tab = open_still()
+  tab.click(css("#point-4"))
+  tab.click("Add pause")
+  expect point(tab, 6) == "0.0 mm at 250°" and tab.texts(css(".fields strong")) == ["Point 6"]
+  expect tab.is_focused(css("#point-5"))
+}
+
+test "a dot that a button gives the focus to is brought into the window" {
+  tab = open_still()
+  tab.resize(1280, 400)
+  enter(tab, "Height", "30")
+  tab.scroll_by(css("html"), 0.0, tab.bounding_box("Add pause").y - 20.0)
+  expect tab.bounding_box(css("#point-1")).y < -100.0
+  tab.click("Add pause")
+  expect tab.is_focused(css("#point-2")) and tab.bounding_box(css("#point-2")).y >= 0.0
+}

@@ -123,3 +123,25 @@ test "wherever the focus is in a dialog or a question, the keys change nothing" 
   expect not tab.is_visible(role(:dialog)) and tab.stored(:local, "cutter") == cutter
   expect saved_design(tab) == design and settings_shown(tab) == ["30", "12", "0", "6", "30"]
 }
+
+test "once her typing has been taken back, the keys go on to the design, and don't bring it back" {
+  tab = open_still()
+  enter(tab, "Base radius", "30")
+  tab.type("Roller diameter", "8")
+  for (keys, base) in [("ctrl+z", "30"), ("ctrl+z", "22"), ("ctrl+y", "30")] {
+    tab.press(keys)
+    expect tab.value("Base radius") == base and tab.value("Roller diameter") == "12"
+  }
+}
+
+test "a width that Ctrl+Z has taken back isn't used for the file" {
+  tab = open_still()
+  tab.click("Cutting template")
+  enter(tab, "Cut width", "0.5")
+  tab.type("Cut width", "0.7")
+  tab.press("ctrl+z")
+  tab.click("Download SVG")
+  [file] = tab.downloads() else panic("there should be one file")
+  expect file.text().contains(`<circle stroke="red" r="2.75"/>`)
+  expect tab.stored(:local, "cutter") == `{"cut_width":0.50}`
+}

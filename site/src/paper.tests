@@ -310,3 +310,13 @@ test "even the widest cut stays inside the file, and the red outlines stay apart
 
   expect right + 5.0 < x + width
 }
+
+test "four cams' file has just these characters, for a laser and for a router" {
+  (width, size, digest) = each(
+    (CutWidth(0.2), `width="291mm" height="103mm"`, "8056acaf00385d7b"),
+    (CutWidth(6.0), `width="315mm" height="109mm"`, "89238d100f96aedc"),
+  )
+
+  file = file_for(all_four(), cut_width: width)
+  expect file.contains(size) and codec.hex(sha256.sha256(file)).starts_with(digest)
+}

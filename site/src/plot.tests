@@ -68,3 +68,14 @@ test "the numbers of cams that are alike don't hide each other, a dot or a pause
     expect not (others + numbers[..i]).any(other => other.overlaps(box))
   }
 }
+
+test "a pause is labeled once it's 45° long" {
+  tab = open_still()
+  tab.click("Rabbit")
+  expect tab.texts(css(".pause-label")) == ["pause"]
+  tab.click(css("#point-4"))
+  enter(tab, "Angle", "244")
+  expect tab.texts(css(".pause-label")) == ["pause"]
+  enter(tab, "Angle", "245")
+  expect tab.texts(css(".pause-label")) == ["pause", "pause"]
+}

@@ -1,6 +1,7 @@
 import test_tabs { BrowserTab, css, role, wait }
 import ./page_helpers {
-  Hand, enter, middle_of, open_still, point, point_count, pull, saved_design, scroll_to_bottom,
+  Hand, dots, enter, middle_of, open_still, point, point_count, pull, saved_design,
+  scroll_to_bottom,
 }
 
 with test_tabs
@@ -97,4 +98,17 @@ test "a press that slides off its button still finishes her typing" {
   tab.pointer_up()
   wait(50ms)
   expect saved_design(tab).cams[0].base == 30 and tab.copied() is none
+}
+
+test "a press on a pause that her typing then slopes adds a dot, as a step of its own" {
+  tab = open_still()
+  tab.click(css("#point-4"))
+  tab.type("Height", "3")
+  pull(tab, (290.0, 0.4), (290.0, 0.4))
+  tab.pointer_up()
+  expect dots(tab)[4..] == ["3.0 mm at 220°", "0.0 mm at 290°"]
+  tab.click("Undo")
+  expect dots(tab)[4..] == ["3.0 mm at 220°"]
+  tab.click("Undo")
+  expect dots(tab)[4..] == ["0.0 mm at 220°"]
 }
