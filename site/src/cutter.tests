@@ -2,31 +2,15 @@ import codec
 import json
 import test_tabs { BrowserTab, css, open_tab, role, wait }
 import ./design { Design, example }
-import ./helpers { at_base, motion_of, several }
-import ./kit { kit_for }
-import ./page_helpers { enter, open_still, open_with, saved_design }
-import ./paper
+import ./helpers { at_base, file_for, motion_of, several }
+import ./page_helpers {
+  copied_link, downloaded, enter, open_still, open_template, open_with, saved_design,
+}
 
 with test_tabs
 
 const not_allowed_for = "It doesn't allow for the width of the cut."
 const refusal = "Cut width has to be a number, so it's been left as it was."
-
-fn open_template(design: Design) -> BrowserTab {
-  tab = open_with(design)
-  tab.click("Cutting template")
-  tab
-}
-
-fn downloaded(tab: BrowserTab) -> Text {
-  tab.click("Download SVG")
-  tab.downloads().last()?.text() else panic("nothing was downloaded")
-}
-
-// paper.tests measures these files.
-fn file_for(design: Design, cut_width: CutWidth) -> Text {
-  paper.cutting_file(kit_for(design) else panic("refused"), cut_width)
-}
 
 // What the dialog says of the cut.
 fn note(tab: BrowserTab) -> Text {
@@ -37,7 +21,7 @@ test "a width that's still being typed is used for the file" {
   tab = open_template(example(:bird))
   expect tab.value("Cut width") == "0" and note(tab) == not_allowed_for
   tab.type("Cut width", "0.2")
-  expect downloaded(tab) == file_for(example(:bird), 0.2)
+  expect downloaded(tab) == file_for(example(:bird), cut_width: 0.2)
   expect note(tab) == "The red lines allow for a cut 0.2 mm wide. Cut along their middle."
 }
 
@@ -96,7 +80,7 @@ test "a cam that's added is cut with the same width" {
   enter(tab, "Delay", "90")
   tab.click("Cutting template")
   enter(tab, "Cut width", "0.15")
-  expect downloaded(tab) == file_for(several([(:bird, 0), (:boat, 90)]), 0.15)
+  expect downloaded(tab) == file_for(several([(:bird, 0), (:boat, 90)]), cut_width: 0.15)
 }
 
 test "a typed width is rounded and held in range, and anything else leaves it" {
@@ -140,7 +124,7 @@ test "however the button is pressed, a refused width costs just that press its f
       expect tab.is_visible(refusal) and tab.value("Cut width") == "0.3"
     }
 
-    expect tab.downloads()[files].text() == file_for(example(:bird), 0.3)
+    expect tab.downloads()[files].text() == file_for(example(:bird), cut_width: 0.3)
   }
 }
 
@@ -153,31 +137,29 @@ fn width_in(tab: BrowserTab) -> Text {
 
 test "the width stays with the browser, out of the reach of links, Undo and the toys" {
   tab = open_still()
-  tab.click("Copy link")
-  link = tab.copied() else panic("nothing was copied")
+  link = copied_link(tab)
   tab.click("Cutting template")
   tab.type("Cut width", "0.2")
   if each(true, false) { tab.click("Close") } else { tab.press("escape") }
   expect not tab.is_visible(role(:dialog)) and tab.is_disabled("Undo")
-  tab.click("Copy link")
-  expect tab.copied() == link
+  expect copied_link(tab) == link
   tab.click("Rabbit")
   expect width_in(tab) == "0.2"
   tab.click("Undo")
   tab.reload()
   expect width_in(tab) == "0.2" and saved_design(tab) == example(:bird)
 
-  address = "/#{link.cut('#').1 else panic("it has no design")}"
-  expect width_in(open_tab(address, browser: "friend")) == "0"
-  expect width_in(open_still(address: address)) == "0.2"
+  expect width_in(open_tab(link, browser: "friend")) == "0"
+  expect width_in(open_still(address: link)) == "0.2"
 }
 
 test "back at width 0, the file and the dialog are as they were" {
   tab = open_template(at_base(:bird, 18))
   enter(tab, "Cut width", "0.2")
-  expect downloaded(tab) == file_for(at_base(:bird, 18), 0.2)
+  expect downloaded(tab) == file_for(at_base(:bird, 18), cut_width: 0.2)
   enter(tab, "Cut width", "0")
-  expect downloaded(tab) == file_for(at_base(:bird, 18), 0.0) and note(tab) == not_allowed_for
+  expect downloaded(tab) == file_for(at_base(:bird, 18), cut_width: 0.0)
+    and note(tab) == not_allowed_for
 }
 
 test "two tabs share the width, and a change to it in one doesn't cost the other its Undo" {
@@ -193,7 +175,7 @@ test "two tabs share the width, and a change to it in one doesn't cost the other
   expect second.value("Cut width") == "3"
   enter(second, "Cut width", "0.4")
   wait(1s)
-  expect downloaded(first) == file_for(example(:rabbit), 0.4)
+  expect downloaded(first) == file_for(example(:rabbit), cut_width: 0.4)
   first.click("Close")
   expect first.is_enabled("Undo")
 }
@@ -203,14 +185,15 @@ test "a saved width that can't be read is 0, and the design is unharmed" {
   tab.store(:local, "cutter", each("wide", `{"cut_width":11}`, `{"cut_width":-1}`))
   tab.reload()
   tab.click("Cutting template")
-  expect tab.value("Cut width") == "0" and downloaded(tab) == file_for(example(:boat), 0.0)
+  expect tab.value("Cut width") == "0"
+    and downloaded(tab) == file_for(example(:boat), cut_width: 0.0)
 }
 
 test "a width that can't be saved is still used for the file" {
   tab = open_template(example(:bird))
   tab.set_storage_full(true)
   tab.type("Cut width", "0.2")
-  expect downloaded(tab) == file_for(example(:bird), 0.2)
+  expect downloaded(tab) == file_for(example(:bird), cut_width: 0.2)
 }
 
 test "the dialog names a cam whose hollow is too tight for the cut, and the file doesn't" {

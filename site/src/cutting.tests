@@ -3,7 +3,10 @@ import vectors { Vec2, vec2 }
 import ./cam { Rig }
 import ./design { example }
 import ./helpers { all_four, several, at_base, one_cam, motion_of, narrow_lobe, necked_lobe }
-import ./page_helpers { drawn_points, enter, number_in, open_still, open_with, select_cam }
+import ./page_helpers {
+  downloaded, drawn_points, enter, middle_of, number_in, open_still, open_template, open_with,
+  select_cam,
+}
 
 with test_tabs
 
@@ -102,8 +105,7 @@ test "a cam that would jam is offered with its warning on the sheet" {
 }
 
 test "a tight hollow is warned of on the sheet, alone or beside a jam" {
-  tab = open_with(at_base(:hammer, 31))
-  tab.click("Cutting template")
+  tab = open_template(at_base(:hammer, 31))
   expect tab.texts(css(".caution")) == ["Warning: Too tight for the roller at 305°"]
   expect tab.texts(css(".alert")) == ["Too tight for the roller at 305°."]
   tab.click("Close")
@@ -136,8 +138,7 @@ test "a large cam is spread over sheets that meet edge to edge" {
 }
 
 test "a cam that's too wide for one sheet, but not too tall, takes two side by side" {
-  tab = open_with(one_cam(motion_of([(0, 0.0)]), Rig {}, 82))
-  tab.click("Cutting template")
+  tab = open_template(one_cam(motion_of([(0, 0.0)]), Rig {}, 82))
   expect tab.texts(css(".place")) == ["Row 1, column 1", "Row 1, column 2"]
   expect tab.attribute(css(".sheet:first-child .window"), "viewBox") == "-180 -95 180 190"
   expect tab.attribute(css(".sheet:last-child .window"), "viewBox") == "0 -95 180 190"
@@ -146,27 +147,21 @@ test "a cam that's too wide for one sheet, but not too tall, takes two side by s
 
 test "a cam that's too tall for one sheet, but not too wide, takes one above another" {
   lobe = motion_of([(0, 0.0), (120, 0.0), (180, 30.0), (240, 0.0)])
-  tab = open_with(one_cam(lobe, Rig {}, 78))
-  tab.click("Cutting template")
+  tab = open_template(one_cam(lobe, Rig {}, 78))
   expect tab.texts(css(".place")) == ["Row 1, column 1", "Row 2, column 1"]
   expect tab.has_text(css("dialog ol"), "tape them edge to edge")
 }
 
 // The middle of something that's printed, in millimeters right of and below the axle's hole.
 fn printed_at(tab: BrowserTab, selector: Str) -> Vec2<F64> {
-  (middle_of(tab, selector) - middle_of(tab, ".hole")) * (25.4 / 96.0)
-}
-
-fn middle_of(tab: BrowserTab, selector: Str) -> Vec2<F64> {
-  box = tab.bounding_box(css(selector))
-  vec2(box.x + box.width / 2.0, box.y + box.height / 2.0)
+  ((x, y), (hole_x, hole_y)) = (middle_of(tab, css(selector)), middle_of(tab, css(".hole")))
+  vec2(x - hole_x, y - hole_y) * (25.4 / 96.0)
 }
 
 test "the printout is the right way round, with its marks in their places" {
   // This lobe reaches 40 mm to the left, and the rest of the cam is 20 mm out.
   lobe = motion_of([(0, 0.0), (90, 20.0), (180, 0.0)])
-  tab = open_with(one_cam(lobe, Rig {}, 20))
-  tab.click("Cutting template")
+  tab = open_template(one_cam(lobe, Rig {}, 20))
   expect not tab.has_text(css("dialog ol"), "tape them edge to edge")
   tab.set_printing(true)
   expect number_in(tab, ".base", "r") == 20.0
@@ -182,8 +177,7 @@ test "the printout is the right way round, with its marks in their places" {
 
 // test/printing.py checks how the sheets break into pages.
 test "a sheet fits A4 and Letter inside 12 mm margins, and nothing is cut off it" {
-  tab = open_with(at_base(:hammer, 31))
-  tab.click("Cutting template")
+  tab = open_template(at_base(:hammer, 31))
   tab.set_printing(true)
   pixels = 96.0 / 25.4
   sheet = tab.bounding_box(css(".sheet"))
@@ -209,17 +203,13 @@ test "the template says which way the cam turns, and which parts it's cut for" {
   expect tab.has_text(css(".sheet"), "Never crank it backward.")
 }
 
-// Opens the template, downloads its file, and gives the lines of the file's description.
-fn described(tab: BrowserTab) -> List<Text> {
-  tab.click("Cutting template")
-  tab.click("Download SVG")
-  file = tab.downloads().last()?.text() else panic("nothing was downloaded")
+fn description_in(file: Str) -> List<Text> {
   rest = file.cut_text("<desc>").1 else panic("it has no description")
   rest.cut_text("</desc>").0.lines().map(line => "{line}")
 }
 
 test "the file's description gives the sizes, the warning and what the colors mean" {
-  expect described(open_with(at_base(:bird, 18))) == [
+  expect description_in(downloaded(open_template(at_base(:bird, 18)))) == [
     "Base radius 18 mm · Roller diameter 12 mm · Axle diameter 6 mm · Travel 12.0 mm · Delay 0°",
     "Warning: Would jam at 16°–32°, 78°–94°, 126°–142° and 188°–204°",
     "The cam turns as the arrow shows, with the roller straight above the axle.",
@@ -236,7 +226,8 @@ test "the page, the sheet and the file all warn at the crank's angles" {
     enter(tab, "Delay", typed)
     expect tab.value("Delay") == "{delay}" and tab.texts(css(".trouble")) == [warning]
     expect tab.texts(css(".check-slope strong")) == ["32.6°"] and tab.is_visible("Use 22 mm")
-    lines = described(tab)
+    tab.click("Cutting template")
+    lines = description_in(downloaded(tab))
     expect lines[0].ends_with(" · Delay {delay}°") and lines[1] == "Warning: {warning}"
     expect tab.texts(css(".details, .caution")) == lines[..2]
     tab.click("Close")
@@ -266,16 +257,16 @@ test "the file gives every warning that the sheet gives, and no other" {
     (one_cam(narrow_lobe(), Rig { roller: 7, axle: 3, is_one_way: true }, 12), 2),
   )
 
-  tab = open_with(design)
-  lines = described(tab)
+  tab = open_template(design)
+  lines = description_in(downloaded(tab))
   expect lines[..lines.size - 1] == tab.texts(css(".details, .caution, .turning"))
   expect lines.count(line => line.contains("Warning")) == count
   expect lines.any(line => line.contains("Never crank it backward.")) == design.common.is_one_way
 }
 
 test "the file's description gives each cam's own sizes, delay and warnings" {
-  tab = open_with(several([(:bird, 0), (:hammer, 90)]))
-  expect described(tab) == [
+  tab = open_template(several([(:bird, 0), (:hammer, 90)]))
+  expect description_in(downloaded(tab)) == [
     "Cam 1 of 2",
     "Base radius 22 mm · Roller diameter 12 mm · Axle diameter 6 mm · Travel 12.0 mm · Delay 0°",
     "The cam turns as the arrow shows, with the roller straight above the axle.",
@@ -291,8 +282,8 @@ test "the file's description gives each cam's own sizes, delay and warnings" {
 }
 
 test "each cam starts a new sheet, with its own heading, sizes, warnings, outline and number" {
-  tab = open_with(several([(:bird, 0), (:hammer, 90)]))
-  lines = described(tab)
+  tab = open_template(several([(:bird, 0), (:hammer, 90)]))
+  lines = description_in(downloaded(tab))
   expect tab.texts(css(".title, .details, .caution, .turning")) == lines[..lines.size - 2]
   expect tab.texts(css(".sheets:last-child .caution")) == ["Warning: Would jam at 11°–31°"]
   expect tab.texts(css(".alert")) == ["Cam 2: Would jam at 11°–31°."]
@@ -314,8 +305,7 @@ test "a lone cam has no number" {
 }
 
 test "the instructions give each cam's plywood and roller, and say to line up the marks" {
-  tab = open_with(several([(:bird, 0), (:bird, 90), (:hammer, 0)]))
-  tab.click("Cutting template")
+  tab = open_template(several([(:bird, 0), (:bird, 90), (:hammer, 0)]))
   expect tab.texts(css("dialog ul li")) == [
     "Cam 1: 53 × 59 mm", "Cam 2: 59 × 53 mm", "Cam 3: 87 × 79 mm", "Cam 1: 12 mm roller",
     "Cam 2: 12 mm roller", "Cam 3: 8 mm roller",
@@ -325,8 +315,7 @@ test "the instructions give each cam's plywood and roller, and say to line up th
 }
 
 test "four cams take four sheets, or seven if the first is large" {
-  tab = open_with(all_four())
-  tab.click("Cutting template")
+  tab = open_template(all_four())
   titles = [1, 2, 3, 4].map(number => "Cam {number} of 4")
   expect tab.texts(css(".title")) == titles and not tab.has_text(css("dialog ol"), "tape them")
   expect tab.texts(css(".turning")).all(line => line.ends_with("Never crank it backward."))

@@ -1,8 +1,12 @@
 import vectors { Vec2 }
-import ./cam { BaseRadius, Delay, Rig }
+import ./cam { BaseRadius, Cam, Delay, Rig }
 import ./design { Common, Design, Plan, Toy, example }
+import ./kerf { CutWidth }
+import ./kit { kit_for }
 import ./motion { Height, Motion, Point }
+import ./paper
 import ./polygon { Corner, Micrometers }
+import ./template { Template, offer }
 
 pub fn shape(pairs: [(Micrometers, Micrometers)]) -> List<Corner> {
   pairs.map(((x, y)) => Corner { x, y })
@@ -93,4 +97,13 @@ pub fn distance_to(outline: [Vec2<F64>], point: Vec2<F64>) -> F64 {
   }
 
   least.sqrt()
+}
+
+pub fn template_of(cam: Cam) -> Template {
+  :offered(template) = offer(cam) else panic("it was refused")
+  template
+}
+
+pub fn file_for(design: Design, cut_width: CutWidth = 0.0) -> Text {
+  paper.cutting_file(kit_for(design) else panic("it was refused"), cut_width)
 }

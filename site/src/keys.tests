@@ -1,7 +1,7 @@
 import test_tabs { BrowserTab, css, role }
 import ./design { Design }
 import ./fields { Setting }
-import ./page_helpers { enter, open_still, point, pull, saved_design }
+import ./page_helpers { enter, open_still, point, pull, saved_design, settings_shown }
 
 with test_tabs
 
@@ -58,8 +58,6 @@ fn make_history(tab: BrowserTab) -> (Design, Design) {
   tab.click("Undo")
   (earlier, saved_design(tab))
 }
-
-fn settings_shown(tab: BrowserTab) -> List<Text> { Setting.all.map(it => tab.value(it.label)) }
 
 test "wherever the focus is, the keys do what the buttons do" {
   set_time_limit(120s)

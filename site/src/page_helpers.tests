@@ -1,6 +1,7 @@
 import json
 import test_tabs { BrowserTab, css, open_blank_tab }
 import ./design { Design }
+import ./fields { Setting }
 
 // Opens the page with its motor off, as someone who prefers less motion would find it.
 pub fn open_still(address: Str = "/") -> BrowserTab {
@@ -17,6 +18,25 @@ pub fn open_with(design: Design) -> BrowserTab {
   tab.store(:local, "design", json.encode(design))
   tab.visit("/")
   tab
+}
+
+pub fn open_template(design: Design) -> BrowserTab {
+  tab = open_with(design)
+  tab.click("Cutting template")
+  tab
+}
+
+// Presses Download SVG, and gives the latest file.
+pub fn downloaded(tab: BrowserTab) -> Text {
+  tab.click("Download SVG")
+  tab.downloads().last()?.text() else panic("nothing was downloaded")
+}
+
+// Presses Copy link, and gives the address to visit.
+pub fn copied_link(tab: BrowserTab) -> Text {
+  tab.click("Copy link")
+  link = tab.copied() else panic("nothing was copied")
+  "/#{link.cut('#').1 else panic("it has no design")}"
 }
 
 pub fn number_in(tab: BrowserTab, selector: Str, attribute: Str) -> F64 {
@@ -63,6 +83,17 @@ pub fn point_count(tab: BrowserTab) -> Int { tab.count(css("button.dot")) }
 pub fn dots(tab: BrowserTab) -> List<Text> {
   List.filled_by(point_count(tab), i => point(tab, i + 1))
 }
+
+// The number in each setting's field, which has to be the one on its slider too.
+pub fn settings_shown(tab: BrowserTab) -> List<Text> {
+  Setting.all.map(setting => {
+    number = tab.value(setting.label)
+    expect tab.value("{setting.label} slider") == number
+    number
+  })
+}
+
+pub fn verdict(tab: BrowserTab) -> List<Text> { tab.texts(css(".verdict p > *")) }
 
 pub fn enter(tab: BrowserTab, field: Str, text: Str) {
   tab.type(field, text)

@@ -4,34 +4,25 @@ import vectors { Vec2, vec2 }
 import ./cam { AxleDiameter, BaseRadius, Cam, Delay, Rig }
 import ./design { Common, Plan, Toy, example }
 import ./helpers {
-  all_four, at_base, distance_to, motion_of, motion_through, one_cam, resting_height, several,
+  all_four, at_base, distance_to, file_for, motion_of, motion_through, one_cam, resting_height,
+  several, template_of,
 }
-import ./kit { kit_for }
 import ./motion { Height, Point }
 import ./page_helpers { points_in }
 import ./polygon { Micrometers }
-import ./template { offer }
 import ./textbook { stations_of }
 
-fn disc(radius: BaseRadius) -> Template {
-  :offered(template) = offer(Cam(motion_of([(0, 0.0)]), Rig {}, radius)) else panic("refused")
-  template
-}
-
-fn file_for(design: Design, cut_width: CutWidth = 0.0) -> Text {
-  cutting_file(kit_for(design) else panic("refused"), cut_width)
-}
-
 test "a small cam is in the middle of one sheet" {
-  expect blank_for(disc(20).corners).across == Span { start: -21, length: 42 }
-  expect sheets_for(disc(20)).across == Span { start: -90, length: 180 }
-  expect sheets_for(disc(20)).down == Span { start: -95, length: 190 }
+  disc = template_of(Cam(motion_of([(0, 0.0)]), Rig {}, 20))
+  expect blank_for(disc.corners).across == Span { start: -21, length: 42 }
+  expect sheets_for(disc).across == Span { start: -90, length: 180 }
+  expect sheets_for(disc).down == Span { start: -95, length: 190 }
 }
 
 test "a cam that's too wide for one sheet takes two, and the largest takes four" {
-  expect sheets_for(disc(81)).across.length == 180
-  expect (sheets_for(disc(82)).across.length, sheets_for(disc(82)).down.length) == (360, 190)
-  expect (sheets_for(disc(150)).across.length, sheets_for(disc(150)).down.length) == (360, 380)
+  (radius, across, down) = each((81, 180, 190), (82, 360, 190), (150, 360, 380))
+  area = sheets_for(template_of(Cam(motion_of([(0, 0.0)]), Rig {}, radius)))
+  expect (area.across.length, area.down.length) == (across, down)
 }
 
 test "the file is measured in millimeters, and has the outline and the axle's hole" {
@@ -40,11 +31,6 @@ test "the file is measured in millimeters, and has the outline and the axle's ho
   expect file.contains(`width="58mm" height="58mm" viewBox="-29 -29 58 58"`)
   expect file.contains(`d="M 0.000,-20.000 -0.175,-19.999 `) and file.contains(`0.175,-19.999 Z"`)
   expect file.contains(`<circle stroke="red" r="3.5"/>`)
-}
-
-fn template_for(toy: Toy) -> Template {
-  :offered(template) = offer(example(toy).cam(0)) else panic("refused")
-  template
 }
 
 fn read_micrometers(text: Str) -> Int {
@@ -57,7 +43,7 @@ test "a length is written without losing a micrometer" (length: Micrometers) {
 }
 
 test "the path is the very corners that were checked, in their order, and it's closed" {
-  template = template_for(each(Toy.all))
+  template = template_of(example(each(Toy.all)).cam(0))
   words = path_of(template.corners).words().list()
   expect words.first() == "M" and words.last() == "Z"
   written = words[1..words.size - 1].map(word => {
@@ -71,7 +57,7 @@ test "the path is the very corners that were checked, in their order, and it's c
 test "a lopsided cam's file is at true size, with 8 mm round the outline on each side" {
   // The lobe points left, so the outline reaches twice as far that way.
   lobe = motion_of([(0, 0.0), (90, 20.0), (180, 0.0)])
-  :offered(template) = offer(Cam(lobe, Rig {}, 20)) else panic("refused")
+  template = template_of(Cam(lobe, Rig {}, 20))
   (xs, ys) = (template.corners.map(corner => corner.x), template.corners.map(corner => corner.y))
   expect (xs.min(), xs.max()) == (some(-40_000), some(20_000))
   expect (ys.min(), ys.max()) == (some(-21_021), some(21_021))
@@ -90,7 +76,7 @@ fn shapes_in(file: Str) -> List<(Text, Text, Text)> {
 }
 
 test "only the outline and the hole are red, and all else that's drawn is blue" {
-  template = template_for(:hammer)
+  template = template_of(example(:hammer).cam(0))
   shapes = shapes_in(file_for(example(:hammer)))
   expect shapes[0] == ("path", "red", path_of(template.corners))
     and shapes[1] == ("circle", "red", "3")
@@ -255,7 +241,7 @@ test "a router's cut is measured square to the edge, even on the steep sides of 
   file = file_for(example(:bird), cut_width: 3.0)
   expect_reaches(file, [(23.5, 35.5)])
   expect holes_in(file) == ["red 1.5"]
-  printed = vectors_in(path_of(template_for(:bird).corners))
+  printed = vectors_in(path_of(template_of(example(:bird).cam(0)).corners))
   expect outlines_in(file)[0].all(point => distance_to(printed, point).is_near(1.5, 0.002))
 }
 

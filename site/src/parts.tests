@@ -1,10 +1,8 @@
 import test_tabs { BrowserTab, css }
 import ./fields { Setting }
-import ./page_helpers { Hand, drawn_points, enter, open_still, saved_design }
+import ./page_helpers { Hand, drawn_points, enter, open_still, saved_design, verdict }
 
 with test_tabs
-
-fn verdict(tab: BrowserTab) -> List<Text> { tab.texts(css(".verdict p > *")) }
 
 // The sizes here were worked out apart from this program, from the textbook formulas.
 test "the suggested size passes, and one millimeter less doesn't" {

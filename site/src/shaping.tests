@@ -1,6 +1,6 @@
 import test_tabs { BrowserTab, css, wait }
 import ./page_helpers {
-  Hand, dots, enter, middle_of, on_graph, open_still, point, pull, scroll_to_bottom,
+  Hand, dots, enter, middle_of, on_graph, open_still, point, pull, scroll_to_bottom, verdict,
 }
 
 with test_tabs
@@ -22,8 +22,7 @@ test "a level drag keeps its height while the warnings go from the foot of a scr
   scroll_to_bottom(tab)
   drag_level(tab, each(Hand.all), on_graph(tab, 25.0, 0.0).0)
   expect point(tab, 2) == "12.0 mm at 55°"
-  expect tab.texts(css(".verdict p > *"))
-    == ["It runs smoothly.", "The smallest base radius that works is 22 mm."]
+  expect verdict(tab) == ["It runs smoothly.", "The smallest base radius that works is 22 mm."]
 }
 
 test "a click keeps a dot's height when it finishes a size that clears the warnings" {

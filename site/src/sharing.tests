@@ -4,7 +4,8 @@ import ./cam { Rig }
 import ./design { example }
 import ./helpers { all_four, at_base, one_cam }
 import ./page_helpers {
-  cam_tabs, enter, open_still, open_with, point, saved_design, select_cam, selected_cam,
+  cam_tabs, copied_link, downloaded, enter, open_still, open_with, point, saved_design, select_cam,
+  selected_cam,
 }
 
 with test_tabs
@@ -21,21 +22,20 @@ test "a link opens its design for a friend, but asks before it replaces her own"
   mine = open_in("/", "mine")
   mine.click("Rabbit")
   enter(mine, "Height", "3.3")
-  mine.click("Copy link")
-  (_, fragment) = (mine.copied() else "").cut('#')
+  link = copied_link(mine)
 
   hers = open_in("/", "friend")
   enter(hers, "Height", "9")
-  hers.visit("/#{fragment else ""}")
+  hers.visit(link)
   hers.click("Keep mine")
   expect point(hers, 2) == "9.0 mm at 55°"
-  hers.visit("/#{fragment else ""}")
+  hers.visit(link)
   hers.click("Open it")
   expect point(hers, 2) == "3.3 mm at 50°" and hers.value("Base radius") == "26"
   hers.click("Undo")
   expect point(hers, 2) == "9.0 mm at 55°"
 
-  his = open_in("/#{fragment else ""}", "another friend")
+  his = open_in(link, "another friend")
   expect point(his, 2) == "3.3 mm at 50°"
   enter(his, "Height", "4")
   his.reload()
@@ -60,8 +60,7 @@ test "four cams come back after a reload, and from a link" {
   tab.reload()
   select_cam(tab, 4)
   expect saved_design(tab) == all_four() and tab.value("Delay") == "270"
-  tab.click("Copy link")
-  link = "/#{(tab.copied() else "").cut('#').1 else ""}"
+  link = copied_link(tab)
   expect saved_design(open_in(link, "friend")) == all_four()
 
   // Undo goes to the one cam that the link changed.
@@ -89,8 +88,7 @@ test "a save or a link from before there were several cams opens as it did" {
   expect tab.value("Delay") == "0" and tab.is_disabled("Remove cam")
   expect tab.texts(css(".trouble")) == ["Would jam at 16°–32°, 78°–94°, 126°–142° and 188°–204°"]
   tab.click("Cutting template")
-  tab.click("Download SVG")
-  file = tab.downloads()[0].text()
+  file = downloaded(tab)
   expect file.contains(`<circle stroke="red" r="3"/>`)
 
   // This is the hash of the red outline in the file that the page gave then.

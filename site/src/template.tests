@@ -1,10 +1,10 @@
 import ./cam { BaseRadius, Delay, Rig }
-import ./helpers { motion_of, motion_through, narrow_lobe, necked_lobe, two_pecks }
+import ./helpers { motion_of, motion_through, narrow_lobe, necked_lobe, template_of, two_pecks }
 import ./motion { Point }
 import ./textbook { thinnest_lobe }
 
 test "the template has the base radius at 0°, and a peck's full height at 50°" {
-  :offered(template) = offer(Cam(two_pecks(), Rig {}, 20)) else panic("it was refused")
+  template = template_of(Cam(two_pecks(), Rig {}, 20))
   expect template.corners[0] == Corner { x: 0, y: -20_000 }
   expect template.corners[100] == Corner { x: -22_981, y: -19_284 }
 }

@@ -1,14 +1,9 @@
 import ./cam { BaseRadius, Cam, Delay, Rig }
 import ./design { Toy, example }
-import ./helpers { distance_to, motion_of, motion_through, narrow_lobe, necked_lobe }
+import ./helpers { distance_to, motion_of, motion_through, narrow_lobe, necked_lobe, template_of }
 import ./motion
 import ./polygon { is_simple }
 import ./template { offer }
-
-fn template_of(cam: Cam) -> Template {
-  :offered(template) = offer(cam) else panic("it was refused")
-  template
-}
 
 fn in_millimeters(corners: [Corner]) -> List<Point> {
   corners.map(corner => vec2(F64(corner.x), F64(corner.y)) * 0.001)

@@ -4,7 +4,9 @@ import test_tabs { BrowserTab, css, role, wait }
 import ./cam { Rig }
 import ./fields { Setting }
 import ./helpers { one_cam, motion_of }
-import ./page_helpers { dots, enter, open_still, open_with, point, point_count, point_to, pull }
+import ./page_helpers {
+  dots, enter, open_still, open_with, point, point_count, point_to, pull, settings_shown,
+}
 
 with test_tabs
 
@@ -123,25 +125,18 @@ test "however a drag ends, the design that's shown is the one that's saved" {
   tab = open_still()
   target = each([css(".plot")] + Setting.all.map(setting => "{setting.label} slider"))
   box = tab.bounding_box(target)
-  untouched = design_shown(tab)
+  untouched = (dots(tab), settings_shown(tab))
   tab.finger_down(target, box.width * 0.7, box.height / 2.0)
   tab.finger_move(target, box.width * 0.85, box.height / 2.0)
-  expect design_shown(tab) != untouched
+  expect (dots(tab), settings_shown(tab)) != untouched
   ending = each(Ending.all)
   if ending == :escaped { tab.press("escape") }
   if ending == :undone { tab.press("ctrl+z") }
   if ending == :interrupted { tab.cancel_touch() } else { tab.finger_up() }
-  shown = design_shown(tab)
+  shown = (dots(tab), settings_shown(tab))
   expect (shown == untouched) == (ending != :lifted)
   tab.reload()
-  expect design_shown(tab) == shown
-}
-
-fn design_shown(tab: BrowserTab) -> List<Text> {
-  dots(tab) + Setting.all.flat_map(setting => [
-    tab.value(setting.label),
-    tab.value("{setting.label} slider"),
-  ])
+  expect (dots(tab), settings_shown(tab)) == shown
 }
 
 test "the design is still there after a reload" {
