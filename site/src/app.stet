@@ -6,8 +6,10 @@ import widgets/toasts
 import widgets/tooltips
 import ./axle { CamTabs }
 import ./cutting
+import ./draft
 import ./editor { Editor }
 import ./examples { Examples }
+import ./history
 import ./keys { shortcut_of }
 import ./parts { Parts }
 import ./report { Report }
@@ -29,7 +31,7 @@ fn press_key(event: KeyEvent) {
   match shortcut {
     :undo => workshop.go_back()
     :redo => workshop.go_forward()
-    :cancel => workshop.drop_draft()
+    :cancel => draft.discard()
   }
 }
 
@@ -69,7 +71,7 @@ view Toolbar() {
       class="ghost icon"
       aria-label="Undo"
       data-tip="Undo"
-      disabled={not workshop.can_undo}
+      disabled={not history.can_undo}
       on.click={workshop.go_back()}
     >
       <Icon name={icons.undo_2}/>
@@ -78,7 +80,7 @@ view Toolbar() {
       class="ghost icon"
       aria-label="Redo"
       data-tip="Redo"
-      disabled={not workshop.can_redo}
+      disabled={not history.can_redo}
       on.click={workshop.go_forward()}
     >
       <Icon name={icons.redo_2}/>

@@ -1,5 +1,6 @@
 // The cam's size, and the parts that it works with.
 import browser
+import ./draft
 import ./entry { Entry }
 import ./fields { Setting }
 import ./workshop
@@ -38,14 +39,14 @@ view Row(setting: Setting) {
       max={setting.most}
       value={@number}
       on.input={workshop.try_out(it => setting.set_in(edit it, workshop.selected, value))}
-      on.change={workshop.keep_draft()}
+      on.change={draft.keep()}
       // The browser reports no change if a drag ends where it began, or is interrupted.
       on.pointerup={Window.report_change(@id)}
-      on.pointercancel={workshop.drop_draft()}
+      on.pointercancel={draft.discard()}
       // A finger that also scrolls the page loses its pointer, but goes on moving the slider.
       on.mount={
         element.on_touchend(_ => Window.report_change(@id))
-        element.on_touchcancel(_ => workshop.drop_draft())
+        element.on_touchcancel(_ => draft.discard())
       }
     />
     <Entry field={:setting(setting)} shown="{@number}"/>

@@ -2,6 +2,7 @@
 import browser
 import page { Rect }
 import widgets/toasts
+import ./draft
 import ./drag { Drag, Pointer }
 import ./motion { Millimeters, Point, least_gap, nearest_height, tallest }
 import ./scrolling
@@ -19,7 +20,7 @@ var hold: Hold? = none
 
 // Something else, such as Escape or selecting another cam, may have ended the drag's draft while
 // the pointer was down.
-pub live is_holding = @hold is some(held) and held.draft_number == workshop.draft_number
+pub live is_holding = @hold is some(held) and held.draft_number == draft.number
 
 task keep_under_pointer {
   run while @is_holding
@@ -79,7 +80,7 @@ pub fn press(event: PointerEvent) {
 
   workshop.try_out_on_cam(it => it.motion = drag.follow(pointer))
   focus_in_place(drag.index)
-  @hold = Hold { drag, graph, pointer_id: event.id, draft_number: workshop.draft_number }
+  @hold = Hold { drag, graph, pointer_id: event.id, draft_number: draft.number }
 }
 
 pub fn follow(event: PointerEvent) {
@@ -93,7 +94,7 @@ pub fn follow(event: PointerEvent) {
 pub fn release(event: PointerEvent, is_kept: Bool) {
   if @hold?.pointer_id != event.id { return }
   @hold = none
-  if is_kept { workshop.keep_draft() } else { workshop.drop_draft() }
+  if is_kept { draft.keep() } else { draft.discard() }
 }
 
 // Moves the selected point as near to this as it can go.

@@ -5,6 +5,7 @@ import json
 import router
 import widgets/toasts
 import ./design { Design }
+import ./saving
 import ./workshop
 
 fn design_in(fragment: Str) -> Design? {
@@ -34,7 +35,7 @@ task open_link {
       shared,
       "Open the design from this link?",
       "Open it",
-      must_ask: workshop.is_unreadable,
+      must_ask: saving.is_unreadable,
     )
   } else {
     toasts.show("That link is damaged, so your own design is still here.", kind: :error)

@@ -1,37 +1,21 @@
 // The design that's being worked on, and all that follows from it.
-import storage
-import extra/undo
 import widgets/dialog
 import widgets/toasts
 import ./design { Design, Plan, Toy, example }
+import ./draft
 import ./fields { Field, Typing }
+import ./history
 import ./sizing
 import ./study { Study, first_obstacle }
 import ./wording
 
-live saved = storage.slot("design", example(:bird), on.outside_change: forget_history())
-
-// A design, and the cam that was altered, added or removed by the step that led to it.
-data Version { design: Design, cam: Size? }
-var history = undo.History<Version>.new()
-var last_altered: Size? = none
-live version = Version { design: @saved.value, cam: @last_altered }
-
 var chosen: Size = 0
-
-// During a drag, the page shows a draft, which is only kept if the drag ends well.
-var draft: Design? = none
-var drafts_begun = 0
 
 // What's being typed is kept here, so that any other change can finish it first. A browser only
 // reports it once the focus has left, which on an iPhone may be long after the next press.
 var typing: (Field, Typing)? = none
 
-pub live design = @draft else @saved.value
-pub live is_unreadable = @saved.is_unreadable
-pub live draft_number: Int? = if @draft is none { none } else { @drafts_begun }
-pub live can_undo = @history.can_undo()
-pub live can_redo = @history.can_redo()
+pub live design = draft.shown
 
 // The chosen cam may have gone since, as when another tab removes it.
 pub live selected: Size = min(@chosen, @design.cams.size - 1)
@@ -51,44 +35,16 @@ live other_studies = @other_plans.map(other => Study(other.cam(@common)))
 pub live studies = @other_studies[..@selected] + [@study] + @other_studies[@selected..]
 pub live obstacle = first_obstacle(@studies)
 
-// A toast with a button goes when its task stops, so this one doesn't outlast the bird. A line in
-// the page would move the graph as it went, perhaps in the middle of a drag.
-task report_unreadable {
-  // If a change couldn't be saved, the damage is still there but the bird isn't.
-  run while @is_unreadable and @saved.value == example(:bird)
-
-  message = "Your saved design couldn't be read, so this is the bird."
-  _ = await toasts.show_with_button(message, "OK", kind: :warning, duration: 0s)
-}
-
 pub fn try_out(make_change: fn(edit Design)) {
   finish_typing()
   var changed = @design
   make_change(edit changed)
-  if @draft is none { @drafts_begun += 1 }
-  @draft = changed
+  draft.show(changed)
 }
-
-pub fn keep_draft() {
-  changed = @draft.take() else return
-  if changed != @saved.value { take_step(changed, @saved.value.first_difference(changed)) }
-}
-
-fn take_step(changed: Design, altered: Size?) {
-  @history.record(@version)
-  show(Version { design: changed, cam: altered })
-}
-
-fn show(shown: Version) {
-  @saved.set(shown.design)
-  @last_altered = shown.cam
-}
-
-pub fn drop_draft() { @draft = none }
 
 pub fn change(make_change: fn(edit Design)) {
   try_out(make_change)
-  keep_draft()
+  draft.keep()
 }
 
 pub fn try_out_on_cam(make_change: fn(edit Plan)) {
@@ -98,13 +54,13 @@ pub fn try_out_on_cam(make_change: fn(edit Plan)) {
 
 pub fn change_cam(make_change: fn(edit Plan)) {
   try_out_on_cam(make_change)
-  keep_draft()
+  draft.keep()
 }
 
 // What's being typed or dragged belongs to the cam that was selected as it began.
 fn finish_editing() {
   finish_typing()
-  keep_draft()
+  draft.keep()
 }
 
 pub fn select(index: Size) {
@@ -128,7 +84,7 @@ pub fn remove_cam() {
   index = @selected
   var fewer = copy @design
   fewer.remove(index)
-  take_step(fewer, index)
+  history.record(fewer, index)
   select(index)
 }
 
@@ -139,7 +95,7 @@ pub fn typed_in(field: Field) -> Typing? {
 
 // Typing ends any drag, so that Escape can't take away the point that's being typed for.
 pub fn type_in(field: Field, typed: Typing) {
-  keep_draft()
+  draft.keep()
   @typing = (field, typed)
 }
 
@@ -198,25 +154,18 @@ fn may_replace(question: Str, detail: Str, accept: Str) -> Bool {
 // In the middle of a drag, it's the drag that's undone.
 pub fn go_back() {
   finish_editing()
-  undone = copy @version
-  var earlier = copy @version
-  if not @history.undo(edit earlier) { return }
-  show(earlier)
-  select(undone.cam else @selected)
+  if history.go_back() is some(undone) { select(undone.cam else @selected) }
 }
 
 pub fn go_forward() {
   finish_typing()
-  drop_draft()
-  var later = copy @version
-  if not @history.redo(edit later) { return }
-  show(later)
-  select(later.cam else @selected)
+  draft.discard()
+  if history.go_forward() is some(redone) { select(redone.cam else @selected) }
 }
 
 // Another tab has saved its design, which an Undo here would erase.
-fn forget_history() {
+pub fn forget_edits() {
   @typing = none
-  drop_draft()
-  @history.clear()
+  draft.discard()
+  history.clear()
 }
