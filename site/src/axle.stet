@@ -1,6 +1,7 @@
 // A tab for each cam along the axle, and the buttons that add and remove one.
 import icons { Icon }
 import widgets/tabs
+import ./results
 import ./study { Standing }
 import ./workshop
 
@@ -14,7 +15,7 @@ pub view CamTabs() {
       on.select={workshop.select(value)}
     >
       view label(index) {
-        if workshop.studies.get(index) is some(study) {
+        if results.studies.get(index) is some(study) {
           <Label number={index + 1} standing={study.standing()}/>
         }
       }

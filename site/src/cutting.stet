@@ -7,6 +7,7 @@ import ./cutter
 import ./entry { NumberInput }
 import ./kit { Kit, kit_for }
 import ./paper { Area }
+import ./results
 import ./sheet { Sheets }
 import ./template { Template }
 import ./wording
@@ -19,7 +20,7 @@ live kit = kit_for(workshop.design)
 
 // The design can change under the dialog, from another tab.
 task close_when_refused {
-  run while @is_open and workshop.obstacle is not none
+  run while @is_open and results.obstacle is not none
 
   close_dialog()
 }
@@ -35,7 +36,7 @@ fn close_dialog() {
 }
 
 pub view TemplateButton() {
-  <button class="primary" disabled={workshop.obstacle is not none} on.click={open_dialog()}>
+  <button class="primary" disabled={results.obstacle is not none} on.click={open_dialog()}>
     <Icon name={icons.scissors}/>"Cutting template"
   </button>
 }
@@ -71,7 +72,7 @@ view Instructions(kit: Kit) {
     <h2 id="cutting-title">
       if @design.has_several() { "Cut your cams" } else { "Cut your cam" }
     </h2>
-    for index, study in workshop.studies key index {
+    for index, study in results.studies key index {
       whose = wording.whose(@design, index)
       for finding in failures(study.findings) {
         <p class="alert warning">"{whose}{wording.warning(finding)}."</p>
@@ -117,7 +118,7 @@ view ForMachine(kit: Kit) {
     </label>
   </div>
   <small class="muted">"The SVG is for a laser cutter or a router. {@allowance}"</small>
-  for index, study in workshop.studies key index {
+  for index, study in results.studies key index {
     if study.is_too_tight_for(cutter.width) {
       <p class="alert warning">
         {wording.whose(kit.design, index)}

@@ -1,12 +1,13 @@
 // The toys to start from, each with a picture of its cam.
 import ./design { Toy, example }
 import ./paths
+import ./replacing
 import ./workshop
 
 action start_from(toy: Toy) {
   skip if running
 
-  await workshop.start_from(toy)
+  await replacing.start_from(toy)
 }
 
 pub view Examples() {

@@ -5,6 +5,7 @@ import ./cam { Cam, motion_step }
 import ./crank
 import ./design { Plan }
 import ./figures
+import ./results
 import ./workshop
 
 // The picture's origin is the left end of the lid's top.
@@ -41,7 +42,7 @@ pub view Lineup() {
       <rect x="-20" width={@box_width + 40.0} height="14" rx="3"/>
       <rect x="-20" y={floor_depth} width={@box_width + 40.0} height="14" rx="3"/>
     </g>
-    for index, study in workshop.studies key index {
+    for index, study in results.studies key index {
       plan = workshop.design.cams.get(index) else continue
       <g class="bay" transform="translate({@bay_width * (F64(index) + 0.5)} 0)">
         <Bay number={index + 1} plan={plan} cam={study.cam}/>

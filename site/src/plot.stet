@@ -5,6 +5,7 @@ import ./crank
 import ./design { Plan }
 import ./motion { in_millimeters, tallest }
 import ./paths
+import ./results
 import ./stretch { steps_per_turn }
 import ./workshop
 
@@ -102,7 +103,7 @@ view Pauses() {
 }
 
 view Warnings() {
-  for finding in workshop.findings {
+  for finding in results.findings {
     <g class="check-{finding.check.name}">
       for i, zone in finding.zones key i {
         (from, to) = (crank.degrees_at(zone.first), crank.degrees_at(zone.last))

@@ -3,6 +3,7 @@ import icons { Icon }
 import ./cam { largest_base }
 import ./checks { Finding }
 import ./crank
+import ./results
 import ./sizing
 import ./wording
 import ./workshop
@@ -11,23 +12,23 @@ pub view Report() {
   <section class="panel" aria-labelledby="report-title">
     <header><h2 id="report-title">"Will it work?"</h2></header>
     <Verdict/>
-    if workshop.obstacle is some(obstacle) and obstacle.index != workshop.selected {
+    if results.obstacle is some(obstacle) and obstacle.index != workshop.selected {
       <p class="alert danger" role="status">{wording.no_template(obstacle, workshop.design)}</p>
     }
     <ul>
-      for finding in workshop.findings { <Row finding={finding}/> }
+      for finding in results.findings { <Row finding={finding}/> }
     </ul>
   </section>
 }
 
 view Verdict() {
-  live works = sizing.runs_smoothly(workshop.offer, workshop.findings)
+  live works = sizing.runs_smoothly(results.offer, results.findings)
 
   <div class="verdict" class.bad={not @works}>
     <p role="status">
       <strong>
-        match workshop.offer {
-          :refused(_) if workshop.obstacle is some(first) and first.index == workshop.selected => {
+        match results.offer {
+          :refused(_) if results.obstacle is some(first) and first.index == workshop.selected => {
             {wording.no_template(first, workshop.design)}
           }
           :refused(reason) => "This cam can't be cut, since {wording.refusal(reason)}."
@@ -35,7 +36,7 @@ view Verdict() {
           :offered(_) => "It won't run smoothly."
         }
       </strong>
-      if workshop.suggestion is some(base) {
+      if results.suggestion is some(base) {
         <span>"The smallest base radius that works is {base} mm."</span>
       } else {
         <span>
@@ -43,14 +44,21 @@ view Verdict() {
         </span>
       }
     </p>
-    if workshop.suggestion is some(base) and base != workshop.plan.base {
-      <button on.click={workshop.take_suggestion()}>"Use {base} mm"</button>
+    if results.suggestion is some(base) and base != workshop.plan.base {
+      <button on.click={take_suggestion()}>"Use {base} mm"</button>
     }
   </div>
 }
 
+// The suggestion is read inside the change, since what she has just typed may alter it.
+fn take_suggestion() {
+  workshop.change_cam(it => {
+    if results.suggestion is some(base) { it.base = base }
+  })
+}
+
 view Row(finding: Finding) {
-  live rig = workshop.cam.rig
+  live rig = results.cam.rig
   live has_failed = finding.has_failed()
 
   <li class="check-{finding.check.name}" class.failed={@has_failed}>

@@ -5,6 +5,7 @@ import json
 import router
 import widgets/toasts
 import ./design { Design }
+import ./replacing
 import ./saving
 import ./workshop
 
@@ -30,13 +31,7 @@ task open_link {
   fragment = router.fragment()
   if fragment.is_empty() { return }
   if design_in(fragment) is some(shared) {
-    // A link would otherwise replace a damaged design before she'd been told of it.
-    await workshop.replace_design(
-      shared,
-      "Open the design from this link?",
-      "Open it",
-      must_ask: saving.is_unreadable,
-    )
+    await replacing.open_from_link(shared)
   } else {
     toasts.show("That link is damaged, so your own design is still here.", kind: :error)
   }

@@ -6,6 +6,7 @@ import ./crank
 import ./figures
 import ./lineup { Lineup }
 import ./paths
+import ./results
 import ./wording
 import ./workshop
 
@@ -23,12 +24,12 @@ live widest = F64(workshop.plan.base) + @travel
 // The picture's units to a millimeter. The cam has to clear the floor, the roller the lid, and the
 // figure the top of the picture.
 live scale = min(
-  min(108.0 / @widest, 132.0 / (@widest + F64(workshop.cam.rig.roller))),
+  min(108.0 / @widest, 132.0 / (@widest + F64(results.cam.rig.roller))),
   44.0 / max(@travel, 11.0),
 )
 
 // The checks that fail where the crank is now.
-live troubles = Check.all.filter(check => not check.passes_at(workshop.cam, crank.step))
+live troubles = Check.all.filter(check => not check.passes_at(results.cam, crank.step))
 
 pub view Stage() {
   <section class="panel stage" aria-label="The toy">
@@ -101,7 +102,7 @@ view Scene() {
       <g transform="translate(0 {lid})">
         <figures.Figure
           toy={workshop.plan.toy}
-          lift={workshop.cam.lift(crank.step) * @scale}
+          lift={results.cam.lift(crank.step) * @scale}
           travel={@travel * @scale}
         />
       </g>
@@ -127,8 +128,8 @@ view Ruler() {
 
 // This is drawn in millimeters.
 view Wheel() {
-  live edge = paths.through(workshop.outline) + " Z"
-  live axle = workshop.cam.rig.axle_radius()
+  live edge = paths.through(results.outline) + " Z"
+  live axle = results.cam.rig.axle_radius()
   live handle = F64(workshop.plan.base) * 0.62
 
   <pattern id="grain" width="90" height="7" x="-38" patternUnits="userSpaceOnUse">
@@ -137,11 +138,11 @@ view Wheel() {
   </pattern>
   <g id="wheel" transform="rotate({crank.degrees})">
     <path class="wood" fill="url(#grain)" d={@edge}/>
-    for finding in workshop.findings {
+    for finding in results.findings {
       for i, zone in finding.zones key i {
         <path
           class="mark check-{finding.check.name}"
-          d={paths.through(workshop.outline[zone.first..zone.last + 1])}
+          d={paths.through(results.outline[zone.first..zone.last + 1])}
         />
       }
     }
@@ -149,8 +150,8 @@ view Wheel() {
     <path class="handle" stroke-width={@axle * 1.3} d="M 0 0 V {-@handle}"/>
     <circle class="walnut" r={@axle}/>
     <circle class="knob" cy={-@handle} r={@axle * 0.95}/>
-    if workshop.offer is :refused(:thin_lobe(neck)) {
-      <NeckMark from={workshop.outline[neck.earlier]} to={workshop.outline[neck.later]}/>
+    if results.offer is :refused(:thin_lobe(neck)) {
+      <NeckMark from={results.outline[neck.earlier]} to={results.outline[neck.later]}/>
     }
   </g>
 }
@@ -164,9 +165,9 @@ view NeckMark(from: Vec2<F64>, to: Vec2<F64>) {
 }
 
 view Follower() {
-  live radius = workshop.cam.rig.roller_radius() * @scale
-  live center = -workshop.cam.reach(crank.step) * @scale
-  live top = lid - figures.rod_height - workshop.cam.lift(crank.step) * @scale
+  live radius = results.cam.rig.roller_radius() * @scale
+  live center = -results.cam.reach(crank.step) * @scale
+  live top = lid - figures.rod_height - results.cam.lift(crank.step) * @scale
 
   <circle
     id="roller"

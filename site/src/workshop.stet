@@ -1,12 +1,9 @@
 // The design that's being worked on, and all that follows from it.
-import widgets/dialog
 import widgets/toasts
-import ./design { Design, Plan, Toy, example }
+import ./design { Design, Plan }
 import ./draft
 import ./fields { Field, Typing }
 import ./history
-import ./sizing
-import ./study { Study, first_obstacle }
 import ./wording
 
 var chosen: Size = 0
@@ -21,19 +18,6 @@ pub live design = draft.shown
 pub live selected: Size = min(@chosen, @design.cams.size - 1)
 pub live plan = @design.cams[@selected]
 pub live common = @design.common
-
-live study = Study(@plan.cam(@common))
-pub live cam = @study.cam
-pub live outline = @cam.outline()
-pub live findings = @study.findings
-pub live suggestion = sizing.smallest_workable(@cam)
-pub live offer = @study.offer
-
-// The other cams are studied apart, so that a drag on this one doesn't work them out again.
-live other_plans = @design.cams[..@selected] + @design.cams[@selected + 1..]
-live other_studies = @other_plans.map(other => Study(other.cam(@common)))
-pub live studies = @other_studies[..@selected] + [@study] + @other_studies[@selected..]
-pub live obstacle = first_obstacle(@studies)
 
 pub fn try_out(make_change: fn(edit Design)) {
   finish_typing()
@@ -110,45 +94,6 @@ pub fn finish_typing() {
 
   index = @selected
   change(it => field.set_in(edit it, index, number))
-}
-
-pub fn take_suggestion() {
-  finish_typing()
-  if @suggestion is some(base) { change_cam(it => it.base = base) }
-}
-
-// Only one design is saved, and Undo doesn't outlast the tab, so her own work isn't replaced
-// unasked.
-pub fn replace_design(other: Design, question: Str, accept: Str, must_ask: Bool = false) {
-  finish_typing()
-  if @design != other and (must_ask or @design != example(@plan.toy)) {
-    detail = "It will replace the design that you've been working on."
-    if not await may_replace(question, detail, accept) { return }
-  }
-
-  change(it => it = other)
-  select(0)
-}
-
-pub fn start_from(toy: Toy) {
-  finish_typing()
-  question = "Start again from the {toy.name}?"
-  if not @design.has_several() {
-    return await replace_design(example(toy), question, "Start again")
-  }
-
-  (index, asked_about) = (@selected, copy @plan)
-  if @plan != @plan.with_toy(@plan.toy) {
-    detail = "It will replace the figure, motion, roller and base radius of cam {index + 1}."
-    if not await may_replace(question, detail, "Start again") { return }
-  }
-
-  // Another tab may have changed the cams while she was being asked.
-  if @selected == index and @plan == asked_about { change_cam(it => it = it.with_toy(toy)) }
-}
-
-fn may_replace(question: Str, detail: Str, accept: Str) -> Bool {
-  await dialog.confirm(question, detail: detail, accept: accept, decline: "Keep mine")
 }
 
 // In the middle of a drag, it's the drag that's undone.

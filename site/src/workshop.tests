@@ -2,6 +2,7 @@ import codec
 import json
 import test_tabs { BrowserTab, css, role, wait }
 import ./cam { Rig }
+import ./design { example }
 import ./fields { Setting }
 import ./helpers { one_cam, motion_of }
 import ./page_helpers {
