@@ -4,12 +4,15 @@ import icons { Icon }
 import widgets/dialog
 import ./checks { failures }
 import ./cutter
-import ./entry { NumberInput }
+import ./entry { Entry }
+import ./fields { Field }
+import ./kerf
 import ./kit { Kit, kit_for }
 import ./paper { Area }
 import ./results
 import ./sheet { Sheets }
 import ./template { Template }
+import ./typing
 import ./wording
 import ./workshop
 
@@ -26,12 +29,12 @@ task close_when_refused {
 }
 
 fn open_dialog() {
-  workshop.finish_typing()
+  typing.finish_for_design()
   @is_open = true
 }
 
 fn close_dialog() {
-  _ = cutter.finish_typing()
+  _ = typing.finish()
   @is_open = false
 }
 
@@ -53,9 +56,9 @@ pub view TemplateDialog() {
 }
 
 pub fn download(kit: Kit) {
-  claim before Files.download { last cutter.finish_typing returned true }
+  claim before Files.download { last typing.finish returned true }
 
-  if not cutter.finish_typing() { return }
+  if not typing.finish() { return }
   bases = kit.design.cams.map(plan => "{plan.base}").join("-")
   name = "{if kit.design.has_several() { "cams" } else { "cam" }}-{bases}mm.svg"
   Files.download(File([paper.cutting_file(kit, cutter.width)], name, type: "image/svg+xml"))
@@ -105,16 +108,8 @@ view ForMachine(kit: Kit) {
   <div class="row machine">
     <button on.click={download(kit)}><Icon name={icons.download}/>"Download SVG"</button>
     <label>
-      {cutter.label}
-      <NumberInput
-        label={cutter.label}
-        unit="mm"
-        shown={cutter.shown}
-        typed={cutter.typing}
-        takes_fractions
-        on.typing={cutter.type_in(value)}
-        on.finish={_ = cutter.finish_typing()}
-      />
+      {Field.cut_width.label()}
+      <Entry field={:cut_width} shown={kerf.written(cutter.width)}/>
     </label>
   </div>
   <small class="muted">"The SVG is for a laser cutter or a router. {@allowance}"</small>

@@ -1,47 +1,26 @@
-// The fields that numbers are typed in.
+// A field that a number is typed in.
 import browser
-import ./fields { Field, Typing }
+import ./fields { Field }
 import ./keys { Shortcut, shortcut_of }
 import ./pressing
-import ./workshop
+import ./typing { Typed }
 
-// A field for one of the design's numbers.
 pub view Entry(field: Field, shown: Str, is_disabled: Bool = false) {
-  <NumberInput
-    label={field.label()}
-    unit={field.unit()}
-    shown={shown}
-    typed={workshop.typed_in(field)}
-    takes_fractions={field.takes_fractions()}
-    is_disabled={is_disabled}
-    on.typing={workshop.type_in(field, value)}
-    on.finish={workshop.finish_typing()}
-  />
-}
+  live typed = typing.typed_in(field)
 
-pub view NumberInput(
-  label: Str,
-  unit: Str,
-  shown: Str,
-  typed: Typing?,
-  takes_fractions: Bool,
-  is_disabled: Bool = false,
-  on.typing: Typing,
-  on.finish,
-) {
   action finish_after_click() {
     restart if running
 
     await until not pressing.is_clicking
-    await on.finish()
+    _ = typing.finish()
   }
 
   // Returns false if there's no typing for this shortcut to act on.
   fn undo_or_redo(shortcut: Shortcut?) -> Bool {
-    typing = typed else return false
+    so_far = @typed else return false
     match shortcut {
-      some(:undo) if not typing.is_undone => on.typing(Typing { ..typing, is_undone: true })
-      some(:redo) => on.typing(Typing { ..typing, is_undone: false })
+      some(:undo) if not so_far.is_undone => typing.set(Typed { ..so_far, is_undone: true })
+      some(:redo) => typing.set(Typed { ..so_far, is_undone: false })
       else => return false
     }
 
@@ -63,14 +42,14 @@ pub view NumberInput(
 
   <span class="input">
     <input
-      aria-label={label}
-      inputmode={if takes_fractions { "decimal" } else { "numeric" }}
+      aria-label={field.label()}
+      inputmode={if field.takes_fractions() { "decimal" } else { "numeric" }}
       disabled={is_disabled}
-      value={if typed is some(typing) and not typing.is_undone { typing.text } else { shown }}
+      value={if @typed is some(typed) and not typed.is_undone { typed.text } else { shown }}
       on.mount={element.on_beforeinput(event => take_over_history(event))}
-      on.input={on.typing(Typing { text: value })}
+      on.input={typing.set(Typed { field, text: value })}
       on.blur={finish_after_click()}
-      on.keydown.enter={on.finish()}
+      on.keydown.enter={_ = typing.finish()}
       on.keydown={
         if undo_or_redo(shortcut_of(event)) {
           event.prevent_default()
@@ -78,6 +57,6 @@ pub view NumberInput(
         }
       }
     />
-    <span>{unit}</span>
+    <span>{field.unit()}</span>
   </span>
 }

@@ -1,4 +1,4 @@
-// The numbers in a design that can be typed, and what typing one does.
+// The numbers that can be typed, and what typing one does to a design.
 import ./cam { largest_base, smallest_base }
 import ./design { Design, Plan }
 import ./motion { nearest_height }
@@ -45,20 +45,21 @@ pub fn Setting.set_in(self, edit design: Design, cam: Size, wanted: Int) {
 }
 
 // A point's field names its point, so what's typed there can't go to another.
-pub type Field = angle(Size) | height(Size) | setting(Setting)
+pub type Field = angle(Size) | height(Size) | setting(Setting) | cut_width
 
 pub fn Field.label(self) -> Str {
   match self {
     :angle(_) => "Angle"
     :height(_) => "Height"
     :setting(setting) => setting.label
+    :cut_width => "Cut width"
   }
 }
 
 pub fn Field.unit(self) -> Str {
   match self {
     :angle(_) => "°"
-    :height(_) => "mm"
+    :height(_) | :cut_width => "mm"
     :setting(setting) => setting.unit
   }
 }
@@ -66,19 +67,14 @@ pub fn Field.unit(self) -> Str {
 // A part's size isn't rounded, since the cam would then be cut for a part that she hasn't got.
 pub fn Field.takes_fractions(self) -> Bool { self is not :setting(_) }
 
-// Typing that hasn't taken effect yet. Once it's undone it never will, unless it's redone.
-pub data Typing { text: Text, is_undone: Bool = false }
-
-pub fn parse_number(text: Str) -> F64? { text.trim().replace(",", ".").to_float() }
-
 pub fn Field.parse(self, text: Str) -> F64? {
-  number = try parse_number(text)
+  number = try text.trim().replace(",", ".").to_float()
   if @takes_fractions() or number == number.round() { number } else { none }
 }
 
 // Sets it as near to `number` as it can go.
 pub fn Field.set_in(self, edit design: Design, cam: Size, number: F64) {
-  require cam < design.cams.size
+  require cam < design.cams.size and self != :cut_width
   claim others_are_kept(old design, design, cam)
   claim self is :setting(:axle | :slope_limit) or design.common == old design.common
 
@@ -88,6 +84,7 @@ pub fn Field.set_in(self, edit design: Design, cam: Size, number: F64) {
     :angle(index) => move_to_crank_angle(edit design.cams[cam], index, whole)
     :height(index) => motion.move(index, motion.points[index].angle, nearest_height(number))
     :setting(setting) => setting.set_in(edit design, cam, whole)
+    :cut_width => panic("the cut's width isn't part of a design")
   }
 }
 

@@ -2,7 +2,9 @@
 // let go, so until then nothing should move it or cover it.
 import browser
 
-// A field, a slider or the graph acts as soon as it's pressed.
+// These are the controls that only act on a click: a button, a label such as the switch's, and all
+// that's in them. A number's field is left out even inside a label, since it acts as soon as it's
+// pressed, as a slider or the graph does.
 const needs_click = ":is(button, button *, label, label *):not([inputmode])"
 
 pub var is_clicking = false

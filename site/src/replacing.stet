@@ -3,6 +3,7 @@
 import widgets/dialog
 import ./design { Design, Toy, example }
 import ./saving
+import ./typing
 import ./workshop
 
 type Replacement = whole_design(Design) | selected_cam(Toy)
@@ -28,7 +29,7 @@ pub fn open_from_link(shared: Design) {
 }
 
 fn ask_and_replace(replacement: Replacement, question: Str, accept: Str, must_ask: Bool = false) {
-  workshop.finish_typing()
+  typing.finish_for_design()
   (hers, index, plan) = (copy workshop.design, workshop.selected, copy workshop.plan)
   (is_at_stake, what) = match replacement {
     :whole_design(other) => (

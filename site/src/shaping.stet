@@ -7,6 +7,7 @@ import ./drag { Drag, Pointer }
 import ./motion { Millimeters, Point, least_gap, nearest_height, tallest }
 import ./scrolling
 import ./stretch { steps_per_degree }
+import ./typing
 import ./workshop
 
 const new_pause_degrees = 30
@@ -67,7 +68,7 @@ pub fn press(event: PointerEvent) {
 
   // She aimed at the graph as it's drawn, and what she has typed may move its dots.
   aimed = Drag.take_hold(@motion, pointer, workshop.plan.delay)
-  workshop.finish_typing()
+  typing.finish_for_design()
   var started = aimed?.carried_to(@motion)
   if started is none {
     started = Drag.start(@motion, pointer, delay: workshop.plan.delay)
@@ -125,25 +126,24 @@ pub fn press_key(event: KeyEvent) {
 
 // Adds a point on the curve, half way to the next.
 pub fn add_point() {
-  workshop.finish_typing()
-  angle = @point.angle + @degrees_to_next / 2
-  add(Point { angle, height: nearest_height(@motion.height_at(angle * steps_per_degree)) })
+  add(() => {
+    angle = @point.angle + @degrees_to_next / 2
+    Point { angle, height: nearest_height(@motion.height_at(angle * steps_per_degree)) }
+  })
 }
 
 pub fn add_pause() {
-  workshop.finish_typing()
-  add(Point { ..@point, angle: @point.angle + min(new_pause_degrees, @degrees_to_next / 2) })
+  add(() => Point { ..@point, angle: @point.angle + min(new_pause_degrees, @degrees_to_next / 2) })
 }
 
-fn add(new_point: Point) {
-  var added = @motion
-  index = added.add(new_point) else return
-  workshop.change_cam(it => it.motion = added)
-  focus_on(index)
+// The point is worked out inside the change, since what she has just typed may move its neighbor.
+fn add(new_point: fn() -> Point) {
+  var added: Size? = none
+  workshop.change_cam(it => added = it.motion.add(new_point()))
+  if added is some(index) { focus_on(index) }
 }
 
 pub fn remove_point() {
-  workshop.finish_typing()
   index = @selected
   if index == 0 { return }
   workshop.change_cam(it => it.motion.remove(index))

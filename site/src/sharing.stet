@@ -7,6 +7,7 @@ import widgets/toasts
 import ./design { Design }
 import ./replacing
 import ./saving
+import ./typing
 import ./workshop
 
 fn design_in(fragment: Str) -> Design? {
@@ -16,7 +17,7 @@ fn design_in(fragment: Str) -> Design? {
 pub action copy_link() {
   skip if running
 
-  workshop.finish_typing()
+  typing.finish_for_design()
   fragment = codec.base64_url(json.encode(workshop.design))
   if await Clipboard.write("{window.origin}{window.location.pathname}#{fragment}") {
     toasts.show("A link to this design has been copied.", kind: :success)

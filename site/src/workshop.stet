@@ -1,16 +1,11 @@
-// The design that's being worked on, and all that follows from it.
-import widgets/toasts
+// The design that's being worked on, its selected cam, and the ways to change them. Each of those
+// first finishes any typing, so a change's closure sees the number that she has just typed.
 import ./design { Design, Plan }
 import ./draft
-import ./fields { Field, Typing }
 import ./history
-import ./wording
+import ./typing
 
 var chosen: Size = 0
-
-// What's being typed is kept here, so that any other change can finish it first. A browser only
-// reports it once the focus has left, which on an iPhone may be long after the next press.
-var typing: (Field, Typing)? = none
 
 pub live design = draft.shown
 
@@ -19,8 +14,9 @@ pub live selected: Size = min(@chosen, @design.cams.size - 1)
 pub live plan = @design.cams[@selected]
 pub live common = @design.common
 
+// Shows a change as a draft, for a drag to keep or discard when it ends.
 pub fn try_out(make_change: fn(edit Design)) {
-  finish_typing()
+  typing.finish_for_design()
   var changed = @design
   make_change(edit changed)
   draft.show(changed)
@@ -43,7 +39,7 @@ pub fn change_cam(make_change: fn(edit Plan)) {
 
 // What's being typed or dragged belongs to the cam that was selected as it began.
 fn finish_editing() {
-  finish_typing()
+  typing.finish_for_design()
   draft.keep()
 }
 
@@ -72,45 +68,22 @@ pub fn remove_cam() {
   select(index)
 }
 
-pub fn typed_in(field: Field) -> Typing? {
-  (typed_field, typed) = try @typing
-  if typed_field == field { typed } else { none }
-}
-
-// Typing ends any drag, so that Escape can't take away the point that's being typed for.
-pub fn type_in(field: Field, typed: Typing) {
-  draft.keep()
-  @typing = (field, typed)
-}
-
-pub fn finish_typing() {
-  (field, typed) = @typing.take() else return
-  if typed.is_undone { return }
-  number = field.parse(typed.text) else {
-    wanted = if field.takes_fractions() { "a number" } else { "a whole number" }
-    toasts.show(wording.not_taken(field.label(), wanted))
-    return
-  }
-
-  index = @selected
-  change(it => field.set_in(edit it, index, number))
-}
-
 // In the middle of a drag, it's the drag that's undone.
 pub fn go_back() {
   finish_editing()
   if history.go_back() is some(undone) { select(undone.cam else @selected) }
 }
 
+// In the middle of a drag, the drag is dropped, since keeping it would leave nothing to redo.
 pub fn go_forward() {
-  finish_typing()
   draft.discard()
+  finish_editing()
   if history.go_forward() is some(redone) { select(redone.cam else @selected) }
 }
 
 // Another tab has saved its design, which an Undo here would erase.
 pub fn forget_edits() {
-  @typing = none
+  typing.discard_for_design()
   draft.discard()
   history.clear()
 }
