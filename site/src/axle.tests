@@ -115,20 +115,6 @@ test "a shared axle can cost another cam its template, until that cam takes its 
   expect tab.is_enabled("Cutting template") and not tab.has_text(css("main"), "no template")
 }
 
-test "a number that's still being typed goes to its own cam, whatever is pressed next" {
-  tab = open_with(several([(:bird, 0), (:boat, 0)]))
-  tab.type("Delay", "70")
-  target = each(
-    css("[role=tab]:last-child"),
-    css(".buttons > :first-child"),
-    css(".buttons > :last-child"),
-  )
-  tab.fire_event(target, "click")
-  tab.focus("Copy link")
-  if cam_tabs(tab).size == 1 { tab.click("Undo") }
-  expect saved_design(tab).cams[..2] == several([(:bird, 70), (:boat, 0)]).cams
-}
-
 test "a drag never reaches a cam that's selected while the finger is still down" {
   tab = open_with(several([(:bird, 0), (:boat, 0)]))
   (x, y) = on_graph(tab, 55.0, 12.0)

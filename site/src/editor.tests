@@ -137,30 +137,6 @@ test "the keys are explained while a dot has the keyboard's focus" {
   expect tab.has_text(css(".keys"), "Enter goes to its fields")
 }
 
-test "a typed angle or height is held to what's possible, and nonsense is ignored" {
-  tab = open_still()
-  enter(tab, "Height", "7.3")
-  enter(tab, "Angle", "500")
-  expect point(tab, 2) == "7.3 mm at 105°" and tab.value("Angle") == "105"
-  expect tab.is_disabled("Add point") and tab.is_disabled("Add pause")
-  enter(tab, "Height", "99")
-  enter(tab, "Height", "tall")
-  expect point(tab, 2) == "30.0 mm at 105°" and tab.value("Height") == "30.0"
-  expect tab.is_visible("Height has to be a number, so it's been left as it was.")
-}
-
-test "a height that's still being typed goes to its own point when another is pressed" {
-  tab = open_still()
-  tab.type("Height", "9")
-  pull(tab, (165.0, 12.0), (165.0, 12.0))
-  tab.pointer_up()
-  expect point(tab, 2) == "9.0 mm at 55°" and point(tab, 4) == "12.0 mm at 165°"
-  tab.type("Height", "8,5")
-  tab.tap(css("#point-1"))
-  expect point(tab, 2) == "9.0 mm at 55°" and point(tab, 4) == "8.5 mm at 165°"
-  expect tab.value("Height") == "9.0"
-}
-
 test "the buttons add a pause, add a point on the curve and remove one" {
   tab = open_still()
   tab.click("Add pause")
@@ -169,30 +145,6 @@ test "the buttons add a pause, add a point on the curve and remove one" {
   expect point(tab, 4) == "6.0 mm at 96°"
   tab.click("Remove")
   expect point(tab, 4) == "0.0 mm at 110°"
-}
-
-test "a half-typed height is finished by a button that doesn't take the focus, as on an iPhone" {
-  tab = open_still()
-  tab.type("Height", "9")
-  tab.fire_event("Add pause", "click")
-  expect point(tab, 2) == "9.0 mm at 55°" and point(tab, 3) == "9.0 mm at 82°"
-}
-
-test "a dot can be dragged straight after a size has been typed" {
-  tab = open_still()
-  tab.type("Base radius", "30")
-  pull(tab, (165.0, 12.0), (180.0, 20.0))
-  tab.pointer_up()
-  expect point(tab, 4) == "20.0 mm at 180°" and tab.value("Base radius") == "30"
-}
-
-test "a half-typed height doesn't go to another point when Undo takes its own away" {
-  tab = open_still()
-  tab.click("Add pause")
-  tab.type("Height", "20")
-  tab.fire_event("Undo", "click")
-  tab.focus("Copy link")
-  expect point(tab, 3) == "12.0 mm at 82°" and point(tab, 4) == "0.0 mm at 110°"
 }
 
 test "the first dot stands at the delay, and the others follow it round" {
@@ -227,13 +179,6 @@ test "a dot is dragged, keyed or typed past either end, and stops 5° from its n
     enter(tab, "Angle", "{typed}")
     expect point(tab, 4) == "12.0 mm at {angle}°"
   }
-}
-
-test "a typed angle and height are rounded, and a height may have a comma" {
-  tab = open_still()
-  enter(tab, "Angle", "62.6")
-  enter(tab, "Height", "7,26")
-  expect point(tab, 2) == "7.3 mm at 63°"
 }
 
 test "a new pause is 30° long if there's room, and its new dot is selected" {

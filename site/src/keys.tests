@@ -1,7 +1,9 @@
 import test_tabs { BrowserTab, css, role }
 import ./design { Design }
 import ./fields { Setting }
-import ./page_helpers { enter, open_still, point, pull, saved_design, settings_shown }
+import ./page_helpers {
+  enter, open_still, point, point_count, point_to, pull, saved_design, settings_shown,
+}
 
 with test_tabs
 
@@ -142,4 +144,25 @@ test "a width that Ctrl+Z has taken back isn't used for the file" {
   [file] = tab.downloads() else panic("there should be one file")
   expect file.text().contains(`<circle stroke="red" r="2.75"/>`)
   expect tab.stored(:local, "cutter") == `{"cut_width":0.50}`
+}
+
+test "either of the usual keys redoes a change" {
+  tab = open_still()
+  tab.press_in(css("#point-1"), "up")
+  for keys in ["ctrl+shift+z", "ctrl+y"] {
+    tab.press("ctrl+z")
+    expect point(tab, 2) == "12.0 mm at 55°"
+    tab.press(keys)
+    expect point(tab, 2) == "12.5 mm at 55°"
+  }
+}
+
+test "Undo in the middle of a drag takes back only the drag" {
+  tab = open_still()
+  enter(tab, "Height", "9")
+  pull(tab, (290.0, 8.0), (280.0, 15.0))
+  tab.press("ctrl+z")
+  point_to(tab, 300.0, 20.0)
+  tab.pointer_up()
+  expect point_count(tab) == 5 and point(tab, 2) == "9.0 mm at 55°"
 }

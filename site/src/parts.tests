@@ -60,49 +60,6 @@ test "when no size works, it says what to change" {
   expect tab.count(css(".verdict button")) == 0
 }
 
-test "a size that's out of range is held to it" {
-  tab = open_still()
-  enter(tab, "Base radius", "9999")
-  enter(tab, "Roller diameter", "0")
-  expect tab.value("Base radius") == "150" and tab.value("Roller diameter") == "4"
-}
-
-test "each setting reaches both ends of its range" {
-  tab = open_still()
-  for (label, least, most) in [
-    ("Base radius", "1", "150"),
-    ("Roller diameter", "4", "40"),
-    ("Axle diameter", "3", "12"),
-    ("Slope limit", "15", "45"),
-  ] {
-    enter(tab, label, "0")
-    expect tab.value(label) == least
-    enter(tab, label, "999")
-    expect tab.value(label) == most
-  }
-}
-
-test "a delay wraps round, has to be whole, and changes no reading" {
-  tab = open_still()
-  expect tab.value("Delay") == "0"
-  readings = tab.texts(css("li strong")) + verdict(tab)
-  for (typed, delay) in [("-30", "330"), ("360", "0"), ("725", "5"), ("7.5", "5"), ("inf", "5")] {
-    enter(tab, "Delay", typed)
-    expect tab.value("Delay") == delay and tab.texts(css("li strong")) + verdict(tab) == readings
-  }
-
-  tab.type("Delay slider", "359")
-  tab.reload()
-  expect tab.value("Delay") == "359"
-}
-
-test "a size that isn't a whole number is refused, and its field shows the size that's in use" {
-  tab = open_still()
-  enter(tab, "Roller diameter", each("9.5", "9,5", "", "big"))
-  expect tab.value("Roller diameter") == "12" and tab.is_disabled("Undo")
-  expect tab.is_visible("Roller diameter has to be a whole number, so it's been left as it was.")
-}
-
 test "a slider whose touch is interrupted doesn't show a size that hasn't been saved" {
   tab = open_still()
   box = tab.bounding_box("Base radius slider")

@@ -27,27 +27,6 @@ test "a whole drag is one step to undo and redo, and a click is none" {
   expect point(tab, 6) == "20.0 mm at 300°" and tab.is_disabled("Redo")
 }
 
-test "either of the usual keys redoes a change" {
-  tab = open_still()
-  tab.press_in(css("#point-1"), "up")
-  for keys in ["ctrl+shift+z", "ctrl+y"] {
-    tab.press("ctrl+z")
-    expect point(tab, 2) == "12.0 mm at 55°"
-    tab.press(keys)
-    expect point(tab, 2) == "12.5 mm at 55°"
-  }
-}
-
-test "Undo in the middle of a drag takes back only the drag" {
-  tab = open_still()
-  enter(tab, "Height", "9")
-  pull(tab, (290.0, 8.0), (280.0, 15.0))
-  tab.press("ctrl+z")
-  point_to(tab, 300.0, 20.0)
-  tab.pointer_up()
-  expect point_count(tab) == 5 and point(tab, 2) == "9.0 mm at 55°"
-}
-
 test "starting from another toy can be turned down, or undone" {
   tab = open_still()
   enter(tab, "Height", "9")
@@ -81,43 +60,6 @@ test "no single press costs her more than one point or one size" {
     lost_sizes = [left.rig != had.rig, left.base != had.base].count(is_lost => is_lost)
     expect lost_points + lost_sizes <= 1
   }
-}
-
-type Move = drag | slide | add_pause | undo | use_suggestion | start_again | copy_link
-
-// `fire_event` presses a button without giving it the focus, as a tap does on an iPhone.
-fn make(tab: BrowserTab, move: Move) {
-  match move {
-    :drag => {
-      pull(tab, (165.0, 12.0), (180.0, 20.0))
-      tab.pointer_up()
-    }
-    :slide => tab.type("Axle diameter slider", "4")
-    :add_pause => tab.fire_event("Add pause", "click")
-    :undo => tab.fire_event("Undo", "click")
-    :use_suggestion => tab.fire_event(css(".verdict button"), "click")
-    :start_again => tab.fire_event("Rabbit", "click")
-    :copy_link => tab.fire_event("Copy link", "click")
-  }
-}
-
-test "whatever she does after typing a number, it's as if she had pressed Enter first" {
-  set_time_limit(120s)
-  (field, text) =
-    each(("Angle", "70"), ("Height", "9"), ("Base radius", "35"), ("Roller diameter", "9"))
-  move = each(Move.all)
-  tab = open_still()
-  outcomes = [true, false].map(presses_enter => {
-    tab.store(:local, "design", none)
-    tab.reload()
-    tab.click("Add pause")
-    tab.type(field, text)
-    if presses_enter { tab.press("enter") }
-    make(tab, move)
-    (tab.stored(:local, "design"), tab.copied())
-  })
-
-  expect outcomes[1] == outcomes[0]
 }
 
 type Ending = lifted | interrupted | escaped | undone

@@ -1,10 +1,99 @@
+// Typing that's finished by a press, and the press that finishes it.
 import test_tabs { BrowserTab, css, role, wait }
+import ./helpers { several }
 import ./page_helpers {
-  Hand, dots, enter, middle_of, open_still, point, point_count, pull, saved_design,
-  scroll_to_bottom,
+  Hand, cam_tabs, dots, enter, middle_of, open_still, open_with, point, point_count, pull,
+  saved_design, scroll_to_bottom,
 }
 
 with test_tabs
+
+type Move = drag | slide | add_pause | undo | use_suggestion | start_again | copy_link
+
+// `fire_event` presses a button without giving it the focus, as a tap does on an iPhone.
+fn make(tab: BrowserTab, move: Move) {
+  match move {
+    :drag => {
+      pull(tab, (165.0, 12.0), (180.0, 20.0))
+      tab.pointer_up()
+    }
+    :slide => tab.type("Axle diameter slider", "4")
+    :add_pause => tab.fire_event("Add pause", "click")
+    :undo => tab.fire_event("Undo", "click")
+    :use_suggestion => tab.fire_event(css(".verdict button"), "click")
+    :start_again => tab.fire_event("Rabbit", "click")
+    :copy_link => tab.fire_event("Copy link", "click")
+  }
+}
+
+test "whatever she does after typing a number, it's as if she had pressed Enter first" {
+  set_time_limit(120s)
+  (field, text) =
+    each(("Angle", "70"), ("Height", "9"), ("Base radius", "35"), ("Roller diameter", "9"))
+  move = each(Move.all)
+  tab = open_still()
+  outcomes = [true, false].map(presses_enter => {
+    tab.store(:local, "design", none)
+    tab.reload()
+    tab.click("Add pause")
+    tab.type(field, text)
+    if presses_enter { tab.press("enter") }
+    make(tab, move)
+    (tab.stored(:local, "design"), tab.copied())
+  })
+
+  expect outcomes[1] == outcomes[0]
+}
+
+test "a height that's still being typed goes to its own point when another is pressed" {
+  tab = open_still()
+  tab.type("Height", "9")
+  pull(tab, (165.0, 12.0), (165.0, 12.0))
+  tab.pointer_up()
+  expect point(tab, 2) == "9.0 mm at 55°" and point(tab, 4) == "12.0 mm at 165°"
+  tab.type("Height", "8,5")
+  tab.tap(css("#point-1"))
+  expect point(tab, 2) == "9.0 mm at 55°" and point(tab, 4) == "8.5 mm at 165°"
+  expect tab.value("Height") == "9.0"
+}
+
+test "a half-typed height is finished by a button that doesn't take the focus, as on an iPhone" {
+  tab = open_still()
+  tab.type("Height", "9")
+  tab.fire_event("Add pause", "click")
+  expect point(tab, 2) == "9.0 mm at 55°" and point(tab, 3) == "9.0 mm at 82°"
+}
+
+test "a dot can be dragged straight after a size has been typed" {
+  tab = open_still()
+  tab.type("Base radius", "30")
+  pull(tab, (165.0, 12.0), (180.0, 20.0))
+  tab.pointer_up()
+  expect point(tab, 4) == "20.0 mm at 180°" and tab.value("Base radius") == "30"
+}
+
+test "a half-typed height doesn't go to another point when Undo takes its own away" {
+  tab = open_still()
+  tab.click("Add pause")
+  tab.type("Height", "20")
+  tab.fire_event("Undo", "click")
+  tab.focus("Copy link")
+  expect point(tab, 3) == "12.0 mm at 82°" and point(tab, 4) == "0.0 mm at 110°"
+}
+
+test "a number that's still being typed goes to its own cam, whatever is pressed next" {
+  tab = open_with(several([(:bird, 0), (:boat, 0)]))
+  tab.type("Delay", "70")
+  target = each(
+    css("[role=tab]:last-child"),
+    css(".buttons > :first-child"),
+    css(".buttons > :last-child"),
+  )
+  tab.fire_event(target, "click")
+  tab.focus("Copy link")
+  if cam_tabs(tab).size == 1 { tab.click("Undo") }
+  expect saved_design(tab).cams[..2] == several([(:bird, 70), (:boat, 0)]).cams
+}
 
 // Presses where the target is now, and lets go there.
 fn aim_at(tab: BrowserTab, hand: Hand, target: Str) {
