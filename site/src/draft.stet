@@ -14,7 +14,10 @@ pub live number: Int? = if @current is none { none } else { @latest_number }
 
 pub live shown = @current else saving.saved
 
-pub fn show(take changed: Design) {
+// Actions go through the workshop, which finishes any typing first.
+pub fn alter(make_change: fn(edit Design)) {
+  var changed = @shown
+  make_change(edit changed)
   if @current is none { @latest_number += 1 }
   @current = changed
 }

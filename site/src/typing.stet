@@ -45,7 +45,8 @@ pub fn finish() -> Bool {
   if field == :cut_width {
     cutter.set_width(number)
   } else {
-    workshop.change(it => field.set_in(edit it, workshop.selected, number))
+    draft.alter(it => field.set_in(edit it, workshop.selected, number))
+    draft.keep()
   }
 
   true

@@ -17,9 +17,7 @@ pub live common = @design.common
 // Shows a change as a draft, for a drag to keep or discard when it ends.
 pub fn try_out(make_change: fn(edit Design)) {
   typing.finish_for_design()
-  var changed = @design
-  make_change(edit changed)
-  draft.show(changed)
+  draft.alter(make_change)
 }
 
 pub fn change(make_change: fn(edit Design)) {
