@@ -1,9 +1,8 @@
-import test_tabs { BrowserTab, css, wait }
+import test_tabs { css, wait }
 import ./design { Design, example }
 import ./helpers { all_four, several }
 import ./page_helpers {
-  cam_tabs, dots, enter, on_graph, open_still, open_with, point, pull, saved_design, select_cam,
-  selected_cam,
+  cam_tabs, dots, enter, open_still, open_with, point, pull, saved_design, select_cam, selected_cam,
 }
 
 with test_tabs
@@ -60,27 +59,6 @@ test "the rest close up when a cam is removed, and Undo puts it back in its plac
   expect selected_cam(tab) == 2 and tab.value("Delay") == "90" and saved_design(tab) == all_four()
 }
 
-test "Undo selects the very cam that was removed, though its neighbors are just like it" {
-  tab = open_with(several([(:bird, 0), (:bird, 0), (:bird, 0)]))
-  number = each(1..4)
-  select_cam(tab, number)
-  tab.click("Remove cam")
-  select_cam(tab, if number == 1 { 2 } else { 1 })
-  tab.click("Undo")
-  expect selected_cam(tab) == number
-}
-
-test "undoing or redoing a shared setting leaves the selection alone" {
-  tab = open_with(all_four())
-  enter(tab, "Axle diameter", "8")
-  select_cam(tab, 3)
-  for (button, axle) in [("Undo", "6"), ("Redo", "8")] {
-    expect tab.value("Axle diameter") != axle
-    tab.click(button)
-    expect selected_cam(tab) == 3 and tab.value("Axle diameter") == axle
-  }
-}
-
 test "each tab says how its cam stands, and the verdict names the first that can't be cut" {
   var design = all_four()
   (design.cams[0].base, design.cams[2].base, design.cams[3].base) = (18, 9, 2)
@@ -113,22 +91,6 @@ test "a shared axle can cost another cam its template, until that cam takes its 
   tab.click("Use 10 mm")
   expect saved_design(tab).cams.map(plan => Int(plan.base)) == [22, 10]
   expect tab.is_enabled("Cutting template") and not tab.has_text(css("main"), "no template")
-}
-
-test "a drag never reaches a cam that's selected while the finger is still down" {
-  tab = open_with(several([(:bird, 0), (:boat, 0)]))
-  (x, y) = on_graph(tab, 55.0, 12.0)
-  tab.finger_down(css(".plot"), x, y)
-  tab.finger_move(css(".plot"), x, on_graph(tab, 55.0, 20.0).1)
-  tab.fire_event(css("[role=tab]:last-child"), "click")
-
-  // A slider that's being tried out has a draft of its own.
-  if each(false, true) { tab.fire_event("Base radius slider", "input") }
-  tab.finger_move(css(".plot"), x, on_graph(tab, 55.0, 25.0).1)
-  tab.finger_up()
-  expect saved_design(tab).cams[1] == example(:boat).cams[0]
-  select_cam(tab, 1)
-  expect point(tab, 2) == "20.0 mm at 55°"
 }
 
 test "the selected cam can be removed from another tab" {

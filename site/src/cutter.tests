@@ -1,7 +1,7 @@
 import codec
 import json
 import test_tabs { BrowserTab, css, open_tab, role, wait }
-import ./design { Design, example }
+import ./design { example }
 import ./helpers { at_base, file_for, motion_of, several }
 import ./page_helpers {
   copied_link, downloaded, enter, open_still, open_template, open_with, saved_design,

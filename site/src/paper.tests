@@ -1,7 +1,7 @@
 import html
 import sha256
 import vectors { Vec2, vec2 }
-import ./cam { AxleDiameter, BaseRadius, Cam, Delay, Rig }
+import ./cam { AxleDiameter, Cam, Delay, Rig }
 import ./design { Common, Plan, Toy, example }
 import ./helpers {
   all_four, at_base, distance_to, file_for, motion_of, motion_through, one_cam, resting_height,

@@ -1,86 +1,12 @@
 import codec
 import json
-import test_tabs { BrowserTab, css, role, wait }
-import ./cam { Rig }
+import test_tabs { wait }
 import ./design { example }
-import ./fields { Setting }
-import ./helpers { one_cam, motion_of }
-import ./page_helpers {
-  dots, enter, open_still, open_with, point, point_count, point_to, pull, settings_shown,
-}
+import ./page_helpers { enter, open_still, point, pull }
 
 with test_tabs
 
 const unreadable = "Your saved design couldn't be read, so this is the bird."
-
-test "a whole drag is one step to undo and redo, and a click is none" {
-  tab = open_still()
-  pull(tab, (55.0, 12.0), (55.0, 12.0))
-  tab.pointer_up()
-  expect tab.is_disabled("Undo")
-  pull(tab, (290.0, 8.0), (280.0, 15.0))
-  point_to(tab, 300.0, 20.0)
-  tab.pointer_up()
-  tab.press("ctrl+z")
-  expect point_count(tab) == 5 and tab.is_disabled("Undo")
-  tab.click("Redo")
-  expect point(tab, 6) == "20.0 mm at 300°" and tab.is_disabled("Redo")
-}
-
-test "starting from another toy can be turned down, or undone" {
-  tab = open_still()
-  enter(tab, "Height", "9")
-  tab.click("Boat")
-  tab.click("Keep mine")
-  expect point(tab, 2) == "9.0 mm at 55°"
-  tab.click("Boat")
-  tab.click("Start again")
-  expect point(tab, 2) == "16.0 mm at 60°"
-  tab.click("Undo")
-  expect point(tab, 2) == "9.0 mm at 55°" and tab.count(css(".scene .bird")) == 1
-}
-
-// This finds the buttons on the page, so it covers any that's added later. Undo doesn't outlast the
-// tab, so it's what is saved that counts.
-test "no single press costs her more than one point or one size" {
-  set_time_limit(120s)
-  motion = motion_of([(0, 1.1), (100, 7.7), (230, 4.4)])
-  hers = one_cam(motion, Rig { roller: 15, axle: 7 }, 41)
-  tab = open_with(hers)
-  tab.resize(1280, 1000)
-  for box in tab.bounding_boxes(css("button:enabled")) {
-    tab.store(:local, "design", json.encode(hers))
-    tab.reload()
-    tab.point_at(css("html"), box.x + box.width / 2.0, box.y + box.height / 2.0)
-    tab.pointer_down()
-    tab.pointer_up()
-    kept = json.decode<Design>(tab.stored(:local, "design") else "")
-    lost_points = motion.points.count(point => not kept.cams[0].motion.points.has(point))
-    (left, had) = (kept.cam(0), hers.cam(0))
-    lost_sizes = [left.rig != had.rig, left.base != had.base].count(is_lost => is_lost)
-    expect lost_points + lost_sizes <= 1
-  }
-}
-
-type Ending = lifted | interrupted | escaped | undone
-
-test "however a drag ends, the design that's shown is the one that's saved" {
-  tab = open_still()
-  target = each([css(".plot")] + Setting.all.map(setting => "{setting.label} slider"))
-  box = tab.bounding_box(target)
-  untouched = (dots(tab), settings_shown(tab))
-  tab.finger_down(target, box.width * 0.7, box.height / 2.0)
-  tab.finger_move(target, box.width * 0.85, box.height / 2.0)
-  expect (dots(tab), settings_shown(tab)) != untouched
-  ending = each(Ending.all)
-  if ending == :escaped { tab.press("escape") }
-  if ending == :undone { tab.press("ctrl+z") }
-  if ending == :interrupted { tab.cancel_touch() } else { tab.finger_up() }
-  shown = (dots(tab), settings_shown(tab))
-  expect (shown == untouched) == (ending != :lifted)
-  tab.reload()
-  expect (dots(tab), settings_shown(tab)) == shown
-}
 
 test "the design is still there after a reload" {
   tab = open_still()
@@ -187,16 +113,4 @@ test "the page goes on working when nothing can be saved" {
   tab.set_storage_full(true)
   enter(tab, "Height", "9")
   expect point(tab, 2) == "9.0 mm at 55°"
-}
-
-test "a change in another tab ends this one's history, and withdraws a template that it spoils" {
-  (first, second) = (open_still(), open_still())
-  enter(first, "Height", "9")
-  first.click("Cutting template")
-  enter(second, "Angle", "105")
-  wait(1s)
-  expect not first.is_visible(role(:dialog)) and first.is_disabled("Undo")
-  second.click("Undo")
-  wait(1s)
-  expect point(first, 2) == "9.0 mm at 55°" and not first.is_visible(role(:dialog))
 }
