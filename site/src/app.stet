@@ -4,7 +4,7 @@ import widgets/dialog
 import widgets/tabs
 import widgets/toasts
 import widgets/tooltips
-import ./axle { CamTabs }
+import ./cam_tabs { CamTabs }
 import ./cutting
 import ./draft
 import ./editor { Editor }

@@ -6,6 +6,13 @@ pub type Micrometers = Int where -1_000_000 <= it <= 1_000_000
 pub data Corner { x: Micrometers, y: Micrometers }
 data Edge { from: Corner, to: Corner }
 
+// `x` and `y` are in micrometers.
+pub fn nearest_corner(x: F64, y: F64) -> Corner { Corner { x: rounded(x), y: rounded(y) } }
+
+fn rounded(micrometers: F64) -> Micrometers {
+  micrometers.round().to_int(-1_000_000, 1_000_000) else panic("no cam is that large")
+}
+
 // No two edges have a point in common, apart from those that are next to each other.
 pub spec fn never_meets_itself(corners: [Corner]) -> Bool {
   every later in 0..corners.size {

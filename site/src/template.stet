@@ -2,7 +2,7 @@
 import ./cam { Cam }
 import ./checks { Check }
 import ./necks { Neck, has_no_neck, narrowest_neck }
-import ./polygon { Corner, Micrometers, is_simple, never_meets_itself }
+import ./polygon { Corner, is_simple, nearest_corner, never_meets_itself }
 import ./stretch { steps_per_turn }
 
 pub type Template { pub readonly corners: List<Corner> }
@@ -34,9 +34,5 @@ pub spec fn can_be_cut(cam: Cam) -> Bool {
 }
 
 pub fn corners_of(cam: Cam) -> List<Corner> {
-  cam.outline().map(point => Corner { x: micrometers(point.x), y: micrometers(point.y) })
-}
-
-fn micrometers(millimeters: F64) -> Micrometers {
-  (millimeters * 1000.0).round().to_int(-1_000_000, 1_000_000) else panic("no cam is that large")
+  cam.outline().map(point => nearest_corner(point.x * 1000.0, point.y * 1000.0))
 }

@@ -1,13 +1,11 @@
 // Where the middle of a cut goes, so that what's left is the cam. Lengths are in micrometers.
 import vectors { Vec2, vec2 }
 import ./kerf { CutWidth, half_of }
-import ./polygon { Corner, Micrometers, first_meeting, never_meets_itself }
+import ./polygon { Corner, first_meeting, nearest_corner, never_meets_itself }
 import ./template { Template }
 
 // How far outside a true arc the straight lines that stand for it may go.
 const arc_tolerance = 0.5
-
-type Point = Vec2<F64>
 
 pub type Toolpath { pub readonly corners: List<Corner> }
   claim never_meets_itself(@corners)
@@ -23,14 +21,14 @@ pub fn Toolpath.new(template: Template, width: CutWidth) -> Toolpath {
 
 // Moves each side outward, and joins them up again. That leaves loops wherever the outline turns
 // inward.
-fn pushed_out(outline: [Point], distance: F64) -> List<Point> {
+fn pushed_out(outline: [Vec2<F64>], distance: F64) -> List<Vec2<F64>> {
   count = outline.size
   outward = List.filled_by(count, i => {
     side = outline[(i + 1) % count] - outline[i]
     side.perpendicular().normalize() else panic("a template's corners are all different")
   })
 
-  var points = List<Point>()
+  var points = List<Vec2<F64>>()
   for i, corner in outline {
     (before, after) = (outward[(i + count - 1) % count], outward[i])
 
@@ -48,7 +46,7 @@ fn pushed_out(outline: [Point], distance: F64) -> List<Point> {
 
 // The corners of straight lines that touch an arc from outside, so that they never cut into the
 // cam.
-fn arc_round(center: Point, from: Point, turn: F64, radius: F64) -> List<Point> {
+fn arc_round(center: Vec2<F64>, from: Vec2<F64>, turn: F64, radius: F64) -> List<Vec2<F64>> {
   widest_turn = 2.0 * (radius / (radius + arc_tolerance)).acos()
   count = max(1, (turn.abs() / widest_turn).ceil().to_int() else panic("the radius isn't 0"))
   step = turn / F64(count)
@@ -60,14 +58,14 @@ fn arc_round(center: Point, from: Point, turn: F64, radius: F64) -> List<Point> 
 
 // The outside of a closed path. Whenever it crosses where it has been, all that's between is
 // dropped.
-fn without_loops(points: [Point]) -> List<Point> {
+fn without_loops(points: [Vec2<F64>]) -> List<Vec2<F64>> {
   // The highest point can't be in a loop.
   var top = 0
   for i, point in points {
     if point.y < points[top].y { top = i }
   }
 
-  var kept: List<Point> = [points[top]]
+  var kept: List<Vec2<F64>> = [points[top]]
   for step in 1..=points.size {
     (from, to) = (kept[kept.size - 1], points[(top + step) % points.size])
 
@@ -86,7 +84,7 @@ fn without_loops(points: [Point]) -> List<Point> {
 }
 
 // Where the side from `a` to `b` crosses the one from `c` to `d`.
-fn crossing(a: Point, b: Point, c: Point, d: Point) -> Point? {
+fn crossing(a: Vec2<F64>, b: Vec2<F64>, c: Vec2<F64>, d: Vec2<F64>) -> Vec2<F64>? {
   if max(a.x, b.x) < min(c.x, d.x) or max(c.x, d.x) < min(a.x, b.x) { return none }
   if max(a.y, b.y) < min(c.y, d.y) or max(c.y, d.y) < min(a.y, b.y) { return none }
   if ((b - a).cross(c - a) > 0.0) == ((b - a).cross(d - a) > 0.0) { return none }
@@ -97,16 +95,12 @@ fn crossing(a: Point, b: Point, c: Point, d: Point) -> Point? {
 
 // Rounding can make two corners one, or pinch shut the tip of a notch. Corners are then dropped
 // from the shorter way round between the sides that meet, until none do.
-fn rounded(points: [Point]) -> List<Corner> {
+fn rounded(points: [Vec2<F64>]) -> List<Corner> {
   claim never_meets_itself(result)
 
-  var corners = points.map(point => Corner { x: whole(point.x), y: whole(point.y) })
+  var corners = points.map(point => nearest_corner(point.x, point.y))
   loop {
     (earlier, later) = first_meeting(corners) else return corners
     _ = corners.remove(if later - earlier <= corners.size / 2 { later } else { earlier })
   }
-}
-
-fn whole(length: F64) -> Micrometers {
-  length.round().to_int(-1_000_000, 1_000_000) else panic("no cam is that large")
 }

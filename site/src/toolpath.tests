@@ -1,16 +1,16 @@
 import ./cam { BaseRadius, Cam, Delay, Rig }
 import ./design { Toy, example }
 import ./helpers { distance_to, motion_of, motion_through, narrow_lobe, necked_lobe, template_of }
-import ./motion
+import ./motion { Point }
 import ./polygon { is_simple }
 import ./template { offer }
 
-fn in_millimeters(corners: [Corner]) -> List<Point> {
+fn in_millimeters(corners: [Corner]) -> List<Vec2<F64>> {
   corners.map(corner => vec2(F64(corner.x), F64(corner.y)) * 0.001)
 }
 
 // Twice the area, which is positive for an outline that runs counterclockwise as it's drawn.
-fn area(outline: [Point]) -> F64 {
+fn area(outline: [Vec2<F64>]) -> F64 {
   List.filled_by(outline.size, i => outline[(i + 1) % outline.size].cross(outline[i])).sum()
 }
 
@@ -58,7 +58,7 @@ test "the cut keeps out of the crooks under an overhanging lobe" {
 }
 
 test "on any cam that can be cut, a cut of any width keeps to half of it" (
-  points: List<motion.Point>,
+  points: List<Point>,
   rig: Rig,
   base: BaseRadius,
   delay: Delay,
