@@ -2,15 +2,17 @@
 import browser
 import icons { Icon }
 import widgets/dialog
+import ./blank { Area, blank_for }
 import ./checks { failures }
 import ./cutter
 import ./entry { Entry }
 import ./fields { Field }
 import ./kerf
 import ./kit { Kit, kit_for }
-import ./paper { Area }
+import ./paper
 import ./results
 import ./sheet { Sheets }
+import ./svg_file
 import ./template { Template }
 import ./typing
 import ./wording
@@ -61,7 +63,7 @@ pub fn download(kit: Kit) {
   if not typing.finish() { return }
   bases = kit.design.cams.map(plan => "{plan.base}").join("-")
   name = "{if kit.design.has_several() { "cams" } else { "cam" }}-{bases}mm.svg"
-  Files.download(File([paper.cutting_file(kit, cutter.width)], name, type: "image/svg+xml"))
+  Files.download(File([svg_file.cutting_file(kit, cutter.width)], name, type: "image/svg+xml"))
 }
 
 view Instructions(kit: Kit) {
@@ -153,7 +155,7 @@ view StepsForSeveral(kit: Kit) {
 }
 
 view Plywood(template: Template) {
-  live blank = paper.blank_for(template.corners)
+  live blank = blank_for(template.corners)
 
   <strong>"{@blank.across.length} × {@blank.down.length} mm"</strong>
 }

@@ -4,8 +4,8 @@ import ./design { Common, Design, Plan, Toy, example }
 import ./kerf { CutWidth }
 import ./kit { kit_for }
 import ./motion { Height, Motion, Point }
-import ./paper
 import ./polygon { Corner, Micrometers }
+import ./svg_file
 import ./template { Template, offer }
 
 pub fn shape(pairs: [(Micrometers, Micrometers)]) -> List<Corner> {
@@ -105,5 +105,5 @@ pub fn template_of(cam: Cam) -> Template {
 }
 
 pub fn file_for(design: Design, cut_width: CutWidth = 0.0) -> Text {
-  paper.cutting_file(kit_for(design) else panic("it was refused"), cut_width)
+  svg_file.cutting_file(kit_for(design) else panic("it was refused"), cut_width)
 }

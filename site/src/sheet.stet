@@ -2,6 +2,7 @@
 import ./kit { Kit }
 import ./marks
 import ./paper { frame_height, frame_width }
+import ./paths
 import ./wording { Caption }
 
 const page_width = frame_width + 2
@@ -80,7 +81,7 @@ view Drawing(kit: Kit, index: Size) {
     <path class="guide" transform="rotate({degrees})" d="M 0 0 V -300"/>
   }
   <circle class="guide base" stroke-dasharray="1 1.5" r={@base}/>
-  <path class="cut edge" d={paper.path_of(kit.templates[index].corners)}/>
+  <path class="cut edge" d={paths.path_of(kit.templates[index].corners)}/>
   <circle class="cut hole" r={@hole}/>
   <path class="line" d="M -1.5 0 H 1.5 M 0 -1.5 V 1.5"/>
   <path class="engraved zero" d={marks.zero_mark(@hole)}/>
