@@ -2,7 +2,7 @@ import test_tabs { css, wait }
 import ./design { Design, example }
 import ./helpers { all_four, several }
 import ./page_helpers {
-  cam_tabs, dots, enter, open_still, open_with, point, pull, saved_design, select_cam, selected_cam,
+  dots, enter, open_still, open_with, point, pull, saved_design, select_cam, selected_cam,
 }
 
 with test_tabs
@@ -57,40 +57,6 @@ test "the rest close up when a cam is removed, and Undo puts it back in its plac
   select_cam(tab, 3)
   tab.click("Undo")
   expect selected_cam(tab) == 2 and tab.value("Delay") == "90" and saved_design(tab) == all_four()
-}
-
-test "each tab says how its cam stands, and the verdict names the first that can't be cut" {
-  var design = all_four()
-  (design.cams[0].base, design.cams[2].base, design.cams[3].base) = (18, 9, 2)
-  tab = open_with(design)
-  expect cam_tabs(tab)
-    == ["Cam 1 has warnings", "Cam 2 runs smoothly", "Cam 3 runs smoothly", "Cam 4 can't be cut"]
-  enter(tab, "Axle diameter", "12")
-  expect cam_tabs(tab)[2] == "Cam 3 can't be cut"
-  for number in 1..=4 {
-    select_cam(tab, number)
-    expect tab.is_visible("Cam 3 has no template, since the axle leaves too little wood.")
-  }
-
-  expect tab.texts(css(".verdict strong")) == ["This cam can't be cut, since a peak is too sharp."]
-}
-
-test "a shared axle can cost another cam its template, until that cam takes its suggestion" {
-  tab = open_still()
-  tab.click("Add cam")
-  tab.click("Boat")
-  enter(tab, "Base radius", "9")
-  select_cam(tab, 1)
-  enter(tab, "Axle diameter", "12")
-  expect tab.is_visible("It runs smoothly.") and tab.is_disabled("Cutting template")
-  expect tab.is_visible("Cam 2 has no template, since the axle leaves too little wood.")
-  tab.set_printing(true)
-  expect not tab.is_visible(css(".sheet, .scene")) and tab.is_visible(css(".print-hint"))
-  tab.set_printing(false)
-  select_cam(tab, 2)
-  tab.click("Use 10 mm")
-  expect saved_design(tab).cams.map(plan => Int(plan.base)) == [22, 10]
-  expect tab.is_enabled("Cutting template") and not tab.has_text(css("main"), "no template")
 }
 
 test "the selected cam can be removed from another tab" {

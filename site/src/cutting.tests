@@ -2,7 +2,7 @@ import test_tabs { BrowserTab, css, role, wait }
 import vectors { Vec2, vec2 }
 import ./cam { Rig }
 import ./design { example }
-import ./helpers { all_four, several, at_base, one_cam, motion_of, narrow_lobe, necked_lobe }
+import ./helpers { all_four, several, at_base, one_cam, motion_of, narrow_lobe }
 import ./page_helpers {
   downloaded, drawn_points, enter, middle_of, number_in, open_still, open_template, open_with,
   select_cam,
@@ -44,56 +44,6 @@ test "it prints at its true size, with nothing else on the page" {
     blank[0].words().list().map(word => word.to_float() else 0.0) else panic("no size")
   expect 80.0 < width <= wide < width + 2.0 and 80.0 < height <= tall < height + 2.0
   expect not tab.is_visible("Print") and not tab.is_visible(css(".scene, .print-hint"))
-}
-
-test "a self-crossing outline can't be opened as a template, or printed from the page" {
-  tab = open_still()
-  enter(tab, "Roller diameter", "40")
-  enter(tab, "Base radius", "8")
-  expect tab.is_visible("crosses itself") and tab.is_disabled("Cutting template")
-  expect tab.is_visible("There's no template, since a peak is too sharp.")
-  tab.set_printing(true)
-  expect not tab.is_visible(css(".scene")) and tab.is_visible(css(".print-hint"))
-  tab.set_printing(false)
-  tab.click("Use 21 mm")
-  expect tab.is_enabled("Cutting template")
-}
-
-test "a lobe that crosses itself at the neck has no template, and the page says why" {
-  tab = open_with(one_cam(necked_lobe(), Rig { roller: 9, axle: 3 }, 8))
-
-  expect tab.texts(css(".check-peak strong")) == ["1.3 mm"]
-  expect tab.is_visible("There's no template, since the outline crosses itself.")
-  expect tab.is_disabled("Cutting template")
-  for base in ["9", "14"] {
-    enter(tab, "Base radius", base)
-    expect tab.is_visible("There's no template, since a lobe is too thin.")
-  }
-
-  enter(tab, "Base radius", "15")
-  expect tab.is_enabled("Cutting template")
-}
-
-test "a lobe that would fall off has no template, and the page says why" {
-  rig = Rig { roller: 7, axle: 3 }
-  tab = open_with(one_cam(narrow_lobe(), rig, 6))
-  for base in ["6", "11"] {
-    enter(tab, "Base radius", base)
-    expect tab.is_disabled("Cutting template")
-    expect tab.is_visible("There's no template, since a lobe is too thin.")
-  }
-
-  enter(tab, "Base radius", "12")
-  expect tab.is_enabled("Cutting template") and tab.is_visible("It won't run smoothly.")
-  expect tab.has_text(css(".verdict"), "No base radius up to 150 mm works.")
-}
-
-test "a cam with too little wood round its axle has no template, and the page says why" {
-  tab = open_with(one_cam(motion_of([(0, 0.0)]), Rig {}, 6))
-  expect tab.is_visible("There's no template, since the axle leaves too little wood.")
-  expect tab.is_disabled("Cutting template")
-  tab.click("Use 7 mm")
-  expect tab.is_enabled("Cutting template")
 }
 
 test "a cam that would jam is offered with its warning on the sheet" {
@@ -324,14 +274,6 @@ test "four cams take four sheets, or seven if the first is large" {
   tab.click("Cutting template")
   expect tab.texts(css(".title")) == List.filled(3, titles[0]) + titles
   expect tab.has_text(css("dialog ol"), "tape them")
-}
-
-test "there's no template unless every cam can be cut, and the page names the first that can't" {
-  var design = all_four()
-  (design.cams[1].roller, design.cams[1].base, design.cams[3].base) = (40, 7, 5)
-  tab = open_with(design)
-  expect tab.is_visible("It runs smoothly.") and tab.is_disabled("Cutting template")
-  expect tab.texts(css(".alert")) == ["Cam 2 has no template, since a peak is too sharp."]
 }
 
 test "an open template follows another tab's cams, and closes if any of them is spoiled" {

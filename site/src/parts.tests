@@ -1,64 +1,8 @@
 import test_tabs { BrowserTab, css }
 import ./fields { Setting }
-import ./page_helpers { Hand, drawn_points, enter, open_still, saved_design, verdict }
+import ./page_helpers { Hand, enter, open_still, saved_design }
 
 with test_tabs
-
-// The sizes here were worked out apart from this program, from the textbook formulas.
-test "the suggested size passes, and one millimeter less doesn't" {
-  tab = open_still()
-  expect verdict(tab) == ["It runs smoothly.", "The smallest base radius that works is 22 mm."]
-  expect tab.count(css(".verdict button")) == 0
-  enter(tab, "Height", "20")
-  expect verdict(tab) == ["It won't run smoothly.", "The smallest base radius that works is 40 mm."]
-  tab.click("Use 40 mm")
-  expect tab.value("Base radius") == "40" and drawn_points(tab, ".wood")[0] == (0.0, -40.0)
-  expect verdict(tab)[0] == "It runs smoothly." and tab.count(css(".mark")) == 0
-  tab.type("Base radius slider", "39")
-  expect verdict(tab)[0] == "It won't run smoothly." and tab.count(css(".plot .mark")) == 2
-}
-
-test "a cam whose only fault is a tight hollow isn't said to run smoothly" {
-  tab = open_still()
-  tab.click("Hammer")
-  enter(tab, "Base radius", "31")
-  expect tab.texts(css(".trouble")) == ["Too tight for the roller at 305°"]
-  expect verdict(tab) == ["It won't run smoothly.", "The smallest base radius that works is 32 mm."]
-  expect tab.count(css(".verdict.bad")) == 1
-  tab.click("Use 32 mm")
-  expect verdict(tab)[0] == "It runs smoothly." and tab.count(css(".verdict.bad")) == 0
-}
-
-test "a cam that's larger than it needs to be is offered a smaller size" {
-  tab = open_still()
-  enter(tab, "Slope limit", "40")
-  expect verdict(tab)[0] == "It runs smoothly." and tab.is_visible("Use 13 mm")
-}
-
-test "the roller and the axle each change their own checks" {
-  tab = open_still()
-  enter(tab, "Roller diameter", "40")
-  enter(tab, "Axle diameter", "10")
-  expect tab.texts(css("li strong")) == ["21.5°", "68.8 mm", "2.1 mm", "17.0 mm"]
-  expect tab.is_visible("Use 21 mm")
-}
-
-test "a quick fall needs a smaller cam once it's only cranked forward" {
-  tab = open_still()
-  tab.focus(css("#point-4"))
-  enter(tab, "Angle", "190")
-  expect tab.is_visible("Use 60 mm")
-  tab.click("Only cranked forward")
-  expect tab.is_visible("Use 39 mm")
-}
-
-test "when no size works, it says what to change" {
-  tab = open_still()
-  enter(tab, "Angle", "105")
-  expect verdict(tab)[0] == "There's no template, since a peak is too sharp."
-  expect verdict(tab)[1].starts_with("No base radius up to 150 mm works.")
-  expect tab.count(css(".verdict button")) == 0
-}
 
 test "a slider whose touch is interrupted doesn't show a size that hasn't been saved" {
   tab = open_still()

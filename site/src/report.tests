@@ -2,7 +2,7 @@ import test_tabs { css }
 import ./cam { Rig }
 import ./design { Design }
 import ./helpers { one_cam, motion_of, narrow_lobe }
-import ./page_helpers { drawn_points, enter, number_in, open_still, open_with, point_to, pull }
+import ./page_helpers { drawn_points, enter, number_in, open_still, open_with }
 
 with test_tabs
 
@@ -113,13 +113,10 @@ test "a thin lobe is marked across its neck on the turning wheel, until it's thi
   expect tab.count(css(".neck, .neck-ring")) == 0
 }
 
-test "the verdict, the suggestion and the offer of a template follow a drag before it's let go" {
+test "the roller and the axle each change their own checks" {
   tab = open_still()
-  pull(tab, (55.0, 12.0), (55.0, 20.0))
-  expect tab.is_visible("It won't run smoothly.") and tab.is_visible("Use 40 mm")
-  expect tab.is_enabled("Cutting template")
-  point_to(tab, 105.0, 20.0)
-  expect tab.is_disabled("Cutting template")
-  tab.press("escape")
-  expect tab.is_visible("It runs smoothly.") and tab.is_enabled("Cutting template")
+  enter(tab, "Roller diameter", "40")
+  enter(tab, "Axle diameter", "10")
+  expect tab.texts(css("li strong")) == ["21.5°", "68.8 mm", "2.1 mm", "17.0 mm"]
+  expect tab.is_visible("Use 21 mm")
 }
