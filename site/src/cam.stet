@@ -15,16 +15,15 @@ pub type RollerDiameter = Int where 4 <= it <= 40
 pub type AxleDiameter = Int where 3 <= it <= 12
 pub type SlopeLimit = Int where 15 <= it <= 45
 
-// The parts that the cam has to work with.
-pub data Rig {
-  roller: RollerDiameter = 12,
-  axle: AxleDiameter = 6,
-  slope_limit: SlopeLimit = 30,
-  is_one_way: Bool = false,
-}
+// What all the cams on an axle share.
+pub data Common { axle: AxleDiameter = 6, slope_limit: SlopeLimit = 30, is_one_way: Bool = false }
+
+pub fn Common.axle_radius(self) -> F64 { F64(@axle) / 2.0 }
+
+// The parts that one cam has to work with.
+pub data Rig { roller: RollerDiameter, common: Common }
 
 pub fn Rig.roller_radius(self) -> F64 { F64(@roller) / 2.0 }
-pub fn Rig.axle_radius(self) -> F64 { F64(@axle) / 2.0 }
 
 // The motion at one sampled angle: its height above its lowest point, and that height's first and
 // second derivatives by the radian. A point has a second derivative for each side of it.

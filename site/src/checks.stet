@@ -15,13 +15,14 @@ pub fn Check.reading(self, cam: Cam, step: Step) -> F64 {
     :slope => {
       // The rod only jams while it's pushed up, but a fall is a rise if the crank is turned back.
       gradient = cam.gradient(step)
-      (if cam.rig.is_one_way { max(gradient, 0.0) } else { gradient.abs() }).atan().to_degrees()
+      steepness = if cam.rig.common.is_one_way { max(gradient, 0.0) } else { gradient.abs() }
+      steepness.atan().to_degrees()
     }
     :hollow => radius_of(-cam.curvatures(step).0) + cam.rig.roller_radius()
 
     // Below zero, the outline runs backward and makes a loop.
     :peak => radius_of(cam.curvatures(step).1) - cam.rig.roller_radius()
-    :wall => cam.contact(step).length() - cam.rig.axle_radius()
+    :wall => cam.contact(step).length() - cam.rig.common.axle_radius()
   }
 }
 
@@ -44,7 +45,7 @@ fn radius_of(curvature: F64) -> F64 {
 
 pub fn Check.limit(self, rig: Rig) -> F64 {
   match self {
-    :slope => F64(rig.slope_limit)
+    :slope => F64(rig.common.slope_limit)
 
     // A hollow that only just fits the roller is a notch that it drops into and sticks in. So its
     // radius has to be the roller's diameter.
@@ -63,7 +64,7 @@ fn Check.margin(self, cam: Cam, step: Step) -> F64 {
 pub fn Check.passes_at(self, cam: Cam, step: Step) -> Bool {
   spec reading = @reading(cam, step)
   claim result == match self {
-    :slope => reading <= F64(cam.rig.slope_limit)
+    :slope => reading <= F64(cam.rig.common.slope_limit)
     :hollow => reading >= F64(cam.rig.roller)
     :peak => reading >= 1.0
     :wall => reading >= 4.0

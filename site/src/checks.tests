@@ -1,4 +1,4 @@
-import ./helpers { motion_of, motion_through, two_pecks }
+import ./helpers { motion_of, motion_through, two_pecks, usual_rig }
 import ./motion { Point }
 import ./textbook { shape_at, stations_of, wall_error }
 
@@ -6,20 +6,20 @@ fn failing(cam: Cam) -> List<Check> { Check.all.filter(check => not check.passes
 
 test "half way up a peck, the slope is what the textbook formula gives" {
   // The rod rises at 1.5 × 10 mm / 50°, which is 17.19 mm a radian, and it's 20 + 6 + 5 mm out.
-  expect Check.slope.reading(Cam(two_pecks(), Rig {}, 20), 50).is_near(29.008, 0.001)
+  expect Check.slope.reading(Cam(two_pecks(), usual_rig(), 20), 50).is_near(29.008, 0.001)
 }
 
 test "both sides of both pecks jam on a small cam, but only the rises if it's cranked one way" {
-  both_ways = Check.slope.zones(Cam(two_pecks(), Rig {}, 16))
+  both_ways = Check.slope.zones(Cam(two_pecks(), usual_rig(), 16))
   expect both_ways.map(zone => zone.first / 100) == [0, 1, 2, 3]
   expect both_ways[1] == Zone { first: 200 - both_ways[0].last, last: 200 - both_ways[0].first }
-  one_way = Check.slope.zones(Cam(two_pecks(), Rig { is_one_way: true }, 16))
+  one_way = Check.slope.zones(Cam(two_pecks(), usual_rig(is_one_way: true), 16))
   expect one_way == [both_ways[0], both_ways[2]]
 }
 
 test "a hollow has to have twice the roller's radius" {
   // In a valley, the roller's center turns on a radius of reach² / (78.79 - reach).
-  tight = Cam(two_pecks(), Rig { roller: 40 }, 10)
+  tight = Cam(two_pecks(), usual_rig(roller: 40), 10)
   expect Check.hollow.reading(tight, 200).is_near(900.0 / 48.79 + 20.0, 0.01)
   expect not Check.hollow.passes(tight)
   expect Check.hollow.passes(tight.resized(11))
@@ -27,12 +27,13 @@ test "a hollow has to have twice the roller's radius" {
 
 test "a peak that's sharper than the roller makes the outline run backward" {
   // At the top, the roller's center turns on a radius of reach² / (78.79 + reach).
-  expect Check.peak.reading(Cam(two_pecks(), Rig {}, 20), 100).is_near(1296.0 / 114.79 - 6.0, 0.01)
-  expect Check.peak.reading(Cam(two_pecks(), Rig { roller: 40 }, 10), 100) < 0.0
+  expect Check.peak.reading(Cam(two_pecks(), usual_rig(), 20), 100)
+    .is_near(1296.0 / 114.79 - 6.0, 0.01)
+  expect Check.peak.reading(Cam(two_pecks(), usual_rig(roller: 40), 10), 100) < 0.0
 }
 
 test "a round cam only needs 4 mm of wood round its axle" {
-  wheel = Cam(motion_of([(0, 0.0)]), Rig { axle: 8 }, 8)
+  wheel = Cam(motion_of([(0, 0.0)]), usual_rig(axle: 8), 8)
   expect failing(wheel) == []
   expect failing(wheel.resized(7)) == [Check.wall]
   expect Check.wall.zones(wheel.resized(7)) == [Zone { first: 0, last: 719 }]
@@ -40,7 +41,7 @@ test "a round cam only needs 4 mm of wood round its axle" {
 }
 
 test "a finding has the worst reading, and where it is" {
-  findings = inspect(Cam(motion_of([(0, 0.0), (200, 10.0), (250, 0.0)]), Rig {}, 20))
+  findings = inspect(Cam(motion_of([(0, 0.0), (200, 10.0), (250, 0.0)]), usual_rig(), 20))
   expect findings.map(finding => finding.check) == [:slope, :hollow, :peak, :wall]
   expect 450 <= findings[0].worst_step <= 465 and 29.0 < findings[0].worst < 30.0
   expect findings[1].worst_step == 500 and findings[2].worst_step == 400

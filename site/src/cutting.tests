@@ -1,8 +1,7 @@
 // The dialog, and that the sheets and the file that it offers agree.
 import test_tabs { css, role, wait }
-import ./cam { Rig }
 import ./design { example }
-import ./helpers { all_four, several, at_base, one_cam, narrow_lobe }
+import ./helpers { all_four, at_base, narrow_lobe, one_cam, several, usual_rig }
 import ./page_helpers {
   downloaded, drawn_points, enter, number_in, open_still, open_template, open_with, select_cam,
 }
@@ -75,7 +74,7 @@ test "the page, the sheet and the file all warn at the crank's angles" {
 
 test "the file gives every warning that the sheet gives, and no other" {
   (bird, hammer) = (example(:bird), example(:hammer))
-  lobe = one_cam(narrow_lobe(), Rig { roller: 7, axle: 3 }, 12)
+  lobe = one_cam(narrow_lobe(), usual_rig(roller: 7, axle: 3), 12)
 
   // A template can have a jam, a tight hollow, both or neither.
   (design, count) = each(
@@ -84,7 +83,7 @@ test "the file gives every warning that the sheet gives, and no other" {
     (at_base(:bird, 18), 1),
     (at_base(:hammer, 31), 1),
     (lobe, 2),
-    (one_cam(narrow_lobe(), Rig { roller: 7, axle: 3, is_one_way: true }, 12), 2),
+    (one_cam(narrow_lobe(), usual_rig(roller: 7, axle: 3, is_one_way: true), 12), 2),
   )
 
   tab = open_template(design)

@@ -1,8 +1,8 @@
 // Everything that the maker has chosen, and the examples that she can start from.
 import json { Json }
 import ./cam {
-  AxleDiameter, BaseRadius, Cam, Delay, Rig, RollerDiameter, SlopeLimit, Step, lifts_as_drawn,
-  motion_step,
+  AxleDiameter, BaseRadius, Cam, Common, Delay, Rig, RollerDiameter, SlopeLimit, Step,
+  lifts_as_drawn, motion_step,
 }
 import ./motion { Height, Motion, Point }
 
@@ -18,17 +18,10 @@ pub table Toy | title: Str | habit: Str {
 // What one cam has to itself. Its motion's angles are counted from the delay.
 pub data Plan { toy: Toy, motion: Motion, roller: RollerDiameter, base: BaseRadius, delay: Delay }
 
-// What all the cams share.
-pub data Common { axle: AxleDiameter = 6, slope_limit: SlopeLimit = 30, is_one_way: Bool = false }
-
-pub fn Common.axle_radius(self) -> F64 { F64(@axle) / 2.0 }
-
 pub fn Plan.cam(self, common: Common) -> Cam {
-  claim result.base == @base and result.rig.roller == @roller and result.rig.axle == common.axle
-  claim result.rig.slope_limit == common.slope_limit and result.rig.is_one_way == common.is_one_way
+  claim result.base == @base and result.rig.roller == @roller and result.rig.common == common
 
-  Common { axle, slope_limit, is_one_way } = common
-  Cam(@motion, Rig { roller: @roller, axle, slope_limit, is_one_way }, @base, delay: @delay)
+  Cam(@motion, Rig { roller: @roller, common }, @base, delay: @delay)
 }
 
 // The toy's figure, motion, roller and base radius, at this cam's delay.
@@ -54,7 +47,7 @@ pub Design is Json {
   is_saved = true
   version = 2
   fn upgrade(take old: DesignV1) -> Design {
-    Rig { roller, axle, slope_limit, is_one_way } = old.rig
+    RigV1 { roller, axle, slope_limit, is_one_way } = old.rig
     Design {
       cams: [Plan { toy: old.toy, motion: old.motion, roller, base: old.base, delay: 0 }],
       common: Common { axle, slope_limit, is_one_way },
@@ -62,9 +55,17 @@ pub Design is Json {
   }
 }
 
-// This is what saves and links held when a design had just one cam.
-data DesignV1 { toy: Toy, motion: Motion, rig: Rig, base: BaseRadius }
+// These are what saves and links held when a design had just one cam. They're only for reading
+// those, so their fields and defaults have to stay as they are.
+data DesignV1 { toy: Toy, motion: Motion, rig: RigV1, base: BaseRadius }
 pub DesignV1 is Json
+
+data RigV1 {
+  roller: RollerDiameter = 12,
+  axle: AxleDiameter = 6,
+  slope_limit: SlopeLimit = 30,
+  is_one_way: Bool = false,
+}
 
 pub fn Design.has_several(self) -> Bool { @cams.size > 1 }
 

@@ -1,6 +1,5 @@
 import test_tabs { css }
-import ./cam { Rig }
-import ./helpers { one_cam, motion_of }
+import ./helpers { motion_of, one_cam, usual_rig }
 import ./page_helpers {
   dots, drawn_points, enter, on_graph, open_still, open_with, point, point_count, point_to, pull,
 }
@@ -34,7 +33,7 @@ test "dragging a dot sideways changes its timing, and keeps the height that was 
 
 test "dragging a pause sideways changes nothing, and leaves nothing to undo" {
   motion = motion_of([(0, 0.0), (80, 12.3), (140, 12.3), (220, 0.0)])
-  tab = open_with(one_cam(motion, Rig {}, 22))
+  tab = open_with(one_cam(motion, usual_rig(), 22))
   pull(tab, (110.0, 12.3), (120.0, 12.3))
   tab.pointer_up()
   expect point(tab, 2) == "12.3 mm at 80°" and point(tab, 3) == "12.3 mm at 140°"

@@ -1,6 +1,6 @@
 import vectors { Vec2 }
-import ./cam { BaseRadius, Cam, Delay, Rig }
-import ./design { Common, Design, Plan, Toy, example }
+import ./cam { AxleDiameter, BaseRadius, Cam, Common, Delay, Rig, RollerDiameter, SlopeLimit }
+import ./design { Design, Plan, Toy, example }
 import ./kerf { CutWidth }
 import ./kit { kit_for }
 import ./motion { Height, Motion, Point }
@@ -16,12 +16,18 @@ pub fn motion_of(pairs: [(Int, Height)]) -> Motion {
   Motion.of(pairs.map(((angle, height)) => Point { angle, height })) else panic("badly spaced")
 }
 
+// The bird's parts, but for those that are given.
+pub fn usual_rig(
+  roller: RollerDiameter = 12,
+  axle: AxleDiameter = 6,
+  slope_limit: SlopeLimit = 30,
+  is_one_way: Bool = false,
+) -> Rig {
+  Rig { roller, common: Common { axle, slope_limit, is_one_way } }
+}
+
 pub fn one_cam(motion: Motion, rig: Rig, base: BaseRadius, toy: Toy = :bird) -> Design {
-  Rig { roller, axle, slope_limit, is_one_way } = rig
-  Design {
-    cams: [Plan { toy, motion, roller, base, delay: 0 }],
-    common: Common { axle, slope_limit, is_one_way },
-  }
+  Design { cams: [Plan { toy, motion, roller: rig.roller, base, delay: 0 }], common: rig.common }
 }
 
 pub fn at_base(toy: Toy, base: BaseRadius) -> Design {

@@ -1,6 +1,5 @@
 import test_tabs { css }
-import ./cam { Rig }
-import ./helpers { motion_of, one_cam, several }
+import ./helpers { motion_of, one_cam, several, usual_rig }
 import ./page_helpers { drawn_points, enter, open_still, open_with, pull, saved_design, select_cam }
 
 with test_tabs
@@ -57,7 +56,7 @@ test "a drag on another cam's curve adds a dot to the selected one" {
 }
 
 test "the numbers of cams that are alike don't hide each other, a dot or a pause's label" {
-  tab = open_with(one_cam(motion_of([(0, 0.0), (150, 20.0), (200, 20.0)]), Rig {}, 40))
+  tab = open_with(one_cam(motion_of([(0, 0.0), (150, 20.0), (200, 20.0)]), usual_rig(), 40))
   for _ in 0..3 { tab.click("Add cam") }
   select_cam(tab, 2)
   tab.resize(340, 800)

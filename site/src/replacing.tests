@@ -1,8 +1,7 @@
 // What a toy replaces, and when it asks. A link's question is in sharing.tests.
 import json
 import test_tabs { css, role, wait }
-import ./cam { Rig }
-import ./helpers { motion_of, one_cam, several }
+import ./helpers { motion_of, one_cam, several, usual_rig }
 import ./page_helpers { cam_tabs, enter, open_still, open_with, point, saved_design, select_cam }
 
 with test_tabs
@@ -33,7 +32,7 @@ test "a stray press on a toy doesn't cost her the design that she's made" {
 test "no single press costs her more than one point or one size" {
   set_time_limit(120s)
   motion = motion_of([(0, 1.1), (100, 7.7), (230, 4.4)])
-  hers = one_cam(motion, Rig { roller: 15, axle: 7 }, 41)
+  hers = one_cam(motion, usual_rig(roller: 15, axle: 7), 41)
   tab = open_with(hers)
   tab.resize(1280, 1000)
   for box in tab.bounding_boxes(css("button:enabled")) {

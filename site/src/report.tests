@@ -1,7 +1,6 @@
 import test_tabs { css }
-import ./cam { Rig }
 import ./design { Design }
-import ./helpers { one_cam, motion_of, narrow_lobe }
+import ./helpers { motion_of, narrow_lobe, one_cam, usual_rig }
 import ./page_helpers { drawn_points, enter, number_in, open_still, open_with }
 
 with test_tabs
@@ -60,7 +59,7 @@ test "a sudden drop has a hollow that's too tight, and a peak that crosses itsel
 // A quick drop on a small cam, which fails all four checks.
 fn ruined() -> Design {
   motion = motion_of([(0, 0.0), (200, 12.0), (235, 0.0)])
-  one_cam(motion, Rig { roller: 16, axle: 12 }, 9, toy: :hammer)
+  one_cam(motion, usual_rig(roller: 16, axle: 12), 9, toy: :hammer)
 }
 
 test "each of the four checks is listed, and marked at its own steps on the graph and the wheel" {
@@ -97,7 +96,7 @@ test "pressing any check turns the crank to its worst place, where the toy names
 }
 
 test "a thin lobe is marked across its neck on the turning wheel, until it's thick enough" {
-  rig = Rig { roller: 7, axle: 3 }
+  rig = usual_rig(roller: 7, axle: 3)
   tab = open_with(one_cam(narrow_lobe(), rig, 6))
   for base in ["6", "11"] {
     enter(tab, "Base radius", base)

@@ -1,8 +1,7 @@
 import sha256
 import test_tabs { BrowserTab, css, open_tab }
-import ./cam { Rig }
 import ./design { example }
-import ./helpers { all_four, at_base, one_cam }
+import ./helpers { all_four, at_base, one_cam, usual_rig }
 import ./page_helpers {
   cam_tabs, copied_link, downloaded, enter, open_still, open_with, point, saved_design, select_cam,
   selected_cam,
@@ -99,9 +98,14 @@ test "a save or a link from before there were several cams opens as it did" {
 test "an old link keeps each of its settings" {
   settings = `"roller":9,"axle":7,"slope_limit":41,"is_one_way":true},"base":33}`
   old_text = from_before_several_cams.cut_text(`"roller"`).0.replace("bird", "boat") + settings
-  rig = Rig { roller: 9, axle: 7, slope_limit: 41, is_one_way: true }
+  rig = usual_rig(roller: 9, axle: 7, slope_limit: 41, is_one_way: true)
   expect design_in(codec.base64_url(old_text))
     == one_cam(example(:bird).cams[0].motion, rig, 33, toy: :boat)
+}
+
+test "an old link that leaves out its settings gets those that it always did" {
+  old_text = from_before_several_cams.cut_text(`"roller"`).0 + `},"base":18}`
+  expect design_in(codec.base64_url(old_text)) == at_base(:bird, 18)
 }
 
 // A link to this many birds, each with this delay.

@@ -1,7 +1,6 @@
 import test_tabs { BrowserTab, css }
 import vectors { Vec2, vec2 }
-import ./cam { Rig }
-import ./helpers { all_four, at_base, motion_of, one_cam }
+import ./helpers { all_four, at_base, motion_of, one_cam, usual_rig }
 import ./page_helpers { enter, middle_of, number_in, open_still, open_template, open_with }
 
 with test_tabs
@@ -53,7 +52,7 @@ test "a large cam is spread over sheets that meet edge to edge" {
 }
 
 test "a cam that's too wide for one sheet, but not too tall, takes two side by side" {
-  tab = open_template(one_cam(motion_of([(0, 0.0)]), Rig {}, 82))
+  tab = open_template(one_cam(motion_of([(0, 0.0)]), usual_rig(), 82))
   expect tab.texts(css(".place")) == ["Row 1, column 1", "Row 1, column 2"]
   expect tab.attribute(css(".sheet:first-child .window"), "viewBox") == "-180 -95 180 190"
   expect tab.attribute(css(".sheet:last-child .window"), "viewBox") == "0 -95 180 190"
@@ -62,7 +61,7 @@ test "a cam that's too wide for one sheet, but not too tall, takes two side by s
 
 test "a cam that's too tall for one sheet, but not too wide, takes one above another" {
   lobe = motion_of([(0, 0.0), (120, 0.0), (180, 30.0), (240, 0.0)])
-  tab = open_template(one_cam(lobe, Rig {}, 78))
+  tab = open_template(one_cam(lobe, usual_rig(), 78))
   expect tab.texts(css(".place")) == ["Row 1, column 1", "Row 2, column 1"]
   expect tab.has_text(css("dialog ol"), "tape them edge to edge")
 }
@@ -88,7 +87,7 @@ fn printed_at(tab: BrowserTab, selector: Str) -> Vec2<F64> {
 test "the printout is the right way round, with its marks in their places" {
   // This lobe reaches 40 mm to the left, and the rest of the cam is 20 mm out.
   lobe = motion_of([(0, 0.0), (90, 20.0), (180, 0.0)])
-  tab = open_template(one_cam(lobe, Rig {}, 20))
+  tab = open_template(one_cam(lobe, usual_rig(), 20))
   expect not tab.has_text(css("dialog ol"), "tape them edge to edge")
   tab.set_printing(true)
   expect number_in(tab, ".base", "r") == 20.0
@@ -103,7 +102,7 @@ test "the printout is the right way round, with its marks in their places" {
 }
 
 test "the printed mark stays straight above the hole, on the wood, whatever the delay" {
-  tab = open_with(one_cam(motion_of([(0, 0.0), (180, 2.0)]), Rig { axle: 12 }, 10))
+  tab = open_with(one_cam(motion_of([(0, 0.0), (180, 2.0)]), usual_rig(axle: 12), 10))
   enter(tab, "Delay", each("0", "135"))
   tab.click("Cutting template")
   tab.set_printing(true)

@@ -2,7 +2,7 @@ import vectors { vec2 }
 import ./cam { Delay, Rig }
 import ./checks { Zone }
 import ./design { Toy, example }
-import ./helpers { motion_of, motion_through, resting_height, two_pecks }
+import ./helpers { motion_of, motion_through, resting_height, two_pecks, usual_rig }
 import ./motion { Height, Motion, Point, in_millimeters }
 import ./textbook { judge, stations_of, thinnest_lobe }
 
@@ -10,28 +10,28 @@ fn suggestion(motion: Motion, rig: Rig) -> BaseRadius? { smallest_workable(Cam(m
 
 // These sizes were worked out apart from this program, from the textbook formulas in floats.
 test "the size follows the slope limit and the roller" {
-  expect suggestion(two_pecks(), Rig {}) == 20
-  expect suggestion(two_pecks(), Rig { slope_limit: 45 }) == 13
-  expect suggestion(two_pecks(), Rig { slope_limit: 15 }) == 54
-  expect suggestion(two_pecks(), Rig { roller: 40 }) == 23
+  expect suggestion(two_pecks(), usual_rig()) == 20
+  expect suggestion(two_pecks(), usual_rig(slope_limit: 45)) == 13
+  expect suggestion(two_pecks(), usual_rig(slope_limit: 15)) == 54
+  expect suggestion(two_pecks(), usual_rig(roller: 40)) == 23
 }
 
 test "a quick drop needs a smaller cam if it's only cranked one way" {
   snail = motion_of([(0, 0.0), (300, 15.0), (330, 0.0)])
-  expect suggestion(snail, Rig {}) == 62
-  expect suggestion(snail, Rig { is_one_way: true }) == 36
+  expect suggestion(snail, usual_rig()) == 62
+  expect suggestion(snail, usual_rig(is_one_way: true)) == 36
 }
 
 test "a hollow where the turn ends counts, as it would anywhere else" {
   // This is the hammer, started at the end of its drop. Only the side that arrives at 0° is tight.
   late = motion_of([(0, 0.0), (55, 0.0), (295, 16.0), (330, 16.0)])
-  rig = Rig { roller: 8, is_one_way: true }
+  rig = usual_rig(roller: 8, is_one_way: true)
   expect suggestion(late, rig) == 32
   expect Check.hollow.zones(Cam(late, rig, 31)) == [Zone { first: 0, last: 0 }]
 }
 
 test "a still rod needs only the wall round the axle" {
-  expect suggestion(motion_of([(0, 5.0)]), Rig { axle: 7 }) == 8
+  expect suggestion(motion_of([(0, 5.0)]), usual_rig(axle: 7)) == 8
 }
 
 test "no toy is held back by a thin lobe" {
@@ -39,12 +39,12 @@ test "no toy is held back by a thin lobe" {
 }
 
 test "the smallest round cam works, though its outline is under 40 mm long" {
-  disc = Cam(motion_of([(0, 0.0)]), Rig { roller: 4, axle: 3 }, 6)
+  disc = Cam(motion_of([(0, 0.0)]), usual_rig(roller: 4, axle: 3), 6)
   expect runs_smoothly(offer(disc), inspect(disc)) and smallest_workable(disc) == 6
 }
 
 test "no size can lift 30 mm in 5°" {
-  expect suggestion(motion_of([(0, 0.0), (5, 30.0)]), Rig {}) is none
+  expect suggestion(motion_of([(0, 0.0), (5, 30.0)]), usual_rig()) is none
 }
 
 // This uses none of the checks' formulas. It rolls the roller over the very corners that are cut.
@@ -65,7 +65,8 @@ test "at the suggested size, the wood gives the wanted motion and stays within t
 
     rise = resting_height(wood, F64(degrees + 1), rig.roller_radius()) - here
     slope = (rise / (1.0).to_radians()).atan2(here + rise / 2.0).to_degrees()
-    expect (if rig.is_one_way { slope } else { slope.abs() }) <= F64(rig.slope_limit) + 0.3
+    expect (if rig.common.is_one_way { slope } else { slope.abs() })
+      <= F64(rig.common.slope_limit) + 0.3
   }
 }
 

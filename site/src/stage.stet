@@ -129,7 +129,7 @@ view Ruler() {
 // This is drawn in millimeters.
 view Wheel() {
   live edge = paths.through(results.outline) + " Z"
-  live axle = results.cam.rig.axle_radius()
+  live axle = results.cam.rig.common.axle_radius()
   live handle = F64(workshop.plan.base) * 0.62
 
   <pattern id="grain" width="90" height="7" x="-38" patternUnits="userSpaceOnUse">

@@ -1,18 +1,18 @@
 import html
 import sha256
 import vectors { Vec2, vec2 }
-import ./cam { AxleDiameter, Cam, Delay, Rig }
-import ./design { Common, Plan, Toy, example }
+import ./cam { AxleDiameter, Cam, Common, Delay }
+import ./design { Plan, Toy, example }
 import ./helpers {
   all_four, at_base, distance_to, file_for, motion_of, motion_through, one_cam, resting_height,
-  several, template_of,
+  several, template_of, usual_rig,
 }
 import ./motion { Height, Point }
 import ./page_helpers { points_in }
 import ./textbook { stations_of }
 
 test "the file is measured in millimeters, and has the outline and the axle's hole" {
-  design = one_cam(motion_of([(0, 0.0)]), Rig { axle: 7 }, 20)
+  design = one_cam(motion_of([(0, 0.0)]), usual_rig(axle: 7), 20)
   file = file_for(design)
   expect file.contains(`width="58mm" height="58mm" viewBox="-29 -29 58 58"`)
   expect file.contains(`d="M 0.000,-20.000 -0.175,-19.999 `) and file.contains(`0.175,-19.999 Z"`)
@@ -22,11 +22,11 @@ test "the file is measured in millimeters, and has the outline and the axle's ho
 test "a lopsided cam's file is at true size, with 8 mm round the outline on each side" {
   // The lobe points left, so the outline reaches twice as far that way.
   lobe = motion_of([(0, 0.0), (90, 20.0), (180, 0.0)])
-  template = template_of(Cam(lobe, Rig {}, 20))
+  template = template_of(Cam(lobe, usual_rig(), 20))
   (xs, ys) = (template.corners.map(corner => corner.x), template.corners.map(corner => corner.y))
   expect (xs.min(), xs.max()) == (some(-40_000), some(20_000))
   expect (ys.min(), ys.max()) == (some(-21_021), some(21_021))
-  file = file_for(one_cam(lobe, Rig {}, 20))
+  file = file_for(one_cam(lobe, usual_rig(), 20))
   expect file.contains(`width="78mm" height="60mm" viewBox="-49 -30 78 60"`)
   expect file.contains(`<path stroke="blue" d="M 0 -4 v -2.5"/>`)
 }
@@ -50,7 +50,7 @@ test "only the outline and the hole are red, and all else that's drawn is blue" 
 
 test "round any axle, the arrow is on the wood, is clear of the 0° mark and points clockwise" {
   axle: AxleDiameter = each(3..13)
-  rig = Rig { roller: 4, axle }
+  rig = usual_rig(roller: 4, axle)
   design = one_cam(motion_of([(0, 0.0)]), rig, axle.ceil_div(2) + 4)
   arrow = points_in(shapes_in(file_for(design))[3].2).map(((x, y)) => vec2(x, y))
 

@@ -53,9 +53,9 @@ pub fn shape_at(station: Station, rig: Rig, base: Int) -> Shape {
   to_wood = (reach * reach + radius * radius - 2.0 * reach * radius * lean.cos()).sqrt()
   Shape {
     reach,
-    slope: if rig.is_one_way and lean < 0.0 { 0.0 } else { lean.abs().to_degrees() },
+    slope: if rig.common.is_one_way and lean < 0.0 { 0.0 } else { lean.abs().to_degrees() },
     curvature: (reach * reach + 2.0 * rise * rise - reach * bend) / reach.hypot(rise).pow(3.0),
-    wall: to_wood - F64(rig.axle) / 2.0,
+    wall: to_wood - F64(rig.common.axle) / 2.0,
   }
 }
 
@@ -82,7 +82,7 @@ pub fn judge(stations: [Station], rig: Rig, base: Int) -> Judgment {
     // What each check has to spare, as a multiple of what rounding could account for.
     least = min(
       min(
-        (F64(rig.slope_limit) - shape.slope) / shape.slope_error(),
+        (F64(rig.common.slope_limit) - shape.slope) / shape.slope_error(),
         (shape.wall - 4.0) / wall_error,
       ),
       min(shape.curvature + 1.0 / radius, 1.0 / (radius + 1.0) - shape.curvature)

@@ -1,6 +1,8 @@
 import ./cam { BaseRadius, Cam, Delay, Rig }
 import ./design { Toy, example }
-import ./helpers { distance_to, motion_of, motion_through, narrow_lobe, necked_lobe, template_of }
+import ./helpers {
+  distance_to, motion_of, motion_through, narrow_lobe, necked_lobe, template_of, usual_rig,
+}
 import ./motion { Point }
 import ./polygon { is_simple }
 import ./template { offer }
@@ -35,14 +37,14 @@ test "the cut is half its width outside each toy's cam, all the way round" {
 }
 
 test "so it is round the smallest disc, whose sides wobble most from rounding, and the largest" {
-  cam = Cam(motion_of([(0, 0.0)]), Rig { axle: 3 }, each(6, 150))
+  cam = Cam(motion_of([(0, 0.0)]), usual_rig(axle: 3), each(6, 150))
   expect_true_cut(template_of(cam), each(0.01, 10.0))
 }
 
 test "a cut that's too wide for a hollow stops short, wherever in the turn the hollow is" {
   // The notch's radius is 3.8 mm.
   notch = motion_of([(0, 0.0), (20, 12.0), (340, 12.0)])
-  template = template_of(Cam(notch, Rig { roller: 4 }, 30, delay: each(0, 1, 90, 359)))
+  template = template_of(Cam(notch, usual_rig(roller: 4), 30, delay: each(0, 1, 90, 359)))
   expect_true_cut(template, 10.0)
   path = in_millimeters(Toolpath(template, 10.0).corners)
   expect in_millimeters(template.corners).any(corner => distance_to(path, corner) > 5.1)
@@ -50,8 +52,8 @@ test "a cut that's too wide for a hollow stops short, wherever in the turn the h
 
 test "the cut keeps out of the crooks under an overhanging lobe" {
   cam = each(
-    Cam(narrow_lobe(), Rig { roller: 7, axle: 3 }, 12),
-    Cam(necked_lobe(), Rig { roller: 9, axle: 3 }, 15),
+    Cam(narrow_lobe(), usual_rig(roller: 7, axle: 3), 12),
+    Cam(necked_lobe(), usual_rig(roller: 9, axle: 3), 15),
   )
 
   expect_true_cut(template_of(cam), each(0.2, 7.0, 9.0, 10.0))

@@ -1,7 +1,7 @@
 // The verdict, the suggested size, and why a cam has no template. report.tests has the checks.
 import test_tabs { css }
-import ./cam { Rig }
-import ./helpers { all_four, motion_of, narrow_lobe, necked_lobe, one_cam }
+import ./cam
+import ./helpers { all_four, motion_of, narrow_lobe, necked_lobe, one_cam, usual_rig }
 import ./page_helpers {
   cam_tabs, drawn_points, enter, open_still, open_with, point_to, pull, saved_design, select_cam,
   verdict,
@@ -82,7 +82,7 @@ test "a self-crossing outline can't be opened as a template, or printed from the
 }
 
 test "a lobe that crosses itself at the neck has no template, and the page says why" {
-  tab = open_with(one_cam(necked_lobe(), Rig { roller: 9, axle: 3 }, 8))
+  tab = open_with(one_cam(necked_lobe(), usual_rig(roller: 9, axle: 3), 8))
 
   expect tab.texts(css(".check-peak strong")) == ["1.3 mm"]
   expect tab.is_visible("There's no template, since the outline crosses itself.")
@@ -97,7 +97,7 @@ test "a lobe that crosses itself at the neck has no template, and the page says 
 }
 
 test "a lobe that would fall off has no template, and the page says why" {
-  rig = Rig { roller: 7, axle: 3 }
+  rig = usual_rig(roller: 7, axle: 3)
   tab = open_with(one_cam(narrow_lobe(), rig, 6))
   for base in ["6", "11"] {
     enter(tab, "Base radius", base)
@@ -111,7 +111,7 @@ test "a lobe that would fall off has no template, and the page says why" {
 }
 
 test "a cam with too little wood round its axle has no template, and the page says why" {
-  tab = open_with(one_cam(motion_of([(0, 0.0)]), Rig {}, 6))
+  tab = open_with(one_cam(motion_of([(0, 0.0)]), usual_rig(), 6))
   expect tab.is_visible("There's no template, since the axle leaves too little wood.")
   expect tab.is_disabled("Cutting template")
   tab.click("Use 7 mm")
