@@ -2,18 +2,27 @@
 // turns clockwise. Lengths are in millimeters, from the axle, with y pointing down as it's drawn.
 import math { tau }
 import vectors { Vec2, vec2 }
-import ./motion { Angle, Motion, nanometers, rests_at_lowest, rests_through_pause, stays_in_range }
+import ./motion {
+  Angle, Delay, Motion, nanometers, rests_at_lowest, rests_through_pause, stays_in_range,
+}
 import ./stretch { steps_per_degree, steps_per_turn }
-
-pub const smallest_base = 1
-pub const largest_base = 150
 
 // The cam's radius where the motion is lowest.
 pub type BaseRadius = Int where smallest_base <= it <= largest_base
+pub const smallest_base = 1
+pub const largest_base = 150
 
-pub type RollerDiameter = Int where 4 <= it <= 40
-pub type AxleDiameter = Int where 3 <= it <= 12
-pub type SlopeLimit = Int where 15 <= it <= 45
+pub type RollerDiameter = Int where smallest_roller <= it <= largest_roller
+pub const smallest_roller = 4
+pub const largest_roller = 40
+
+pub type AxleDiameter = Int where smallest_axle <= it <= largest_axle
+pub const smallest_axle = 3
+pub const largest_axle = 12
+
+pub type SlopeLimit = Int where lowest_limit <= it <= highest_limit
+pub const lowest_limit = 15
+pub const highest_limit = 45
 
 // What all the cams on an axle share.
 pub data Common { axle: AxleDiameter = 6, slope_limit: SlopeLimit = 30, is_one_way: Bool = false }
@@ -30,9 +39,6 @@ pub fn Rig.roller_radius(self) -> F64 { F64(@roller) / 2.0 }
 data Sample { lift: F64, rise: F64, bend_before: F64, bend_after: F64 }
 
 pub type Step = Int where 0 <= it < steps_per_turn
-
-// How many degrees the motion runs behind the crank.
-pub type Delay = Int where 0 <= it < 360
 
 // The step that a motion has got to when the crank is at `step`.
 pub fn motion_step(step: Int, delay: Delay) -> Step {

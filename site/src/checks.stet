@@ -1,6 +1,6 @@
 // What can be wrong with a cam at a sampled angle, and where it is.
-import ./cam { BaseRadius, Cam, Delay, Rig, Step }
-import ./motion { Motion }
+import ./cam { BaseRadius, Cam, Rig, Step }
+import ./motion { Delay, Motion }
 import ./stretch { steps_per_turn }
 
 const sharpest_peak = 1.0

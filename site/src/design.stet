@@ -1,10 +1,10 @@
 // Everything that the maker has chosen, and the examples that she can start from.
 import json { Json }
 import ./cam {
-  AxleDiameter, BaseRadius, Cam, Common, Delay, Rig, RollerDiameter, SlopeLimit, Step,
-  lifts_as_drawn, motion_step,
+  AxleDiameter, BaseRadius, Cam, Common, Rig, RollerDiameter, SlopeLimit, Step, lifts_as_drawn,
+  motion_step,
 }
-import ./motion { Height, Motion, Point }
+import ./motion { Delay, Height, Motion, Point }
 
 pub const most_cams = 4
 

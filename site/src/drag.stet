@@ -1,6 +1,6 @@
 // What a press on the graph takes hold of, and where a drag puts it.
-import ./cam { Delay, Step, crank_angle, motion_step }
-import ./motion { Height, Millimeters, Motion, Point, in_millimeters, tallest }
+import ./cam { Step, crank_angle, motion_step }
+import ./motion { Delay, Height, Millimeters, Motion, Point, in_millimeters, tallest }
 import ./stretch { steps_per_degree }
 
 // These are in pixels. A press that moves less than `slack` is a click, and changes nothing.

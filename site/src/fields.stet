@@ -1,14 +1,17 @@
 // The numbers that can be typed, and what typing one does to a design.
-import ./cam { largest_base, smallest_base }
+import ./cam {
+  highest_limit, largest_axle, largest_base, largest_roller, lowest_limit, smallest_axle,
+  smallest_base, smallest_roller,
+}
 import ./design { Design, Plan }
-import ./motion { nearest_height }
+import ./motion { longest_delay, nearest_height }
 
-pub table Setting | label: Str        | hint: Str                 | unit: Str | least: Int    | most: Int {
-  base            | "Base radius"     | "Axle to the lowest edge" | "mm"      | smallest_base | largest_base
-  roller          | "Roller diameter" | "It rides on the cam"     | "mm"      | 4             | 40
-  delay           | "Delay"           | "Behind the crank"        | "°"       | 0             | 359
-  axle            | "Axle diameter"   | "The hole to drill"       | "mm"      | 3             | 12
-  slope_limit     | "Slope limit"     | "30° is usual"            | "°"       | 15            | 45
+pub table Setting | label: Str        | hint: Str                 | unit: Str | least: Int      | most: Int {
+  base            | "Base radius"     | "Axle to the lowest edge" | "mm"      | smallest_base   | largest_base
+  roller          | "Roller diameter" | "It rides on the cam"     | "mm"      | smallest_roller | largest_roller
+  delay           | "Delay"           | "Behind the crank"        | "°"       | 0               | longest_delay
+  axle            | "Axle diameter"   | "The hole to drill"       | "mm"      | smallest_axle   | largest_axle
+  slope_limit     | "Slope limit"     | "30° is usual"            | "°"       | lowest_limit    | highest_limit
 }
 
 pub fn Setting.value_in(self, design: Design, cam: Size) -> Int {

@@ -1,8 +1,7 @@
 import test_tabs { css }
-import ./cam { Delay }
 import ./design { example }
 import ./helpers { motion_through }
-import ./motion { Point }
+import ./motion { Delay, Point }
 import ./page_helpers { enter, open_still, point, verdict }
 
 fn degrees_apart(a: Int, b: Int) -> Int { min((a - b).floor_mod(360), (b - a).floor_mod(360)) }

@@ -1,9 +1,9 @@
 import vectors { Vec2 }
-import ./cam { AxleDiameter, BaseRadius, Cam, Common, Delay, Rig, RollerDiameter, SlopeLimit }
+import ./cam { AxleDiameter, BaseRadius, Cam, Common, Rig, RollerDiameter, SlopeLimit }
 import ./design { Design, Plan, Toy, example }
 import ./kerf { CutWidth }
 import ./kit { kit_for }
-import ./motion { Height, Motion, Point }
+import ./motion { Delay, Height, Motion, Point }
 import ./polygon { Corner, Micrometers }
 import ./svg_file
 import ./template { Template, offer }

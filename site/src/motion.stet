@@ -11,6 +11,10 @@ pub const tallest: Millimeters = 30.0
 pub type Angle = Int where 0 <= it < 360
 pub type Height = Millimeters where 0.0 <= it <= tallest
 
+// How many degrees the motion runs behind the crank.
+pub type Delay = Int where 0 <= it <= longest_delay
+pub const longest_delay = 359
+
 pub data Point { angle: Angle, height: Height }
 
 // The first point is at 0°. It's also the point at 360°, so there's no second height to disagree.
@@ -137,7 +141,7 @@ pub data Pause { from: Int, to: Int, height: Height }
 
 // The level parts of the curve once it's delayed, from 0° up. Those that adjoin are given as one,
 // and one that goes through 360° as two.
-pub fn Motion.pauses(self, delay: Angle = 0) -> List<Pause> {
+pub fn Motion.pauses(self, delay: Delay) -> List<Pause> {
   var pieces = List<Pause>()
   for index, point in @points {
     if not @is_pause(index) { continue }

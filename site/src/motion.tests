@@ -81,7 +81,7 @@ test "a motion that's all one pause moves as one" {
 
 test "pauses that adjoin are listed as one" {
   steps = motion_of([(0, 2.0), (40, 2.0), (60, 2.0), (90, 9.0), (140, 9.0), (300, 2.0)])
-  expect steps.pauses() == [
+  expect steps.pauses(0) == [
     Pause { from: 0, to: 60, height: 2.0 },
     Pause { from: 90, to: 140, height: 9.0 },
     Pause { from: 300, to: 360, height: 2.0 },
@@ -97,7 +97,7 @@ test "every way of making pauses from five points is listed rightly, and dragged
     motion = motion_of(List.filled_by(5, i => (i * 72, heights[i])))
     is_level = List.filled_by(5, i => heights[i] == heights[(i + 1) % 5])
     for i in 0..5 {
-      listed = motion.pauses().filter(pause => pause.from <= i * 72 + 36 <= pause.to)
+      listed = motion.pauses(0).filter(pause => pause.from <= i * 72 + 36 <= pause.to)
       expect listed.map(pause => pause.height) == if is_level[i] { [heights[i]] } else { [] }
 
       var moved = copy motion
@@ -122,12 +122,12 @@ fn are_joined(is_level: [Bool], from: Int, to: Int) -> Bool {
 
 test "delayed pauses are joined across the first point, and split only at 360°" {
   motion = motion_of([(0, 2.0), (50, 2.0), (125, 20.0), (200, 0.0), (240, 0.0), (340, 2.0)])
-  expect motion.pauses(delay: 140) == [
+  expect motion.pauses(140) == [
     Pause { from: 0, to: 20, height: 0.0 },
     Pause { from: 120, to: 190, height: 2.0 },
     Pause { from: 340, to: 360, height: 0.0 },
   ]
 
-  expect motion.pauses(delay: 120).last() == Pause { from: 320, to: 360, height: 0.0 }
-  expect motion_of([(0, 3.0)]).pauses(delay: 77) == [Pause { from: 0, to: 360, height: 3.0 }]
+  expect motion.pauses(120).last() == Pause { from: 320, to: 360, height: 0.0 }
+  expect motion_of([(0, 3.0)]).pauses(77) == [Pause { from: 0, to: 360, height: 3.0 }]
 }

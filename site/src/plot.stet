@@ -11,7 +11,10 @@ import ./workshop
 
 const top = in_millimeters(tallest)
 
-live pauses = workshop.plan.motion.pauses(delay: workshop.plan.delay)
+// The grid has a line every 5 mm, up to the top.
+const grid_heights = List.filled_by(tallest.units / 50 + 1, line => 5 * line)
+
+live pauses = workshop.plan.motion.pauses(workshop.plan.delay)
 
 // The drawing is in degrees and millimeters, and is stretched to fit. Words and dots would be
 // stretched with it, so they're laid over it, at these percentages.
@@ -31,7 +34,7 @@ pub view Plot() {
   <svg viewBox="0 0 360 {top}" preserveAspectRatio="none" aria-hidden="true">
     <g transform="translate(0 {top}) scale(1 -1)">
       for degrees in 0..=360 by 30 { <path class="grid" d="M {degrees} 0 V {top}"/> }
-      for height in 0..=30 by 5 { <path class="grid" d="M 0 {height} H 360"/> }
+      for height in grid_heights { <path class="grid" d="M 0 {height} H 360"/> }
       for index, plan in workshop.design.cams key index {
         if index != workshop.selected { <OtherCurve plan={plan}/> }
       }
@@ -91,7 +94,7 @@ view Ticks() {
       "{degrees}°"
     </span>
   }
-  for height in 0..=30 by 5 {
+  for height in grid_heights {
     <span class="tick beside" style.bottom="{up(F64(height))}%">"{height} mm"</span>
   }
 }

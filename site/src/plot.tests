@@ -12,6 +12,11 @@ test "the graph shows two pecks, and then a level pause to the end of the turn" 
   expect tab.attribute(css(".pause"), "d") == "M 220 0 H 360"
 }
 
+test "the graph is marked every 5 mm, up to the greatest height" {
+  expect open_still().texts(css(".tick.beside"))
+    == ["0 mm", "5 mm", "10 mm", "15 mm", "20 mm", "25 mm", "30 mm"]
+}
+
 test "the playhead rides the curve at the crank's angle" {
   tab = open_still()
   tab.type("Crank angle", "165")

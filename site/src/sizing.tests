@@ -1,9 +1,9 @@
 import vectors { vec2 }
-import ./cam { Delay, Rig }
+import ./cam { Rig }
 import ./checks { Zone }
 import ./design { Toy, example }
 import ./helpers { motion_of, motion_through, resting_height, two_pecks, usual_rig }
-import ./motion { Height, Motion, Point, in_millimeters }
+import ./motion { Delay, Height, Motion, Point, in_millimeters }
 import ./textbook { judge, stations_of, thinnest_lobe }
 
 fn suggestion(motion: Motion, rig: Rig) -> BaseRadius? { smallest_workable(Cam(motion, rig, 50)) }

@@ -1,13 +1,13 @@
 import html
 import sha256
 import vectors { Vec2, vec2 }
-import ./cam { AxleDiameter, Cam, Common, Delay }
+import ./cam { AxleDiameter, Cam, Common }
 import ./design { Plan, Toy, example }
 import ./helpers {
   all_four, at_base, distance_to, file_for, motion_of, motion_through, one_cam, resting_height,
   several, template_of, usual_rig,
 }
-import ./motion { Height, Point }
+import ./motion { Delay, Height, Point }
 import ./page_helpers { points_in }
 import ./textbook { stations_of }
 

@@ -1,8 +1,8 @@
-import ./cam { BaseRadius, Delay, Rig }
+import ./cam { BaseRadius, Rig }
 import ./helpers {
   motion_of, motion_through, narrow_lobe, necked_lobe, template_of, two_pecks, usual_rig,
 }
-import ./motion { Point }
+import ./motion { Delay, Point }
 import ./textbook { thinnest_lobe }
 
 test "the template has the base radius at 0°, and a peck's full height at 50°" {

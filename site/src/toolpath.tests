@@ -1,9 +1,9 @@
-import ./cam { BaseRadius, Cam, Delay, Rig }
+import ./cam { BaseRadius, Cam, Rig }
 import ./design { Toy, example }
 import ./helpers {
   distance_to, motion_of, motion_through, narrow_lobe, necked_lobe, template_of, usual_rig,
 }
-import ./motion { Point }
+import ./motion { Delay, Point }
 import ./polygon { is_simple }
 import ./template { offer }
 
