@@ -1,5 +1,6 @@
 // What a press on the graph takes hold of, and where a drag puts it.
 import ./cam { Step, crank_angle, motion_step }
+import ./design { Plan }
 import ./motion { Delay, Height, Millimeters, Motion, Point, in_millimeters, tallest }
 import ./stretch { steps_per_degree }
 
@@ -41,39 +42,37 @@ pub type Drag {
 }
 
 // Takes hold of a point or a pause, or else adds a point. It's none if there's no room for one.
-pub fn Drag.start(motion: Motion, pointer: Pointer, delay: Delay = 0) -> Drag? {
-  if Drag.take_hold(motion, pointer, delay) is some(drag) { return drag }
+//
+// `seen` is the cam that she aimed at, and `now` is that cam once her typing has taken effect,
+// which may have moved its points. She gets what she saw, unless that's nothing, or a pause that
+// has gone.
+pub fn Drag.start(seen: Plan, now: Plan, pointer: Pointer) -> Drag? {
+  require seen.motion.points.size == now.motion.points.size
 
-  step = pointer.step(delay)
+  for plan in [seen, now] {
+    (grip, index) = under_pointer(plan, pointer) else continue
+    if grip == :point or now.motion.is_pause(index) {
+      return Drag { grip, index, original: now.motion, pressed_at: pointer }
+    }
+  }
+
+  var motion = now.motion
+  step = pointer.step(now.delay)
   under = motion.index_at(step)
   levels = [under, motion.next(under)].map(neighbor => motion.points[neighbor].height)
-  var added = motion
   height = snapped(pointer.millimeters(), levels)
-  index = try added.add(Point { angle: step / steps_per_degree, height })
-  Drag { grip: :point, index, original: added, pressed_at: pointer }
+  index = try motion.add(Point { angle: step / steps_per_degree, height })
+  Drag { grip: :point, index, original: motion, pressed_at: pointer }
 }
 
-// Takes hold of the point or the pause that's under the pointer, if there is one.
-pub fn Drag.take_hold(motion: Motion, pointer: Pointer, delay: Delay) -> Drag? {
-  if point_near(motion, pointer, delay) is some(index) {
-    return Drag { grip: :point, index, original: motion, pressed_at: pointer }
-  }
+// A pause is given by the index of the point that it starts at.
+fn under_pointer(plan: Plan, pointer: Pointer) -> (Grip, Size)? {
+  Plan { motion, delay, .. } = plan
+  if point_near(motion, pointer, delay) is some(index) { return (:point, index) }
 
   under = motion.index_at(pointer.step(delay))
-  level = motion.points[under].height
-  if motion.is_pause(under) and pointer.pixels_from(pointer.degrees(), level) <= pause_reach {
-    return Drag { grip: :pause, index: under, original: motion, pressed_at: pointer }
-  }
-
-  none
-}
-
-// The same hold, once the points have been moved. It's none if it's on a pause that has gone.
-pub fn Drag.carried_to(self, moved: Motion) -> Drag? {
-  require moved.points.size == @original.points.size
-
-  if @grip == :pause and not moved.is_pause(@index) { return none }
-  Drag { ..self, original: moved }
+  is_near = pointer.pixels_from(pointer.degrees(), motion.points[under].height) <= pause_reach
+  if motion.is_pause(under) and is_near { (:pause, under) } else { none }
 }
 
 fn point_near(motion: Motion, pointer: Pointer, delay: Delay) -> Size? {

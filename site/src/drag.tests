@@ -1,3 +1,4 @@
+import ./design { example }
 import ./helpers { motion_of, motion_through, two_pecks }
 
 // The graph here has 2 pixels to a degree, and 10 to a millimeter.
@@ -5,8 +6,14 @@ fn at(degrees: F64, millimeters: F64) -> Pointer {
   Pointer { x: degrees * 2.0, y: 300.0 - millimeters * 10.0, width: 720.0, height: 300.0 }
 }
 
+// A press that comes after no typing.
+fn pressed(motion: Motion, pointer: Pointer, delay: Delay = 0) -> Drag? {
+  plan = Plan { ..example(:bird).cams[0], motion, delay }
+  Drag.start(plan, plan, pointer)
+}
+
 fn dragged(motion: Motion, from: Pointer, to: Pointer, delay: Delay = 0) -> Motion {
-  var drag = Drag.start(motion, from, delay: delay) else panic("nothing was held")
+  var drag = pressed(motion, from, delay: delay) else panic("nothing was held")
   drag.follow(to)
 }
 
@@ -65,7 +72,7 @@ test "a pause is dragged as one, and only up or down" {
 test "a press anywhere else adds a point, if there's room" {
   expect dragged(two_pecks(), at(280.0, 6.1), at(280.0, 6.1)).points[5]
     == Point { angle: 280, height: 6.0 }
-  expect Drag.start(two_pecks(), at(52.0, 25.0)) is none
+  expect pressed(two_pecks(), at(52.0, 25.0)) is none
 }
 
 test "at any delay, a drag does what it would have done that much earlier" (delay: Delay) {
@@ -92,7 +99,7 @@ test "whatever is held, and wherever it has been, a level pointer leaves every h
   // These hold the first point at each end, a pause's end, the pause, a lone point and a new one.
   (angle, level) = each((0.0, 0), (360.0, 0), (90.0, 1), (135.0, 1), (270.0, 2), (225.0, 0))
   press = at(angle, in_millimeters(heights[level]))
-  var drag = Drag.start(motion, press) else panic("nothing was held")
+  var drag = pressed(motion, press) else panic("nothing was held")
   before = drag.follow(press).points.map(point => point.height)
   _ = drag.follow(Pointer { ..press, y: press.y + F64(detour) })
   for wobble in [0.0, -2.4, 2.4] {
@@ -111,14 +118,32 @@ test "a drag can go anywhere without a panic" (
 ) {
   motion = motion_through(points)
   press = Pointer { x: F64(x % 760) - 20.0, y: F64(y) - 20.0, width: 720.0, height: 215.0 }
-  var drag = Drag.start(motion, press, delay: delay) else return
+  var drag = pressed(motion, press, delay: delay) else return
   moved = drag.follow(Pointer { ..press, x: F64(dx), y: F64(dy) })
   expect motion.points.size <= moved.points.size <= motion.points.size + 1
 }
 
-test "a hold on a pause isn't carried to a motion where that's a slope" {
-  drag = Drag.take_hold(two_pecks(), at(280.0, 0.5), 0) else panic("nothing was held")
-  var sloped = two_pecks()
-  sloped.move(4, 200, 3.0)
-  expect drag.carried_to(sloped) is none and drag.carried_to(two_pecks()) is not none
+test "once typing has moved the points, a press holds what she saw, or else what's there now" {
+  seen = Plan { ..example(:bird).cams[0], motion: two_pecks() }
+  sloped = Plan {
+    ..seen,
+    motion: motion_of([(0, 0.0), (50, 10.0), (100, 0.0), (150, 10.0), (200, 3.0)]),
+  }
+
+  delayed = Plan { ..seen, delay: 130 }
+  for (now, pointer, grip, index) in [
+    (seen, at(280.0, 0.5), Grip.pause, 4),
+    (delayed, at(280.0, 0.5), Grip.pause, 4),
+    (delayed, at(50.0, 10.0), Grip.point, 1),
+
+    // The pause has gone, so this is a new point.
+    (sloped, at(280.0, 0.5), Grip.point, 5),
+
+    // She saw nothing here, but the second peck has come to it.
+    (delayed, at(280.0, 10.0), Grip.point, 3),
+  ] {
+    drag = Drag.start(seen, now, pointer) else panic("nothing was held")
+    expect drag.grip == grip and drag.index == index
+    expect (drag.original == now.motion) == (index < 5)
+  }
 }

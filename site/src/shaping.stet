@@ -40,18 +40,13 @@ pub live has_room = @degrees_to_next >= 2 * least_gap
 
 pub fn select(index: Size) { @chosen = index }
 
-fn focus_on(index: Size) {
-  select(index)
-  Window.focus("point-{index}")
-}
-
-// `Window.focus` would scroll to a dot that's partly out of the window.
-action focus_in_place(index: Size) {
+// A dot that's out of the window is scrolled to, unless the pointer has hold of it.
+action focus_on(index: Size, is_held: Bool = false) {
   restart if running
 
   select(index)
   await next_draw()
-  if document.get_element_by_id("point-{index}") is some(dot) { dot.focus(prevent_scroll: true) }
+  if document.get_element_by_id("point-{index}") is some(dot) { dot.focus(prevent_scroll: is_held) }
 }
 
 // A drag is measured from where the graph was at the press, so that only the pointer's own movement
@@ -67,20 +62,15 @@ pub fn press(event: PointerEvent) {
   pointer = pointer_of(event, graph)
 
   // She aimed at the graph as it's drawn, and what she has typed may move its dots.
-  aimed = Drag.take_hold(@motion, pointer, workshop.plan.delay)
+  seen = copy workshop.plan
   typing.finish_for_design()
-  var started = aimed?.carried_to(@motion)
-  if started is none {
-    started = Drag.start(@motion, pointer, delay: workshop.plan.delay)
-  }
-
-  var drag = started else {
+  var drag = Drag.start(seen, workshop.plan, pointer) else {
     toasts.show("Points have to be at least {least_gap}° apart.")
     return
   }
 
   workshop.try_out_on_cam(it => it.motion = drag.follow(pointer))
-  focus_in_place(drag.index)
+  focus_on(drag.index, is_held: true)
   @hold = Hold { drag, graph, pointer_id: event.id, draft_number: draft.number }
 }
 
