@@ -9,12 +9,6 @@
 
 @media screen {
   html, body { background: light-dark(#f5efe4, #171412) }
-
-  /* The graph mustn't move in a drag. It would if a warning brought a scroll bar, or if the browser
-     scrolled to keep its place on something below the warnings. */
-  html { scrollbar-gutter: stable }
-  .workbench { min-height: var(--least-height) }
-  .workbench.held { overflow-anchor: none }
 }
 
 .workbench {

@@ -13,7 +13,7 @@ import ./history
 import ./keys { shortcut_of }
 import ./parts { Parts }
 import ./report { Report }
-import ./scrolling
+import ./scrolling { SteadyMain }
 import ./shaping
 import ./sharing
 import ./stage { Stage }
@@ -36,12 +36,7 @@ fn press_key(event: KeyEvent) {
 }
 
 view Page() {
-  <main
-    class="workbench"
-    class.held={shaping.is_holding}
-    style.--least-height="{scrolling.least_height}px"
-    on.keydown={press_key(event)}
-  >
+  <SteadyMain class="workbench" is_held={shaping.is_holding} on.keydown={press_key(event)}>
     <header>
       <hgroup>
         <h1>"Wooden Cam Shaper"</h1>
@@ -62,7 +57,7 @@ view Page() {
     <dialog.ConfirmDialog/>
     <toasts.ToastList/>
     <tooltips.Tooltips/>
-  </main>
+  </SteadyMain>
 }
 
 view Toolbar() {

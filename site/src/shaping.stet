@@ -5,7 +5,6 @@ import widgets/toasts
 import ./draft
 import ./drag { Drag, Pointer }
 import ./motion { Millimeters, Point, least_gap, nearest_height, tallest }
-import ./scrolling
 import ./stretch { steps_per_degree }
 import ./typing
 import ./workshop
@@ -22,12 +21,6 @@ var hold: Hold? = none
 // Something else, such as Escape or selecting another cam, may have ended the drag's draft while
 // the pointer was down.
 pub live is_holding = @hold is some(held) and held.draft_number == draft.number
-
-task keep_under_pointer {
-  run while @is_holding
-
-  scrolling.hold_still()
-}
 
 live motion = workshop.plan.motion
 
