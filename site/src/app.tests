@@ -1,9 +1,34 @@
 import test_tabs { css }
 import ./design { example }
 import ./helpers { all_four }
-import ./page_helpers { enter, open_still, open_with }
+import ./page_helpers { downloaded, enter, open_still, open_with, verdict }
 
 with test_tabs
+
+test "README.md's example runs as it's shown" {
+  tab = open_still()
+  expect tab.value("Angle") == "55" and tab.value("Height") == "12.0"
+  enter(tab, "Height", "20")
+  expect verdict(tab)[0] == "It won't run smoothly." and tab.value("Base radius") == "22"
+  expect tab.texts(css(".check-slope strong, .trouble"))
+    == ["40.6°", "Would jam at 9°–39° and 71°–101°"]
+  tab.click(css("li.check-slope button"))
+  tab.click("Use 40 mm")
+  expect verdict(tab)[0] == "It runs smoothly."
+    and tab.texts(css(".check-slope strong")) == ["29.6°"]
+
+  tab.click("Cutting template")
+  for words in ["at least 94 × 95 mm", "the 6 mm hole", "a 12 mm roller"] {
+    expect tab.has_text(css("dialog ol"), words)
+  }
+
+  expect tab.count(css(".sheet")) == 1
+  tab.type("Cut width", "0.2")
+  file = downloaded(tab)
+  expect tab.downloads().map(it => it.name) == ["cam-40mm.svg"]
+  expect file.contains(`width="110mm" height="112mm"`)
+    and file.contains(`<circle stroke="red" r="2.9"/>`)
+}
 
 test "nothing runs off the side of a phone or a tablet, even with warnings showing" {
   tab = open_with(each(example(:bird), all_four()))
